@@ -1,0 +1,34 @@
+# Notes
+
+## Open questions about the spec
+- **Who are a cook's classmates?** One server is one class. Anyone who can reach it may join as a cook, unless `share/joining.stet` says that trainers have to invite them.
+- **When does the clock start?** At minute 0, when the order comes in, and not at a plan's first start. A plan that stands idle for three minutes is three minutes slower.
+- **Does finished food take up room?** No. It waits on the pass, so a station that's emptied at minute 5 can be filled again at minute 5.
+- **What does a clean plan unlock?** Each classmate's fastest clean plan, for that order alone. Their other attempts stay between them and the trainers.
+
+## Who may see and do what
+- **A visitor** can sign in or join, and sees nothing else.
+- **A cook** sees the orders that are open or closed, hands in plans for the open ones, and sees their own attempts, with the trainers' notes on them.
+- **A trainer** writes, opens, closes and deletes orders, sees every cook's attempts and fastest clean plan, and writes notes on attempts. They can invite and disable cooks. They can try an order, but don't hand in plans.
+- **An admin** is a trainer who also gives out roles.
+
+## Rules that must always hold
+1. An order is served when its last item finishes.
+2. A plan is clean only if no station is ever overfull and no item waits beyond its limit. Any such plan is clean.
+3. A cook sees classmates' plans for an order only after handing in a clean one for it themselves. Until then they can't even tell whether anyone has tried.
+4. A cook's fastest clean plan is clean, and none of their clean attempts is faster.
+5. Only a cook hands in a plan, only in their own name, and only while the order is open. It has a start for every item.
+6. An attempt is never changed or removed.
+7. Once a plan has been handed in, the order's stations and items never change, and the order stays where cooks can see it.
+8. Only a trainer changes an order or writes a note.
+9. Every saved order has a clean plan, so nobody is set one that can't be done.
+10. Cooks never see a draft, or a note that was written to someone else.
+
+## Other rules that a user would notice
+- Times are whole minutes. An item cooks for 1 to 120 and can wait for 0 to 120, and a plan starts it from minute 0 to 240. Waiting for exactly the limit is allowed.
+- An order has 1 to 6 stations, each with room for 1 to 12 items, and 1 to 12 items. No two of its stations, and no two of its items, have the same name.
+- A plan needn't be clean to be handed in, but the same plan isn't taken twice from one cook.
+- After 50 attempts at an order, a cook can only hand in a clean plan that beats their best.
+- Of two clean plans that are equally fast, the earlier counts as a cook's fastest. Cooks with equal times share a rank.
+- A cook is told an order's best possible time once they have a clean plan. Only trainers see the app's own plan for it.
+- Closing an order unlocks nothing, and a closed order can be opened again.
