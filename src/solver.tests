@@ -1,0 +1,76 @@
+import ../share/ticket { Room, steak_night }
+
+fn best_time(ticket: Ticket) -> Int? {
+  schedule.clean_time(ticket, fastest_plan(ticket) catch _ { return none })
+}
+
+// Each pair is an item's cooking time and how long it can wait.
+fn on_the_grill(room: Room, times: [(Int, Int)]) -> Ticket {
+  items = List.filled_by(times.size, id => Item {
+    id,
+    name: "Item {id}",
+    station_id: 0,
+    cooks_for: times[id].0,
+    can_wait: times[id].1,
+  })
+
+  Ticket { stations: [Station { id: 0, name: "Grill", room }], items }
+}
+
+expect fastest_plan(steak_night()) == [8, 10, 0]
+
+test "the station that can't keep up is named" {
+  expect fastest_plan(on_the_grill(1, [(5, 4), (5, 4)])) fails e and e.station.name == "Grill"
+  expect best_time(on_the_grill(1, [(5, 5), (5, 4)])) == 10
+}
+
+test "it finds the packing that putting the longest on first would miss" {
+  expect best_time(on_the_grill(2, [(3, 9), (3, 9), (2, 9), (2, 9), (2, 9)])) == 6
+}
+
+test "the longest plan still fits the minutes that a cook can enter" {
+  expect best_time(on_the_grill(1, [(120, 120), (120, 120)])) == 240
+}
+
+test "a full ticket on one station is solved, whatever its room" {
+  times = List.filled_by(12, i => (7 + i * i % 11, 120))
+  room = each(2..=12)
+  expect best_time(on_the_grill(room, times)) is some(time) and time * room >= times.sum(it => it.0)
+}
+
+// ## Against trying every plan
+
+type Small = Int where 1 <= it <= 3
+type Patience = Int where 0 <= it <= 4
+data Sketch { is_grilled: Bool, cooks_for: Small, can_wait: Patience }
+
+// Every clean plan has each item wait from 0 to its limit, so this tries all of those.
+fn best_by_trying_all(ticket: Ticket, waits: [Int]) -> Int? {
+  if ticket.items.get(waits.size) is some(item) {
+    return List
+      .filled_by(item.can_wait + 1, wait => wait)
+      .filter_map(wait => best_by_trying_all(ticket, waits + [wait]))
+      .min()
+  }
+
+  leads = List.filled_by(waits.size, i => waits[i] + ticket.items[i].cooks_for)
+  served = leads.max() else 0
+  schedule.clean_time(ticket, leads.map(lead => Start(served - lead)))
+}
+
+test "no clean plan is faster, and none is missed" (sketches: [Sketch; 5], grill_room: Small) {
+  items = List.filled_by(sketches.size, id => Item {
+    id,
+    name: "Item {id}",
+    station_id: Int(sketches[id].is_grilled),
+    cooks_for: sketches[id].cooks_for,
+    can_wait: sketches[id].can_wait,
+  })
+
+  stations = [
+    Station { id: 0, name: "Fryer", room: 2 },
+    Station { id: 1, name: "Grill", room: grill_room },
+  ]
+  ticket = Ticket { stations, items }
+  expect best_time(ticket) == best_by_trying_all(ticket, [])
+}
