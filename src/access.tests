@@ -2,6 +2,7 @@ import server/access_test { Customer }
 import server/scenarios { anonymous }
 import server/two_worlds
 import ./account { joined, signed_in }
+import ./authoring { move_to, open_order, table_four }
 import ./main { play }
 import ./people { invited }
 
@@ -12,7 +13,7 @@ test "each route keeps users apart" with scenarios {
   access_test.run(play, set_up_users, [
     :shared("/_calls/account/join"),
     :shared("/_calls/reset/*"),
-    :shared("/_calls/orders/list"),
+    :shared("/_calls/orders/*"),
   ])
 }
 
@@ -45,11 +46,25 @@ fn set_up_users(name: Str) -> Customer {
   expect signed_out.post("/_calls/sign_out", "").status() == 204
   ((clerk, _), (leaver, leaver_id)) =
     (invited("clerk-{name}", :trainer), invited("left-{name}", :trainer))
+  move_to(admin, open_order(admin), :closed)
+  _ = admin.send(Server.authoring.solve(table_four().ticket))
   Customer {
     people: [user],
     staff: [copy admin, copy clerk],  // They may see every user's data.
-    staff_only: ["/_calls/people/*"],
+    staff_only: ["/_calls/authoring/*", "/_calls/people/*"],
     refused: [(signed_out, "/_calls/account/my_name"), (clerk, only_for_admins)],
     leavers: [(leaver, admin.new_call(Server.people.set_disabled(leaver_id, true)))],
   }
+}
+
+test "a cook can't tell that there's a draft" with scenarios {
+  set_time_limit(5m)
+  two_worlds.run(play, worlds => {
+    (chef, ann) = (signed_in("admin"), joined("ann"))
+    _ = worlds.secretly(
+      owner: chef,
+      outsiders: [ann, anonymous()],
+      () => chef.post_call(Server.authoring.create(table_four())),
+    )
+  })
 }

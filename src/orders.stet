@@ -15,3 +15,5 @@ pub fn shown(id: Str, saved: state.Order) -> Order {
 export query list(user: User, db: State) -> List<Order> {
   access.orders(db, user).map(((id, saved)) => shown(id, saved))
 }
+
+export query one(user: User, db: State, id: Text) -> Order { shown(id, access.order(db, user, id)) }

@@ -3,6 +3,7 @@
 import server/members
 import server/saved_state
 import server/store
+import ../share/schedule { Plan }
 import ../share/ticket { Ticket }
 import ./roles { Role }
 
@@ -18,7 +19,9 @@ pub type Remark = Text where it.char_count() <= 500, "Keep it to 500 characters.
 // Only trainers see a draft. Cooks can look at a closed order, but can't hand in plans for it.
 pub type Status = draft | open | closed
 
-pub data Order { title: Title, brief: Remark, ticket: Ticket, status: Status }
+// `model_plan` is the fastest clean plan, and shows that the order can be done.
+pub data Order { title: Title, brief: Remark, ticket: Ticket, status: Status, model_plan: Plan }
+  where schedule.clean_time(ticket, model_plan) is not none
 
 pub type State {
   // By user id. Show these to others, and not email addresses.

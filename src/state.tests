@@ -3,7 +3,7 @@
 import ../share/ticket { steak_night }
 
 fn order(status: Status) -> Order {
-  Order { title: "Table 4", brief: "", ticket: steak_night(), status }
+  Order { title: "Table 4", brief: "", ticket: steak_night(), status, model_plan: [8, 10, 0] }
 }
 
 // Returns whether the rules let someone make this edit, starting from a State with one open order.

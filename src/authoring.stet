@@ -1,0 +1,79 @@
+// How trainers write orders, and open, close and delete them.
+import calls { Edit, Seen }
+import server/backend { Staff, Tx }
+import ../share/schedule { Plan }
+import ../share/ticket { Ticket }
+import ./access
+import ./orders { Order, Status }
+import ./solver
+import ./state { Remark, State, Title }
+
+// The parts of an order that its form edits.
+pub data Details { title: Title, brief: Remark, ticket: Ticket }
+
+fn Details.new(saved: state.Order) -> Details {
+  Details { title: saved.title, brief: saved.brief, ticket: saved.ticket }
+}
+
+pub type Solution = fastest(Plan) | impossible(reason: Text)
+
+// The editor asks this as the trainer types.
+export query solve(_: Staff, ticket: Ticket) -> Solution { solution_for(ticket) }
+
+fn solution_for(ticket: Ticket) -> Solution {
+  :fastest(solver.fastest_plan(ticket) catch bottleneck {
+    name = bottleneck.station.name
+    return :impossible(
+      "No plan can be clean, because {name} can't get through its items in time. Give it more room, or let one of them wait longer."
+    )
+  })
+}
+
+// Refuses an order that no cook could get right.
+fn solved(details: Details, status: Status) -> state.Order {
+  Details { title, brief, ticket } = details
+  match solution_for(ticket) {
+    :fastest(model_plan) => state.Order { title, brief, ticket, status, model_plan }
+    :impossible(reason) => fail calls.invalid(reason)
+  }
+}
+
+export query details_of(staff: Staff, db: State, id: Text) -> Details {
+  Details(access.order_for_trainer(db, staff, id))
+}
+
+// Saves a draft, and returns its id.
+export mutation create(_: Staff, edit db: State, edit tx: Tx, details: Details) -> Text {
+  id = tx.new_id()
+  db.orders.insert(id, solved(details, :draft))
+  id
+}
+
+export mutation update(staff: Staff, edit db: State, id: Text, change: Edit<Details>) -> Details {
+  saved = access.order_for_trainer(db, staff, id)
+  details = change.over(Details(saved))
+  db.orders.put(id, solved(details, saved.status))
+  details
+}
+
+// Saves a copy as a draft, and returns its id.
+export mutation duplicate(staff: Staff, edit db: State, edit tx: Tx, id: Text) -> Text {
+  saved = access.order_for_trainer(db, staff, id)
+  title = Title.of("{saved.title} (copy)") else copy saved.title
+  copy_id = tx.new_id()
+  db.orders.insert(copy_id, state.Order { ..saved, title, status: :draft })
+  copy_id
+}
+
+export mutation set_status(staff: Staff, edit db: State, seen: Seen<Order>, status: Status) {
+  id = seen.value.id
+  saved = access.order_for_trainer(db, staff, id)
+  seen.check_unchanged(orders.shown(id, saved))
+  db.orders.put(id, state.Order { ..saved, status })
+}
+
+export mutation delete(staff: Staff, edit db: State, seen: Seen<Order>) {
+  id = seen.value.id
+  seen.check_unchanged(orders.shown(id, access.order_for_trainer(db, staff, id)))
+  db.orders.remove(id)
+}

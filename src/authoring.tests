@@ -1,0 +1,93 @@
+import server/scenarios { TestClient }
+import ../share/ticket { steak_night }
+import ./account { joined, signed_in }
+import ./main { play }
+
+with scenarios
+
+pub fn table_four() -> Details {
+  Details { title: "Table 4", brief: "", ticket: steak_night() }
+}
+
+pub fn seen_order(viewer: TestClient, id: Str) -> Seen<Order> {
+  Seen.of(viewer.send(Server.orders.one(id)))
+}
+
+pub fn move_to(trainer: TestClient, id: Str, status: Status) {
+  trainer.send(Server.authoring.set_status(seen_order(trainer, id), status))
+}
+
+// Writes an order and opens it to cooks. Returns its id.
+pub fn open_order(trainer: TestClient, details: Details = table_four()) -> Text {
+  id = trainer.send(Server.authoring.create(details))
+  move_to(trainer, id, :open)
+  id
+}
+
+pub fn with_chicken_waiting(minutes: Int) -> Details {
+  var details = table_four()
+  details.ticket.items[2].can_wait = minutes
+  details
+}
+
+test "cooks see an order once it's open, and never while it's a draft" {
+  play(() => {
+    (chef, ann) = (signed_in("admin"), joined("ann"))
+    id = chef.send(Server.authoring.create(table_four()))
+    expect ann.send(Server.orders.list()).is_empty()
+    expect ann.send(Server.orders.one(id)) fails e and e.kind is :not_found
+    move_to(chef, id, each(Status.open, Status.closed))
+    expect ann.send(Server.orders.list()).size == 1
+    expect ann.send(Server.orders.one(id)).ticket == steak_night()
+  })
+}
+
+test "an order with no clean plan can't be saved" {
+  play(() => {
+    chef = signed_in("admin")
+    expect chef.send(Server.authoring.create(with_chicken_waiting(5))) fails e
+      and e.message.contains("Grill can't get through")
+    id = open_order(chef)
+    expect chef.send(
+      Server.authoring.update(id, Edit.of(table_four(), with_chicken_waiting(5)))
+    ) fails e and e.kind is :invalid
+    _ = chef.send(Server.authoring.update(id, Edit.of(table_four(), with_chicken_waiting(6))))
+    expect chef.send(Server.authoring.details_of(id)) == with_chicken_waiting(6)
+  })
+}
+
+test "an order that has changed isn't overwritten, closed or deleted from a screen that's behind" {
+  play(() => {
+    chef = signed_in("admin")
+    id = open_order(chef)
+    stale = seen_order(chef, id)
+    _ = chef.send(Server.authoring.update(id, Edit.of(table_four(), with_chicken_waiting(9))))
+    expect chef.send(
+      Server.authoring.update(id, Edit.of(table_four(), with_chicken_waiting(8)))
+    ) fails e and e.code == "changed_elsewhere"
+    expect chef.send(Server.authoring.set_status(stale, :closed)) fails e
+      and e.code == "changed_elsewhere"
+    expect chef.send(Server.authoring.delete(stale)) fails e and e.code == "changed_elsewhere"
+    chef.send(Server.authoring.delete(seen_order(chef, id)))
+    expect chef.send(Server.orders.list()).is_empty()
+  })
+}
+
+test "a copy is a draft with the same ticket" {
+  play(() => {
+    chef = signed_in("admin")
+    copied = chef.send(Server.orders.one(chef.send(Server.authoring.duplicate(open_order(chef)))))
+    expect copied.title == "Table 4 (copy)"
+      and copied.status is :draft
+      and copied.ticket == steak_night()
+  })
+}
+
+test "a cook can't write, solve or close an order" {
+  play(() => {
+    (id, ann) = (open_order(signed_in("admin")), joined("ann"))
+    expect ann.send(Server.authoring.create(table_four())) fails e and e.kind is :forbidden
+    expect ann.send(Server.authoring.solve(steak_night())) fails e and e.kind is :forbidden
+    expect move_to(ann, id, :closed) fails e and e.kind is :forbidden
+  })
+}
