@@ -2,10 +2,13 @@
 // test the user themselves.
 import calls
 import server/backend { Staff, User }
+import server/private_rows
 import ./roles { Role }
-import ./state { Order, State }
+import ./state { Attempt, Order, State }
 
 pub fn is_trainer(user: User) -> Bool { user.role >= Role.trainer.rank() }
+
+// ## Orders
 
 fn may_see(user: User, order: Order) -> Bool { order.status != :draft or is_trainer(user) }
 
@@ -24,4 +27,29 @@ pub fn order(db: State, user: User, id: Str) -> Order {
 
 pub fn order_for_trainer(db: State, staff: Staff, id: Str) -> Order {
   order(db, User.of_staff(staff), id)
+}
+
+pub fn order_to_attempt(db: State, user: User, id: Str) -> Order {
+  saved = order(db, user, id)
+  if is_trainer(user) {
+    fail calls.forbidden("Trainers can try an order, but only cooks hand in plans.")
+  }
+
+  if saved.status != :open {
+    fail calls.forbidden("Your trainer has closed this order, so it takes no more plans.")
+  }
+
+  saved
+}
+
+// ## Attempts
+
+// This is the only way to look inside attempts. It tests nothing, so it's private to this file.
+fn attempts_of(db: State, order_id: Str, cook_id: Str) -> List<Attempt> {
+  reader = private_rows.read_as(cook_id)
+  db.attempts.all().under((order_id, cook_id)).values().filter_map(row => copy row.read(reader))
+}
+
+pub fn own_attempts(db: State, user: User, order_id: Str) -> List<Attempt> {
+  attempts_of(db, order_id, user.id)
 }

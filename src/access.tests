@@ -2,6 +2,7 @@ import server/access_test { Customer }
 import server/scenarios { anonymous }
 import server/two_worlds
 import ./account { joined, signed_in }
+import ./attempts { clean_in_14, try_plans }
 import ./authoring { move_to, open_order, table_four }
 import ./main { play }
 import ./people { invited }
@@ -14,6 +15,7 @@ test "each route keeps users apart" with scenarios {
     :shared("/_calls/account/join"),
     :shared("/_calls/reset/*"),
     :shared("/_calls/orders/*"),
+    :shared_input("/_calls/attempts/*", "order_id"),
   ])
 }
 
@@ -48,6 +50,7 @@ fn set_up_users(name: Str) -> Customer {
     (invited("clerk-{name}", :trainer), invited("left-{name}", :trainer))
   move_to(admin, open_order(admin), :closed)
   _ = admin.send(Server.authoring.solve(table_four().ticket))
+  try_plans(user, open_order(admin), [clean_in_14])
   Customer {
     people: [user],
     staff: [copy admin, copy clerk],  // They may see every user's data.

@@ -52,6 +52,10 @@ export mutation create(_: Staff, edit db: State, edit tx: Tx, details: Details) 
 export mutation update(staff: Staff, edit db: State, id: Text, change: Edit<Details>) -> Details {
   saved = access.order_for_trainer(db, staff, id)
   details = change.over(Details(saved))
+  if details.ticket != saved.ticket {
+    check_unattempted(db, id, "its stations and items can't change. Make a copy to change them.")
+  }
+
   db.orders.put(id, solved(details, saved.status))
   details
 }
@@ -69,11 +73,22 @@ export mutation set_status(staff: Staff, edit db: State, seen: Seen<Order>, stat
   id = seen.value.id
   saved = access.order_for_trainer(db, staff, id)
   seen.check_unchanged(orders.shown(id, saved))
+  if status is :draft {
+    check_unattempted(db, id, "it can't go back to a draft. Close it instead.")
+  }
+
   db.orders.put(id, state.Order { ..saved, status })
 }
 
 export mutation delete(staff: Staff, edit db: State, seen: Seen<Order>) {
   id = seen.value.id
   seen.check_unchanged(orders.shown(id, access.order_for_trainer(db, staff, id)))
+  check_unattempted(db, id, "it can't be deleted. Close it instead.")
   db.orders.remove(id)
+}
+
+fn check_unattempted(db: State, id: Str, consequence: Str) {
+  if db.has_attempts(id) {
+    fail calls.invalid("Cooks have handed in plans for this order, so {consequence}")
+  }
 }

@@ -1,6 +1,7 @@
 // What the server saves, and the rules that it follows. Rows are held in memory, and each change is
 // synced to a log on disk before the reply is sent.
 import server/members
+import server/private_rows { Private }
 import server/saved_state
 import server/store
 import ../share/schedule { Plan }
@@ -23,13 +24,23 @@ pub type Status = draft | open | closed
 pub data Order { title: Title, brief: Remark, ticket: Ticket, status: Status, model_plan: Plan }
   where schedule.clean_time(ticket, model_plan) is not none
 
+// Whether a plan is clean isn't saved. It's worked out from the ticket, which can no longer change.
+pub data Attempt { plan: Plan, handed_in: Moment }
+
+// The order's id, the cook's id, and the attempt's number, which counts from 1.
+pub type AttemptKey = (Text, Text, Int)
+
 pub type State {
   // By user id. Show these to others, and not email addresses.
   pub names: store.Table<Text, UserName> = store.Table(),
   pub orders: store.Table<Text, Order> = store.Table(),  // by id, which puts the oldest first
+  // each owned by its cook
+  pub attempts: store.Table<AttemptKey, Private<Attempt>> = store.Table(),
 }
 
 pub State is store.Tables
+
+pub fn State.has_attempts(self, order_id: Str) -> Bool { @attempts.count_under(order_id) > 0 }
 
 pub const database = saved_state.Database<State>.new()
 
@@ -50,7 +61,7 @@ pub State is saved_state.Stored {
   // This runs after every change, whichever mutation, job or sign-up made it. If a rule is broken,
   // nothing is saved.
   fn rules(before: State, after: State, edit tx: saved_state.Tx) {
-    State { names, orders } = after
+    State { names, orders, attempts } = after
     is_trainer = tx.role >= Role.trainer.rank()
 
     only_own_name = names.all_changes(before.names, (member_id, _, _) => member_id == tx.user_id)
@@ -58,5 +69,32 @@ pub State is saved_state.Stored {
 
     by_trainer = orders.all_changes(before.orders, (_, _, _) => is_trainer)
     tx.guard_rule("only a trainer changes an order", by_trainer)
+
+    stays_as_attempted = orders.all_changes(before.orders, (id, old_order, new_order) => {
+      not after.has_attempts(id)
+        or (new_order is some(order)
+          and order.status != :draft
+          and old_order?.ticket == order.ticket)
+    })
+
+    tx.guard_rule("an order with attempts keeps its ticket, and stays in sight", stays_as_attempted)
+
+    are_final = attempts.all_old_rows(before.attempts, _ => false)
+    tx.guard_rule("an attempt is never changed or removed", are_final)
+
+    are_own = attempts.all_changes(before.attempts, ((_, cook_id, _), _, row) => {
+      not is_trainer and cook_id == tx.user_id and row?.owner == cook_id
+    })
+
+    tx.guard_rule("only a cook hands in a plan, and only in their own name", are_own)
+
+    fit_open_orders = attempts.all_changes(before.attempts, ((order_id, _, _), _, new_row) => {
+      row = new_row else return true
+      order = orders.get(order_id) else return false
+      attempt = row.read(private_rows.read_as(row.owner)) else return false
+      order.status is :open and attempt.plan.size == order.ticket.items.size
+    })
+
+    tx.guard_rule("a plan is for an open order, and has a start for each item", fit_open_orders)
   }
 }

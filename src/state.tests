@@ -6,10 +6,17 @@ fn order(status: Status) -> Order {
   Order { title: "Table 4", brief: "", ticket: steak_night(), status, model_plan: [8, 10, 0] }
 }
 
-// Returns whether the rules let someone make this edit, starting from a State with one open order.
+fn attempt(owner: Str, plan: Plan = [8, 10, 0]) -> Private<Attempt> {
+  Private(owner, Attempt { plan, handed_in: Moment.epoch() })
+}
+
+// Returns whether the rules let someone make this edit, starting from a State with an order in each
+// status, and one more that Ann has attempted.
 fn is_allowed(user_id: Str, role: Role, make_edit: fn(edit State)) -> Bool {
   var before = State {}
-  before.orders.insert("open", order(:open))
+  for status in Status.all { before.orders.insert(status.name, order(status)) }
+  before.orders.insert("tried", order(:open))
+  before.attempts.insert(("tried", "ann", 1), attempt("ann", [0, 0, 0]))
   var after = copy before, tx = saved_state.fake_tx(user_id, Moment.epoch(), role.rank())
   make_edit(edit after)
   saved_state.run_rules(before, after, edit tx)
@@ -27,4 +34,45 @@ test "only a trainer changes an order" {
   expect is_allowed("ann", role, db => db.orders.put(each("open", "new"), order(:closed)))
     == (role is :trainer)
   expect is_allowed("ann", role, db => db.orders.remove("open")) == (role is :trainer)
+}
+
+test "an order with attempts keeps its ticket, and stays in sight" {
+  var edited = order(:open)
+  edited.ticket.items[0].can_wait = 9
+  expect is_allowed("chef", :trainer, db => db.orders.put("open", edited))
+  expect is_allowed("chef", :trainer, db => db.orders.put("tried", order(:closed)))
+  expect not is_allowed("chef", :trainer, db => db.orders.put("tried", edited))
+  expect not is_allowed("chef", :trainer, db => db.orders.put("tried", order(:draft)))
+  expect not is_allowed("chef", :trainer, db => db.orders.remove("tried"))
+}
+
+test "an attempt is never changed or removed" {
+  expect not is_allowed("ann", :cook, db => db.attempts.put(("tried", "ann", 1), attempt("ann")))
+  expect not is_allowed(
+    "ann",
+    each(Role.cook, Role.admin),
+    db => db.attempts.remove(("tried", "ann", 1)),
+  )
+}
+
+test "only a cook hands in a plan, and only in their own name" {
+  expect is_allowed("bo", :cook, db => db.attempts.put(("open", "bo", 1), attempt("bo")))
+  expect not is_allowed("bo", :trainer, db => db.attempts.put(("open", "bo", 1), attempt("bo")))
+  expect not is_allowed("bo", :cook, db => db.attempts.put(("open", "bo", 1), attempt("ann")))
+  expect not is_allowed(
+    "bo",
+    :cook,
+    db => db.attempts.put(("open", "ann", 1), attempt(each("ann", "bo"))),
+  )
+}
+
+test "a plan is for an open order, and has a start for each item" {
+  expect not is_allowed(
+    "bo",
+    :cook,
+    db => db.attempts.put((each("draft", "closed", "gone"), "bo", 1), attempt("bo")),
+  )
+  expect not is_allowed("bo", :cook, db => db.attempts.put(("open", "bo", 1), attempt("bo", [
+    8, 10,
+  ])))
 }

@@ -1,0 +1,86 @@
+// Handing in a plan, and looking back at one's own attempts.
+import calls { Seen }
+import server/backend { Tx, User }
+import server/private_rows { Private }
+import ../share/schedule { Plan }
+import ../share/ticket { Ticket }
+import ./access
+import ./scoring { Best }
+import ./state { State }
+
+// This keeps one cook from filling the server. A better plan is still taken after it, so nobody is
+// locked out of their classmates' plans.
+const free_attempts = 50
+
+pub data Attempt { key number: Int, plan: Plan, handed_in: Moment }
+
+// One cook's attempts at one order, oldest first.
+pub data History { attempts: List<Attempt>, best: Best? }
+
+pub fn History.new(ticket: Ticket, saved: [state.Attempt]) -> History {
+  attempts = List.filled_by(saved.size, i => Attempt {
+    number: i + 1,
+    plan: saved[i].plan,
+    handed_in: saved[i].handed_in,
+  })
+
+  History { attempts, best: scoring.fastest_clean(ticket, saved) }
+}
+
+export query mine(user: User, db: State, order_id: Text) -> History {
+  History(access.order(db, user, order_id).ticket, access.own_attempts(db, user, order_id))
+}
+
+// Returns the attempt's number. `seen` is the ticket that the cook planned for, so that they aren't
+// judged against one that has been edited since.
+export mutation hand_in(
+  user: User,
+  edit db: State,
+  edit tx: Tx,
+  order_id: Text,
+  seen: Seen<Ticket>,
+  plan: Plan,
+) -> Int {
+  ticket = copy access.order_to_attempt(db, user, order_id).ticket
+  seen.check_unchanged(
+    ticket,
+    message: "Your trainer has changed this order. Check your plan, and hand it in again.",
+  )
+  earlier = access.own_attempts(db, user, order_id)
+  check_plan(ticket, earlier, plan)
+
+  number = earlier.size + 1
+  db.attempts.insert((order_id, user.id, number), Private(user.id, state.Attempt {
+    plan,
+    handed_in: tx.now,
+  }))
+
+  number
+}
+
+fn check_plan(ticket: Ticket, earlier: [state.Attempt], plan: Plan) {
+  claim if succeeds { plan.size == ticket.items.size }
+
+  // A cook's first clean plan is always taken.
+  claim if schedule.clean_time(ticket, plan) is not none
+      and earlier.all(it => schedule.clean_time(ticket, it.plan) is none) {
+    succeeds
+  }
+
+  if plan.size != ticket.items.size { fail calls.invalid("Give each item a start minute.") }
+  if earlier.find_where(attempt => attempt.plan == plan) is some(index) {
+    fail calls.invalid("You've already handed in this plan, as attempt {index + 1}.")
+  }
+
+  if earlier.size >= free_attempts and not beats_best(ticket, earlier, plan) {
+    fail calls.invalid(
+      "After {free_attempts} attempts, you can only hand in a clean plan that beats your best."
+    )
+  }
+}
+
+fn beats_best(ticket: Ticket, earlier: [state.Attempt], plan: Plan) -> Bool {
+  minutes = schedule.clean_time(ticket, plan) else return false
+  best = scoring.fastest_clean(ticket, earlier) else return true
+  minutes < best.minutes
+}
