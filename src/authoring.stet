@@ -30,7 +30,7 @@ fn solution_for(ticket: Ticket) -> Solution {
 }
 
 // Refuses an order that no cook could get right.
-fn solved(details: Details, status: Status) -> state.Order {
+pub fn solved(details: Details, status: Status) -> state.Order {
   Details { title, brief, ticket } = details
   match solution_for(ticket) {
     :fastest(model_plan) => state.Order { title, brief, ticket, status, model_plan }

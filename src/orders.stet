@@ -2,6 +2,7 @@
 import server/backend { User }
 import ../share/ticket { Ticket }
 import ./access
+import ./scoring
 import ./state { State }
 
 pub type Status = state.Status
@@ -12,8 +13,15 @@ pub fn shown(id: Str, saved: state.Order) -> Order {
   Order { id, title: saved.title, brief: saved.brief, ticket: saved.ticket, status: saved.status }
 }
 
-export query list(user: User, db: State) -> List<Order> {
-  access.orders(db, user).map(((id, saved)) => shown(id, saved))
+// An order, and how the user has done at it.
+pub data Listed { order: Order, attempts: Int, best_minutes: Int? }
+
+export query list(user: User, db: State) -> List<Listed> {
+  access.orders(db, user).map(((id, saved)) => {
+    attempts = access.own_attempts(db, user, id)
+    best = scoring.fastest_clean(saved.ticket, attempts)
+    Listed { order: shown(id, saved), attempts: attempts.size, best_minutes: best?.minutes }
+  })
 }
 
 export query one(user: User, db: State, id: Text) -> Order { shown(id, access.order(db, user, id)) }

@@ -1,14 +1,77 @@
 // The first screen has every order, drawn as the tickets on a kitchen's rail.
-import ../../src/orders
+import icons { Icon }
+import ../../src/orders { Listed, Order, Status }
+import ../../src/samples
 import ./layout { Shell }
+import ../../src/account
 
 view OrdersScreen() at "/" in Shell {
   live listed = await Server.orders.list()
+  live is_trainer = await Server.account.is_trainer()
 
   <title>"Orders"</title>
-  <h1>"Orders"</h1>
-  if @listed.is_empty() { <p class="empty">"No orders yet."</p> }
-  <ul>
-    for order in @listed { <li>{order.title}</li> }
-  </ul>
+  <header>
+    <hgroup>
+      <h1>"Orders"</h1>
+      <p>"Choose when to start each item, so that it all comes up together."</p>
+    </hgroup>
+  </header>
+  if @listed.is_empty() { <NoOrders is_trainer={@is_trainer}/> }
+  for status in [Status.open, Status.draft, Status.closed] {
+    on_rail = @listed.filter(it => it.order.status == status)
+    if on_rail.is_empty() { continue }
+    <div>
+      <h2>{heading(status)}</h2>
+      <ul class="rail">
+        for entry in on_rail key entry.order.id {
+          <OrderCard order={entry.order}>
+            if not @is_trainer { <OwnProgress entry={entry}/> }
+          </OrderCard>
+        }
+      </ul>
+    </div>
+  }
+}
+
+table heading(status: Status) -> Str {
+  :open   => "On the rail"
+  :draft  => "Drafts"
+  :closed => "Closed"
+}
+
+view NoOrders(is_trainer: Bool) {
+  <div class="empty">
+    <Icon name={icons.receipt_text}/>
+    <p>"No orders yet."</p>
+    if is_trainer {
+      <button on.click={await Server.samples.load()}>"Load four sample orders"</button>
+    } else {
+      <p>"They'll appear here as soon as your trainer opens one."</p>
+    }
+  </div>
+}
+
+view OrderCard(order: Order, children: view()) {
+  <li><div class="ticket">
+    <h3><a href="/orders/{order.id}">{order.title}</a></h3>
+    <ul>
+      for item in order.ticket.items {
+        <li><span>{item.name}</span><span>"{item.cooks_for} min"</span></li>
+      }
+    </ul>
+    <footer>children()</footer>
+  </div></li>
+}
+
+view OwnProgress(entry: Listed) {
+  if entry.best_minutes is some(minutes) {
+    <span class="badge success">"Clean in {minutes} min"</span>
+  } else if entry.attempts > 0 {
+    <span class="badge warning">"Not clean yet"</span>
+  } else {
+    <span class="badge">"Not tried"</span>
+  }
+  if entry.attempts > 0 {
+    <small class="muted">{entry.attempts.with_noun("attempt", "attempts")}</small>
+  }
 }
