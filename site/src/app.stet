@@ -6,6 +6,7 @@ import ./layout { Entrance }
 import ./account_screen
 import ./orders_screen
 import ./people_screen
+import ./planner_screen
 import ./reset_screens
 import ./sign_in { SignInForm }
 

@@ -52,15 +52,17 @@ view NoOrders(is_trainer: Bool) {
 }
 
 view OrderCard(order: Order, children: view()) {
-  <li><div class="ticket">
-    <h3><a href="/orders/{order.id}">{order.title}</a></h3>
-    <ul>
-      for item in order.ticket.items {
-        <li><span>{item.name}</span><span>"{item.cooks_for} min"</span></li>
-      }
-    </ul>
-    <footer>children()</footer>
-  </div></li>
+  <li>
+    <div class="ticket">
+      <h3><a href="/orders/{order.id}">{order.title}</a></h3>
+      <ul>
+        for item in order.ticket.items {
+          <li><span>{item.name}</span><span>"{item.cooks_for} min"</span></li>
+        }
+      </ul>
+      <footer>children()</footer>
+    </div>
+  </li>
 }
 
 view OwnProgress(entry: Listed) {

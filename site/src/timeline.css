@@ -1,0 +1,65 @@
+.timeline {
+  padding: .75rem 1rem;
+  border: 1px solid var(--border);
+  border-radius: var(--radius);
+  background: var(--card);
+  font-variant-numeric: tabular-nums;
+  print-color-adjust: exact;
+}
+
+.line { display: grid; grid-template-columns: 10.5rem 4.75rem 1fr; align-items: center }
+.station { border-top: 1px solid var(--border) }
+.label { display: grid; padding-block: .2rem; line-height: 1.25; overflow-wrap: anywhere }
+.label b { font-weight: 500 }
+.label small { color: var(--muted-foreground); font-size: .75rem }
+.start { padding-right: .75rem; text-align: center }
+
+/* Time runs from left to right in any language. */
+.lane {
+  position: relative;
+  align-self: stretch;
+  min-height: 2.4rem;
+  direction: ltr;
+  background: linear-gradient(to right, var(--border) 1px, transparent 1px) 0 0 / calc(100% / var(--ticks)) 100%;
+}
+
+.lane > div { position: absolute; top: 0; bottom: 0; display: grid; place-items: center; font-size: .75rem; white-space: nowrap }
+
+.axis { align-items: end; color: var(--muted-foreground); font-size: .75rem }
+.axis .lane { min-height: 2.75rem; background: none }
+.lane > .tick { place-content: end center }
+.lane > .flag { place-content: start end; bottom: 1.2rem; min-width: 6rem; color: var(--background); font-weight: 600 }
+.flag span { padding: .15rem .5rem; border-radius: .25rem .25rem 0 .25rem; background: var(--foreground) }
+.served { border-left: 2px solid var(--foreground); pointer-events: none }
+
+.load-line .label { grid-column: span 2; display: flex; align-items: baseline; gap: .5rem }
+.load-line b { color: var(--primary-text); font-weight: 700; letter-spacing: .05em; text-transform: uppercase; font-size: .75rem }
+.load-line .lane { min-height: 1.9rem }
+.lane > .load { inset-block: .4rem .3rem; border-inline: 1px solid var(--card) }
+.load { background: var(--accent) }
+.overfull { background: var(--destructive-fill); color: var(--destructive-foreground); font-weight: 700 }
+.crowding { background: var(--destructive-soft) }
+
+.lane > .cooking { inset-block: calc(50% - .8rem); font-weight: 600 }
+.cooking { border-radius: .3rem; background: var(--primary); color: var(--primary-foreground) }
+.lane > .waiting, .lane > .too-long { inset-block: calc(50% - .5rem) }
+.waiting { background: repeating-linear-gradient(135deg, var(--warning-mark) 0 2px, var(--warning-soft) 2px 6px) }
+.too-long { background: var(--cold); color: white; font-weight: 700; line-height: 1 }
+
+/* A figure that doesn't fit is left out. The list of faults has it too. */
+.load, .cooking, .too-long { container-type: inline-size }
+@container (width < 2.3rem) { .cooking span { display: none } }
+@container (width < 1.1rem) { .load span, .too-long span { display: none } }
+
+.legend { display: flex; flex-wrap: wrap; gap: .25rem 1.25rem; margin: 0; padding: .75rem 0 0; border-top: 1px solid var(--border); list-style: none }
+.legend li { display: flex; align-items: center; gap: .4rem; margin: 0; color: var(--muted-foreground); font-size: .75rem }
+.legend i { width: 1.25rem; height: .7rem; border-radius: 2px }
+
+/* On a phone, each lane gets the whole width, under its name. */
+@media (width < 44rem) {
+  .line { grid-template-columns: 1fr 4.75rem }
+  .lane { grid-column: span 2; min-height: 2.1rem }
+  .label { display: flex; flex-wrap: wrap; align-items: baseline; column-gap: .5rem }
+  .start { padding: 0; text-align: end }
+  .axis > :not(.lane) { display: none }
+}

@@ -1,0 +1,121 @@
+// Draws a schedule. Each station has a line that shows how full it is, and then one for each dish.
+import ../../share/schedule { Dish, Schedule }
+import ../../share/ticket { Station }
+import ./scale { Scale }
+import ./stretches
+
+// `start_cell` is given a dish's position in the plan.
+pub view Timeline(
+  schedule: Schedule,
+  scale: Scale,
+  start_cell: view(Int) = view(index) { {schedule.dishes[index].start} },
+) {
+  <div class="timeline" style.--ticks="{scale.minutes / scale.tick}">
+    <Axis scale={scale} served={schedule.served}/>
+    for station in schedule.stations {
+      <div class="station" role="group" aria-label={station.name}>
+        <LoadLine schedule={schedule} station={station} scale={scale}/>
+        for index, dish in schedule.dishes key dish.item.id {
+          if dish.item.station_id != station.id { continue }
+          <div class="line dish">
+            <div class="label">
+              <b>{dish.item.name}</b>
+              <small>"{dish.item.cooks_for} min, can wait {dish.item.can_wait}"</small>
+            </div>
+            <div class="start">start_cell(index)</div>
+            <div class="lane">
+              for stretch in stretches.overfull(schedule, station) key stretch.from {
+                <Span class="crowding" scale={scale} from={stretch.from} to={stretch.to}/>
+              }
+              <Waiting schedule={schedule} dish={dish} scale={scale}/>
+              <Span
+                class="cooking"
+                scale={scale}
+                from={dish.start}
+                to={dish.done()}
+                role="img"
+                aria-label="{dish.item.name} cooks from minute {dish.start} to {dish.done()}"
+              >
+                <span>"{dish.start}–{dish.done()}"</span>
+              </Span>
+              <Span class="served" scale={scale} from={schedule.served} to={scale.minutes}/>
+            </div>
+          </div>
+        }
+      </div>
+    }
+    <Legend/>
+  </div>
+}
+
+view Span(scale: Scale, from: Int, to: Int, children: view(), ...div) {
+  <div style.left="{scale.percent(from)}%" style.width="{scale.percent(to - from)}%" ...>
+    children()
+  </div>
+}
+
+view Axis(scale: Scale, served: Int) {
+  <div class="line axis" aria-hidden="true">
+    <div class="label"></div>
+    <div class="start">"Start"</div>
+    <div class="lane">
+      for minute in scale.ticks() {
+        <Span class="tick" scale={scale} from={minute} to={minute}><span>{minute}</span></Span>
+      }
+      <Span class="flag" scale={scale} from={0} to={served}><span>"Served at {served}"</span></Span>
+    </div>
+  </div>
+}
+
+view LoadLine(schedule: Schedule, station: Station, scale: Scale) {
+  <div class="line load-line">
+    <div class="label"><b>{station.name}</b><small>"room for {station.room}"</small></div>
+    <div class="lane">
+      for stretch in stretches.busy(schedule, station) key stretch.from {
+        <Span
+          class="load"
+          class.overfull={schedule.is_overfull(station, stretch.from)}
+          scale={scale}
+          from={stretch.from}
+          to={stretch.to}
+          role="img"
+          aria-label="{stretch.load} on from minute {stretch.from} to {stretch.to}"
+        >
+          <span>"{stretch.load}/{station.room}"</span>
+        </Span>
+      }
+      <Span class="served" scale={scale} from={schedule.served} to={scale.minutes}/>
+    </div>
+  </div>
+}
+
+// A dish's time on the pass, with any that's beyond its limit marked.
+view Waiting(schedule: Schedule, dish: Dish, scale: Scale) {
+  live limit = dish.done() + dish.item.can_wait
+
+  if schedule.wait(dish) > 0 {
+    <Span class="waiting" scale={scale} from={dish.done()} to={min(@limit, schedule.served)}/>
+  }
+  if schedule.waits_too_long(dish) {
+    excess = schedule.served - @limit
+    <Span
+      class="too-long"
+      scale={scale}
+      from={@limit}
+      to={schedule.served}
+      role="img"
+      aria-label="{dish.item.name} waits {excess} min too long"
+    >
+      <span>"+{excess}"</span>
+    </Span>
+  }
+}
+
+view Legend() {
+  <ul class="legend" aria-hidden="true">
+    <li><i class="cooking"></i>"Cooking"</li>
+    <li><i class="waiting"></i>"Waiting on the pass"</li>
+    <li><i class="too-long"></i>"Waiting too long"</li>
+    <li><i class="overfull"></i>"Station overfull"</li>
+  </ul>
+}

@@ -1,0 +1,81 @@
+// The planner and its timeline, as a cook uses them.
+import test_tabs { BrowserTab, css }
+import server/scenarios
+import ./account { joined, signed_in }
+import ./authoring { open_order }
+import ./main { play }
+
+with scenarios, test_tabs
+
+fn open_planner() -> BrowserTab {
+  joined("ann").open_tab("/orders/{open_order(signed_in("admin"))}")
+}
+
+pub fn enter_plan(tab: BrowserTab, steak: Int, fries: Int, chicken: Int) {
+  tab.type("Start Steak", "{steak}")
+  tab.type("Start Fries", "{fries}")
+  tab.type("Start Chicken", "{chicken}")
+}
+
+fn starts(tab: BrowserTab) -> List<Text> {
+  ["Steak", "Fries", "Chicken"].map(name => tab.value("Start {name}"))
+}
+
+test "the timeline marks an overfull station and food that waits too long, until they're mended" {
+  play(() => {
+    tab = open_planner()
+    enter_plan(tab, 5, 2, 1)
+    expect tab.texts(css(".verdict")) == ["1 station overfull, 1 item waits too long"]
+    expect tab.texts(css(".dish .label"))
+      == ["Steak 6 min, can wait 2", "Chicken 8 min, can wait 7", "Fries 4 min, can wait 1"]
+    expect tab.texts(css(".lane .cooking")) == ["5–11", "1–9", "2–6"]
+    expect tab.texts(css(".load")) == ["1/1", "2/1", "1/1", "1/2"]
+    expect tab.name_of(css(".load.overfull")) == "2 on from minute 5 to 9"
+    expect tab.name_of(css(".lane .too-long")) == "Fries waits 4 min too long"
+    expect tab.texts(css(".faults li")) == [
+      "Grill: 2 items from minute 5 to 9, with room for 1.",
+      "Fries: 5 min on the pass, with a limit of 1.",
+      "Nothing starts until minute 1, and that time counts.",
+    ]
+
+    enter_plan(tab, 8, 9, 0)
+    expect tab.texts(css(".verdict, .flag")) == ["Clean in 14 min", "Served at 14"]
+    expect tab.count(css(".lane .overfull, .lane .too-long, .crowding, .faults li")) == 0
+  })
+}
+
+// The minutes at which each match begins and ends, measured against the axis.
+fn drawn(tab: BrowserTab, selector: Str) -> List<(Int, Int)> {
+  axis = tab.bounding_box(css(".axis .lane"))
+  minutes = F64(tab.count(css(".tick")) * (tab.texts(css(".tick span"))[1].to_int() else 0))
+  (left, per_minute) = (axis.x, axis.width / minutes)
+  tab.bounding_boxes(css(selector)).map(
+    box => (
+      ((box.x - left) / per_minute).round().to_int_clamped(-1, 999),
+      ((box.x + box.width - left) / per_minute).round().to_int_clamped(-1, 999),
+    )
+  )
+}
+
+test "each bar and mark is drawn at its minutes on the axis" {
+  play(() => {
+    tab = open_planner()
+    enter_plan(tab, 5, 2, 1)
+    expect drawn(tab, ".tick span").map(it => (it.0 + it.1) / 2) == [0, 2, 4, 6, 8, 10, 12, 14, 16]
+    expect drawn(tab, ".lane .cooking") == [(5, 11), (1, 9), (2, 6)]
+    expect drawn(tab, ".lane .waiting") == [(9, 11), (6, 7)]
+    expect drawn(tab, ".lane .too-long") == [(7, 11)]
+    expect drawn(tab, ".lane .overfull, .crowding") == [(5, 9), (5, 9), (5, 9)]
+    expect drawn(tab, ".served").all(it => it.0 == 11)
+  })
+}
+
+test "a plan in progress outlasts a reload" {
+  play(() => {
+    tab = open_planner()
+    expect starts(tab) == ["0", "0", "0"]
+    enter_plan(tab, 8, 9, 1)
+    tab.reload()
+    expect starts(tab) == ["8", "9", "1"]
+  })
+}
