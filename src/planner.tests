@@ -79,3 +79,40 @@ test "a plan in progress outlasts a reload" {
     expect starts(tab) == ["8", "9", "1"]
   })
 }
+
+test "a bar is dragged by whole minutes, no earlier than 0, and each drag is one step to undo" {
+  play(() => {
+    tab = open_planner()
+    steak = css(".lane .cooking[aria-label^=Steak]")
+    per_minute = tab.bounding_box(steak).width / 6.0
+    tab.point_at(steak, 5.0, 5.0)
+    tab.pointer_down()
+    tab.point_at(steak, 5.0 + 2.8 * per_minute, 5.0)
+    expect tab.texts(steak) == ["3–9"]
+    tab.point_at(steak, 5.0 + 5.3 * per_minute, 5.0)
+    tab.pointer_up()
+    expect starts(tab) == ["8", "0", "0"]
+
+    tab.finger_down(steak, 5.0, 5.0)
+    tab.finger_move(steak, 5.0 - 10.0 * per_minute, 5.0)
+    tab.finger_up()
+    expect starts(tab) == ["0", "0", "0"]
+    tab.click("Undo")
+    expect starts(tab) == ["8", "0", "0"]
+    tab.click("Undo")
+    expect starts(tab) == ["0", "0", "0"] and tab.is_disabled("Undo")
+    tab.click("Redo")
+    expect starts(tab) == ["8", "0", "0"]
+  })
+}
+
+test "starting over puts everything at minute 0, and can be undone" {
+  play(() => {
+    tab = open_planner()
+    enter_plan(tab, 8, 9, 1)
+    tab.click("Start over")
+    expect starts(tab) == ["0", "0", "0"]
+    tab.click("Undo")
+    expect starts(tab) == ["8", "9", "1"]
+  })
+}

@@ -42,6 +42,9 @@
 
 .lane > .cooking { inset-block: calc(50% - .8rem); font-weight: 600 }
 .cooking { border-radius: .3rem; background: var(--primary); color: var(--primary-foreground) }
+.movable .lane > .cooking { cursor: grab; touch-action: none; user-select: none }
+.movable .lane > .cooking:hover { background: var(--primary-hover) }
+.movable .lane > .cooking:active { cursor: grabbing }
 .lane > .waiting, .lane > .too-long { inset-block: calc(50% - .5rem) }
 .waiting { background: repeating-linear-gradient(135deg, var(--warning-mark) 0 2px, var(--warning-soft) 2px 6px) }
 .too-long { background: var(--cold); color: white; font-weight: 700; line-height: 1 }

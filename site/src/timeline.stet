@@ -4,13 +4,16 @@ import ../../share/ticket { Station }
 import ./scale { Scale }
 import ./stretches
 
-// `start_cell` is given a dish's position in the plan.
+// `start_cell` is given a dish's position in the plan, and so is `on.press`, when its bar is
+// pressed.
 pub view Timeline(
   schedule: Schedule,
   scale: Scale,
+  is_movable: Bool = false,
+  on.press: (Int, PointerEvent),
   start_cell: view(Int) = view(index) { {schedule.dishes[index].start} },
 ) {
-  <div class="timeline" style.--ticks="{scale.minutes / scale.tick}">
+  <div class="timeline" class.movable={is_movable} style.--ticks="{scale.minutes / scale.tick}">
     <Axis scale={scale} served={schedule.served}/>
     for station in schedule.stations {
       <div class="station" role="group" aria-label={station.name}>
@@ -35,6 +38,7 @@ pub view Timeline(
                 to={dish.done()}
                 role="img"
                 aria-label="{dish.item.name} cooks from minute {dish.start} to {dish.done()}"
+                on.pointerdown={on.press((index, event))}
               >
                 <span>"{dish.start}–{dish.done()}"</span>
               </Span>

@@ -2,6 +2,7 @@
 // at another screen, or a reload.
 import json { Json }
 import storage
+import extra/undo { History }
 import ../../share/schedule { Plan, Start }
 import ../../src/orders { Order }
 
@@ -11,18 +12,36 @@ data ItemStart { item_id: Int, start: Start }
 ItemStart is Json
 
 pub helper working_plan(order: Order) {
-  live saved = storage.slot("plan {order.id}", List<ItemStart>())
+  var history = History<List<ItemStart>>.new()
+
+  live saved =
+    storage.slot("plan {order.id}", List<ItemStart>(), on.outside_change: @history.clear())
 
   pub live starts: Plan = order.ticket.items.map(
     item => @saved.value.first_where(it => it.item_id == item.id)?.start else 0
   )
 
+  pub live can_undo = @history.can_undo()
+  pub live can_redo = @history.can_redo()
+
+  // An item that `plan` leaves out starts at minute 0.
   pub fn set(plan: Plan) {
     items = order.ticket.items
-    @saved.set(List.filled_by(min(plan.size, items.size), i => ItemStart {
-      item_id: items[i].id,
-      start: plan[i],
-    }))
+    next =
+      List.filled_by(items.size, i => ItemStart { item_id: items[i].id, start: plan.get(i) else 0 })
+    if next.map(it => it.start) == @starts { return }
+    @history.record(@saved.value)
+    @saved.set(next)
+  }
+
+  pub fn undo() {
+    var current = copy @saved.value
+    if @history.undo(edit current) { @saved.set(current) }
+  }
+
+  pub fn redo() {
+    var current = copy @saved.value
+    if @history.redo(edit current) { @saved.set(current) }
   }
 
   pub fn move(index: Int, start: Start) {
