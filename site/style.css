@@ -18,3 +18,16 @@
 .sign-in-again > .row { order: -1 }
 .sign-in-again::backdrop { background: var(--background) }
 fieldset[name=code] { display: contents }
+
+/* A list of plans, beside the one that's chosen. */
+.browser { display: grid; grid-template-columns: 15rem minmax(0, 1fr); gap: 1.5rem; align-items: start }
+.choices { display: grid; gap: .25rem; max-height: 40rem; margin: 0; padding: 0; overflow: auto; list-style: none }
+.choices li { margin: 0 }
+.choices button { display: grid; gap: .1rem; justify-content: stretch; width: 100%; padding: .6rem .75rem; border-radius: var(--radius); text-align: start; white-space: normal; overflow-wrap: anywhere; outline-offset: -2px }
+.choices button:hover { background: var(--secondary) }
+.choices button[aria-pressed=true] { background: var(--selected) }
+
+@media (width < 60rem) {
+  .browser { grid-template-columns: minmax(0, 1fr) }
+  .choices { grid-auto-flow: column; grid-auto-columns: 13rem }
+}

@@ -21,7 +21,7 @@ pub fn try_plans(cook: TestClient, order_id: Str, plans: [Plan]) {
   for plan in plans { _ = cook.send(handing_in(order_id, plan)) }
 }
 
-fn plans_of(cook: TestClient, order_id: Str) -> List<Plan> {
+pub fn plans_of(cook: TestClient, order_id: Str) -> List<Plan> {
   cook.send(Server.attempts.mine(order_id)).attempts.map(attempt => attempt.plan)
 }
 

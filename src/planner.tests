@@ -1,8 +1,10 @@
 // The planner and its timeline, as a cook uses them.
-import test_tabs { BrowserTab, css }
+import calls { Edit }
+import test_tabs { BrowserTab, becomes_true, css, wait }
 import server/scenarios
 import ./account { joined, signed_in }
-import ./authoring { open_order }
+import ./attempts { all_at_once, clean_in_14, clean_in_16, plans_of, try_plans }
+import ./authoring { move_to, open_order, table_four, with_chicken_waiting }
 import ./main { play }
 
 with scenarios, test_tabs
@@ -114,5 +116,85 @@ test "starting over puts everything at minute 0, and can be undone" {
     expect starts(tab) == ["0", "0", "0"]
     tab.click("Undo")
     expect starts(tab) == ["8", "9", "1"]
+  })
+}
+
+// ## Handing in
+
+test "a plan is handed in once, whatever the network does" {
+  play(() => {
+    (ann, id) = (joined("ann"), open_order(signed_in("admin")))
+    tab = ann.open_tab("/orders/{id}")
+    enter_plan(tab, 8, 10, 0)
+    tab.set_network(each(:lost_request(1), :lost_reply(1), :repeat(5s)))
+    tab.click("Hand in")
+    expect becomes_true(20s, () => tab.is_visible("Attempt 1 is in. Clean in 14 min."))
+    wait(10s)
+    tab.click("Hand in")
+    expect tab.is_visible("You've already handed in this plan, as attempt 1.")
+    expect plans_of(ann, id) == [clean_in_14]
+  })
+}
+
+test "a start that's blank or isn't a minute stops the plan from being handed in" {
+  play(() => {
+    (ann, id) = (joined("ann"), open_order(signed_in("admin")))
+    tab = ann.open_tab("/orders/{id}")
+    tab.type("Start Fries", each("", "-1", "241", "2.5"))
+    tab.click("Hand in")
+    expect plans_of(ann, id).is_empty()
+  })
+}
+
+test "a cook is told if the order was changed while they were planning" {
+  play(() => {
+    (chef, ann) = (signed_in("admin"), joined("ann"))
+    id = open_order(chef)
+    tab = ann.open_tab("/orders/{id}")
+    enter_plan(tab, 8, 10, 0)
+    var shorter = with_chicken_waiting(9)
+    _ = shorter.ticket.items.remove(1)
+    _ = chef.send(Server.authoring.update(id, Edit.of(table_four(), shorter)))
+    expect becomes_true(5s, () => tab.texts(css(".lane .cooking")) == ["8–14", "0–8"])
+    wait(1s)
+    tab.click("Hand in")
+    expect tab.has_text(css("body"), "has changed") and plans_of(ann, id).is_empty()
+    tab.click("Hand in")
+    expect plans_of(ann, id) == [[8, 0]]
+  })
+}
+
+test "a plan that arrives after the order has closed is refused, and the cook is told" {
+  play(() => {
+    (chef, ann) = (signed_in("admin"), joined("ann"))
+    id = open_order(chef)
+    tab = ann.open_tab("/orders/{id}")
+    tab.set_network(:late_request(3s))
+    tab.click("Hand in")
+    move_to(chef, id, :closed)
+    expect becomes_true(5s, () => tab.has_text(css("body"), "Your trainer has closed this order"))
+    wait(5s)  // The page has sent it again meanwhile, and the first one is still on its way.
+    expect not tab.is_visible("Hand in") and plans_of(ann, id).is_empty()
+  })
+}
+
+test "a cook looks back at their attempts, and works from one of them" {
+  play(() => {
+    (ann, id) = (joined("ann"), open_order(signed_in("admin")))
+    try_plans(ann, id, [all_at_once, clean_in_14, clean_in_16])
+    wait(5m)
+    tab = ann.open_tab("/orders/{id}")
+    enter_plan(tab, 1, 2, 3)
+    tab.click("Your attempts")
+    expect tab.texts(css(".choices li")) == [
+      "Attempt 3 Clean in 16 min 5 minutes ago",
+      "Attempt 2 Fastest Clean in 14 min 5 minutes ago",
+      "Attempt 1 1 station overfull, 1 item waits too long 5 minutes ago",
+    ]
+    expect tab.texts(css(".dish .start")) == ["10", "2", "12"]
+    tab.click("Attempt 2")
+    tab.click("Work from this plan")
+    expect starts(tab) == ["8", "10", "0"]
+    expect tab.count(css("#notices *")) == 0
   })
 }

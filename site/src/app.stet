@@ -4,6 +4,7 @@ import calls { CallError }
 import site
 import ./layout { Entrance }
 import ./account_screen
+import ./attempts_screen
 import ./orders_screen
 import ./people_screen
 import ./planner_screen

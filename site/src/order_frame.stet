@@ -1,16 +1,52 @@
-// What goes around each of an order's screens.
+// What goes around each of an order's screens: its title, and a tab for each screen.
+import router
+import widgets/tabs
+import ../../src/account
 import ../../src/orders
 import ./layout { Shell }
 
+// `segment` is what follows the order's id in the screen's address.
+table Tab  | label: Str      | segment: Str {
+  plan     | "Plan"          | ""
+  attempts | "Your attempts" | "attempts"
+}
+
 pub view OrderFrame(id: Text, children: view()) at "/orders/{id}" in Shell {
   live order = await Server.orders.one(id)
+  live is_trainer = await Server.account.is_trainer()
+  live offered: List<Tab> = if @is_trainer { [:plan] } else { [:plan, :attempts] }
+  live selected =
+    @offered.first_where(tab => tab.segment == (router.segments().get(2) else "")) else :plan
+
+  fn open(tab: Tab) {
+    if tab is :plan {
+      router.push("/orders/{id}")
+    } else {
+      router.push("/orders/{id}/{tab.segment}")
+    }
+  }
 
   <title>{@order.title}</title>
   <header>
     <hgroup>
-      <h1>{@order.title}</h1>
+      <h1>
+        {@order.title}
+        if @order.status is :draft { <span class="badge warning">"Draft"</span> }
+        if @order.status is :closed { <span class="badge">"Closed"</span> }
+      </h1>
       if not @order.brief.is_blank() { <p>{@order.brief}</p> }
     </hgroup>
   </header>
-  <div class="stack">children()</div>
+  <div>
+    <tabs.Tabs
+      id="order"
+      aria-label="This order"
+      items={@offered}
+      selected={@selected}
+      on.select={open(value)}
+    >
+      view label(tab) { {tab.label} }
+    </tabs.Tabs>
+    <tabs.Panel id="order" class="stack">children()</tabs.Panel>
+  </div>
 }

@@ -1,6 +1,10 @@
 // Where a cook chooses each item's start, and sees what would come of it.
+import calls
 import icons { Icon }
+import widgets/toasts
 import ../../share/schedule { Dish, Plan, Schedule, Start, last_start }
+import ../../src/account
+import ../../src/attempts
 import ../../src/orders
 import ./bar_drag { Move, bar_drag }
 import ./order_frame { OrderFrame }
@@ -11,26 +15,52 @@ import ./working_plan { working_plan }
 
 view PlannerScreen(id: Text) at "/orders/{id}" in OrderFrame {
   live order = await Server.orders.one(id)
+  live is_trainer = await Server.account.is_trainer()
+  live may_hand_in = @order.status is :open and not @is_trainer
+  live decision = calls.deciding_on(@order.ticket)
   live plan = working_plan(@order)
   live drag = bar_drag(on.move: @plan.move(value.index, value.start))
   live planned = Schedule(@order.ticket, with_move(@plan.starts, @drag.pending))
 
-  <div class="row">
-    <Verdict schedule={@planned}/>
-    <EditButtons plan={@plan}/>
-  </div>
-  <Timeline
-    schedule={@planned}
-    scale={@drag.held_scale else Scale.fitting(@planned)}
-    is_movable={true}
-    on.press={@drag.press(@planned, value.0, value.1)}
-  >
-    view start_cell(index) {
-      dish = @planned.dishes.get(index) else return
-      <StartField dish={dish} on.enter={@plan.move(index, value)}/>
-    }
-  </Timeline>
+  action hand_in() {
+    skip if running
+
+    // Enter sends a form that has only one field, even if it has no button.
+    if not @may_hand_in { return }
+    schedule = copy @planned
+    number = await Server.attempts.hand_in(id, @decision.seen, @plan.starts)
+    toasts.show(
+      "Attempt {number} is in. {verdict.summary(schedule)}.",
+      kind: if schedule.is_clean() { :success } else { :warning },
+    )
+  }
+
+  // The working plan is stored already, so the fields needn't be.
+  <form class="stack" data-never-store="" on.submit={hand_in()}>
+    <div class="row">
+      <Verdict schedule={@planned}/>
+      <EditButtons plan={@plan}/>
+      if @may_hand_in {
+        <button class="primary"><Icon name={icons.concierge_bell}/>"Hand in"</button>
+      }
+    </div>
+    <Timeline
+      schedule={@planned}
+      scale={@drag.held_scale else Scale.fitting(@planned)}
+      is_movable={true}
+      on.press={@drag.press(@planned, value.0, value.1)}
+    >
+      view start_cell(index) {
+        dish = @planned.dishes.get(index) else return
+        <StartField dish={dish} on.enter={@plan.move(index, value)}/>
+      }
+    </Timeline>
+  </form>
   <Faults schedule={@planned}/>
+  <p class="muted">
+    "Drag a bar, or type its start minute. A plan is clean if no station is ever overfull, and nothing waits beyond its limit for the last item to finish."
+    if @order.status is :closed { " This order is closed, so it's just for practice." }
+  </p>
 }
 
 fn with_move(take plan: Plan, pending: Move?) -> Plan {
