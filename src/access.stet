@@ -3,7 +3,9 @@
 import calls
 import server/backend { Staff, User }
 import server/private_rows
+import ../share/schedule
 import ./roles { Role }
+import ./scoring { Best }
 import ./state { Attempt, Order, State }
 
 pub fn is_trainer(user: User) -> Bool { user.role >= Role.trainer.rank() }
@@ -52,4 +54,28 @@ fn attempts_of(db: State, order_id: Str, cook_id: Str) -> List<Attempt> {
 
 pub fn own_attempts(db: State, user: User, order_id: Str) -> List<Attempt> {
   attempts_of(db, order_id, user.id)
+}
+
+// The ids of the cooks who have attempted an order.
+fn cooks_at(db: State, order_id: Str) -> List<Text> {
+  db.attempts.all().under(order_id).keys().filter(key => key.2 == 1).map(key => key.1)
+}
+
+// Each cook's id and fastest clean plan, or none if `user` may not see them yet.
+pub fn class_bests(db: State, user: User, order_id: Str) -> List<(Text, Best)>? {
+  claim if succeeds {
+    db.orders.row(order_id) is some(saved)
+      and (result is not none)
+        == (user.role >= Role.trainer.rank() or any own in attempts_of(db, order_id, user.id) {
+          schedule.clean_time(saved.ticket, own.plan) is not none
+        })
+  }
+
+  ticket = copy order(db, user, order_id).ticket
+  has_clean_plan = scoring.fastest_clean(ticket, attempts_of(db, order_id, user.id)) is not none
+  if not (has_clean_plan or is_trainer(user)) { return none }
+
+  cooks_at(db, order_id).filter_map(cook_id => {
+    (copy cook_id, try scoring.fastest_clean(ticket, attempts_of(db, order_id, cook_id)))
+  })
 }

@@ -2,7 +2,7 @@ import server/access_test { Customer }
 import server/scenarios { anonymous }
 import server/two_worlds
 import ./account { joined, signed_in }
-import ./attempts { clean_in_14, try_plans }
+import ./attempts { all_at_once, clean_in_14, clean_in_16, handing_in, try_plans }
 import ./authoring { move_to, open_order, table_four }
 import ./main { play }
 import ./people { invited }
@@ -15,6 +15,7 @@ test "each route keeps users apart" with scenarios {
     :shared("/_calls/account/join"),
     :shared("/_calls/reset/*"),
     :shared("/_calls/orders/*"),
+    :shared("/_calls/leaderboard/of_order"),  // The tests below cover who sees this.
     :shared_input("/_calls/attempts/*", "order_id"),
   ])
 }
@@ -69,5 +70,38 @@ test "a cook can't tell that there's a draft" with scenarios {
       outsiders: [ann, anonymous()],
       () => chef.post_call(Server.authoring.create(table_four())),
     )
+
+    // Without time for the server to settle, a later sign-in draws different random cookies in the
+    // two worlds, which the test takes for a leak.
+    scenarios.wait(5s)
+  })
+}
+
+test "without a clean plan, a cook can't tell that a classmate has handed one in" with scenarios {
+  set_time_limit(5m)
+  two_worlds.run(play, worlds => {
+    (chef, ann, bo, cy) = (signed_in("admin"), joined("ann"), joined("bo"), joined("cy"))
+    (id, other_id) = (open_order(chef), open_order(chef))
+    try_plans(bo, other_id, [clean_in_14])
+    _ = worlds.secretly(
+      owner: ann,
+      outsiders: [bo, cy, anonymous()],
+      () => ann.post_call(handing_in(id, clean_in_14)),
+    )
+    try_plans(bo, id, [all_at_once])
+  })
+}
+
+test "even with a clean plan, a cook can't tell what else a classmate has tried" with scenarios {
+  set_time_limit(5m)
+  two_worlds.run(play, worlds => {
+    (id, ann, bo) = (open_order(signed_in("admin")), joined("ann"), joined("bo"))
+    _ = worlds.secretly(owner: ann, outsiders: [bo], () => {
+      try_plans(ann, id, [all_at_once])
+      ann.post_call(handing_in(id, clean_in_16))
+    })
+
+    try_plans(ann, id, [clean_in_14])
+    try_plans(bo, id, [clean_in_16])
   })
 }

@@ -4,7 +4,7 @@ import ../share/ticket { Ticket }
 import ./state { Attempt }
 
 // `number` says which attempt it was, counting from 1.
-pub data Best { number: Int, minutes: Int, plan: Plan }
+pub data Best { number: Int, minutes: Int, plan: Plan, handed_in: Moment }
 
 // Of two that are equally fast, it's the earlier.
 pub fn fastest_clean(ticket: Ticket, attempts: [Attempt]) -> Best? {
@@ -25,7 +25,7 @@ pub fn fastest_clean(ticket: Ticket, attempts: [Attempt]) -> Best? {
   for index, attempt in attempts {
     minutes = clean_time(ticket, attempt.plan) else continue
     if fastest is some(earlier) and earlier.minutes <= minutes { continue }
-    fastest = Best { number: index + 1, minutes, plan: attempt.plan }
+    fastest = Best { number: index + 1, minutes, plan: attempt.plan, handed_in: attempt.handed_in }
   }
 
   fastest

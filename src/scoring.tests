@@ -8,5 +8,5 @@ test "the fastest clean plan beats a faster one that isn't clean, and a later on
   expect best_of([]) is none
   expect best_of([[0, 0, 0]]) is none
   expect best_of([[0, 0, 0], [10, 12, 2], [8, 10, 0], [8, 9, 0], [9, 11, 1]])
-    == Best { number: 3, minutes: 14, plan: [8, 10, 0] }
+    == Best { number: 3, minutes: 14, plan: [8, 10, 0], handed_in: Moment.epoch() }
 }

@@ -24,6 +24,8 @@ pub type Status = draft | open | closed
 pub data Order { title: Title, brief: Remark, ticket: Ticket, status: Status, model_plan: Plan }
   where schedule.clean_time(ticket, model_plan) is not none
 
+pub fn Order.best_possible(self) -> Int { schedule.Schedule(@ticket, @model_plan).served }
+
 // Whether a plan is clean isn't saved. It's worked out from the ticket, which can no longer change.
 pub data Attempt { plan: Plan, handed_in: Moment }
 

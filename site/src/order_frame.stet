@@ -6,15 +6,21 @@ import ../../src/orders
 import ./layout { Shell }
 
 // `segment` is what follows the order's id in the screen's address.
-table Tab  | label: Str      | segment: Str {
-  plan     | "Plan"          | ""
-  attempts | "Your attempts" | "attempts"
+table Tab     | label: Str      | segment: Str {
+  plan        | "Plan"          | ""
+  attempts    | "Your attempts" | "attempts"
+  class_plans | "Class plans"   | "class"
 }
 
 pub view OrderFrame(id: Text, children: view()) at "/orders/{id}" in Shell {
   live order = await Server.orders.one(id)
   live is_trainer = await Server.account.is_trainer()
-  live offered: List<Tab> = if @is_trainer { [:plan] } else { [:plan, :attempts] }
+  live offered: List<Tab> = if @is_trainer {
+    [:plan, :class_plans]
+  } else {
+    [:plan, :attempts, :class_plans]
+  }
+
   live selected =
     @offered.first_where(tab => tab.segment == (router.segments().get(2) else "")) else :plan
 

@@ -1,0 +1,49 @@
+import test_tabs { becomes_true, css }
+import server/scenarios
+import ./account { joined, signed_in }
+import ./attempts { all_at_once, clean_in_14, clean_in_16, try_plans }
+import ./authoring { move_to, open_order }
+import ./main { play }
+
+with scenarios, test_tabs
+
+test "classmates' plans stay locked until a clean one is handed in for that same order" {
+  play(() => {
+    (chef, ann, bo) = (signed_in("admin"), joined("ann"), joined("bo"))
+    (id, other_id) = (open_order(chef), open_order(chef))
+    try_plans(bo, id, [clean_in_14])
+    try_plans(ann, id, [all_at_once])
+    try_plans(ann, other_id, [clean_in_14])
+    move_to(chef, id, :closed)
+    expect ann.send(Server.leaderboard.of_order(id)) is none
+
+    move_to(chef, id, :open)
+    tab = ann.open_tab("/orders/{id}/class")
+    expect tab.has_text(css(".empty"), "Hand in a clean plan of your own")
+    try_plans(ann, id, [clean_in_16, [1, 1, 1]])
+    expect becomes_true(
+      5s,
+      () => tab.texts(css(".choices li")) == ["1 bo 14 min", "2 ann (you) 16 min"],
+    )
+    expect tab.texts(css(".standing")) == ["The best possible is 14 min. You can still save 2 min."]
+  })
+}
+
+test "each cook is ranked by their fastest clean plan, and a tie shares a rank" {
+  play(() => {
+    id = open_order(signed_in("admin"))
+    (ann, bo, cy, di) = (joined("ann"), joined("bo"), joined("cy"), joined("di"))
+    try_plans(ann, id, [clean_in_16])
+    try_plans(cy, id, [[8, 9, 0], clean_in_16])
+    try_plans(bo, id, [all_at_once, clean_in_14])
+    try_plans(di, id, [all_at_once])
+
+    tab = bo.open_tab("/orders/{id}")
+    tab.click("Class plans")
+    expect tab.texts(css(".choices li")) == ["1 cy 14 min", "1 bo (you) 14 min", "3 ann 16 min"]
+    expect tab.texts(css(".standing")) == ["The best possible is 14 min. You've matched it."]
+    expect tab.texts(css(".dish .start")) == ["8", "0", "9"]
+    tab.click(css(".choices button", showing: "ann"))
+    expect tab.texts(css(".dish .start")) == ["10", "2", "12"] and tab.is_visible("ann's plan")
+  })
+}
