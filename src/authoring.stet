@@ -2,7 +2,7 @@
 import calls { Edit, Seen }
 import server/backend { Staff, Tx }
 import ../share/schedule { Plan }
-import ../share/ticket { Ticket }
+import ../share/ticket { Station, Ticket }
 import ./access
 import ./orders { Order, Status }
 import ./solver
@@ -40,6 +40,22 @@ pub fn solved(details: Details, status: Status) -> state.Order {
 
 export query details_of(staff: Staff, db: State, id: Text) -> Details {
   Details(access.order_for_trainer(db, staff, id))
+}
+
+export query is_attempted(_: Staff, db: State, id: Text) -> Bool { db.has_attempts(id) }
+
+// The stations for a new order to start from. A kitchen seldom changes, so they're the last
+// order's.
+export query usual_stations(_: Staff, db: State) -> List<Station> {
+  if db.orders.all().reversed().limit(1).values().first() is some(last) {
+    return last.ticket.stations
+  }
+
+  [
+    Station { id: 0, name: "Grill", room: 2 },
+    Station { id: 1, name: "Fryer", room: 1 },
+    Station { id: 2, name: "Sauté", room: 2 },
+  ]
 }
 
 // Saves a draft, and returns its id.

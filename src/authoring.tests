@@ -2,6 +2,7 @@ import server/scenarios { TestClient }
 import ../share/ticket { steak_night }
 import ./account { joined, signed_in }
 import ./main { play }
+import ./samples
 
 with scenarios
 
@@ -89,5 +90,14 @@ test "a cook can't write, solve or close an order" {
     expect ann.send(Server.authoring.create(table_four())) fails e and e.kind is :forbidden
     expect ann.send(Server.authoring.solve(steak_night())) fails e and e.kind is :forbidden
     expect move_to(ann, id, :closed) fails e and e.kind is :forbidden
+  })
+}
+
+test "a new order starts from the last one's stations" {
+  play(() => {
+    chef = signed_in("admin")
+    chef.send(Server.samples.load())
+    _ = open_order(chef)
+    expect chef.send(Server.authoring.usual_stations()) == steak_night().stations
   })
 }

@@ -1,5 +1,6 @@
 // What the screens share.
 import avatar { Avatar }
+import drafts
 import icons { Icon }
 import router
 import widgets/toasts
@@ -34,7 +35,7 @@ pub view Shell(children: view()) in Layout {
     <header>
       <a class="brand" href="/"><Icon name={icons.concierge_bell}/>"All Plates Up"</a>
       <nav>
-        <a href="/" aria-current={if @section == "orders" { "page" }}>
+        <a href="/" aria-current={if @section is "orders" | "new-order" { "page" }}>
           <Icon name={icons.receipt_text}/>"Orders"
         </a>
         if @is_trainer {
@@ -51,7 +52,7 @@ pub view Shell(children: view()) in Layout {
         <button class="ghost" on.click={Server.sign_out("/")}>"Sign out"</button>
       </div>
     </header>
-    <main class="flow">children()</main>
+    <main class="flow">children() <drafts.UnsavedDrafts/></main>
     <toasts.ToastList/>
   </div>
 }

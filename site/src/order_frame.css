@@ -1,3 +1,3 @@
 hgroup { min-width: 0; overflow-wrap: anywhere }
 hgroup p { white-space: pre-line }
-h1 .badge { margin-inline-start: .75rem; font-family: var(--font-sans); letter-spacing: 0; vertical-align: middle }
+h1 .badge { margin-inline-start: .4rem; font-family: var(--font-sans); letter-spacing: 0; vertical-align: middle }

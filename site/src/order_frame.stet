@@ -36,7 +36,7 @@ pub view OrderFrame(id: Text, children: view()) at "/orders/{id}" in Shell {
   <header>
     <hgroup>
       <h1>
-        {@order.title}
+        "{@order.title} "
         if @order.status is :draft { <span class="badge warning">"Draft"</span> }
         if @order.status is :closed { <span class="badge">"Closed"</span> }
       </h1>

@@ -15,6 +15,9 @@ view OrdersScreen() at "/" in Shell {
       <h1>"Orders"</h1>
       <p>"Choose when to start each item, so that it all comes up together."</p>
     </hgroup>
+    if @is_trainer {
+      <a class="button primary" href="/new-order"><Icon name={icons.plus}/>"New order"</a>
+    }
   </header>
   if @listed.is_empty() { <NoOrders is_trainer={@is_trainer}/> }
   for status in [Status.open, Status.draft, Status.closed] {

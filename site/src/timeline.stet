@@ -1,4 +1,5 @@
-// Draws a schedule. Each station has a line that shows how full it is, and then one for each dish.
+// Draws a schedule. Each station in use has a line that shows how full it is, and then one for each
+// dish.
 import ../../share/schedule { Dish, Schedule }
 import ../../share/ticket { Station }
 import ./scale { Scale }
@@ -16,6 +17,7 @@ pub view Timeline(
   <div class="timeline" class.movable={is_movable} style.--ticks="{scale.minutes / scale.tick}">
     <Axis scale={scale} served={schedule.served}/>
     for station in schedule.stations {
+      if not schedule.dishes.any(dish => dish.item.station_id == station.id) { continue }
       <div class="station" role="group" aria-label={station.name}>
         <LoadLine schedule={schedule} station={station} scale={scale}/>
         for index, dish in schedule.dishes key dish.item.id {

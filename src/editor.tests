@@ -1,0 +1,94 @@
+// The order form, as a trainer uses it.
+import test_tabs { BrowserTab, becomes_true, css }
+import server/scenarios
+import ./account { joined, signed_in }
+import ./attempts { all_at_once, try_plans }
+import ./authoring { open_order, table_four }
+import ./main { play }
+import ./orders
+
+with scenarios, test_tabs
+
+fn enter_item(
+  tab: BrowserTab,
+  number: Int,
+  name: Str,
+  station: Str,
+  cooks_for: Int,
+  can_wait: Int,
+) {
+  tab.type("Item {number} name", name)
+  tab.type("Item {number} station", station)
+  tab.type("Item {number} cooking minutes", "{cooks_for}")
+  tab.type("Item {number} waiting minutes", "{can_wait}")
+}
+
+test "a trainer writes an order, is shown that it can't be done, and mends it" {
+  play(() => {
+    chef = signed_in("admin")
+    tab = chef.open_tab("/")
+    tab.click("New order")
+    tab.type("Title", "Fish supper")
+    tab.click("Remove station 3")
+    tab.click("Add a station")
+    tab.type("Station 3 name", "Steamer")
+    tab.type("Station 3 room", "1")
+    enter_item(tab, 1, "Cod", "Steamer", 7, 2)
+    tab.click("Add an item")
+    enter_item(tab, 2, "Peas", "Steamer", 3, 1)
+    expect tab.is_disabled("Remove station 3")
+    expect tab.has_text(css(".alert"), "Steamer can't get through its items")
+    tab.click("Save as a draft")
+    expect tab.has_text(css(".form-error"), "Steamer can't get through its items")
+
+    tab.type("Item 1 waiting minutes", "3")
+    expect tab.is_visible("The fastest clean plan takes 10 min")
+    expect tab.texts(css(".lane .cooking")) == ["0–7", "7–10"]
+    tab.click("Save as a draft")
+    expect tab.texts(css("h1")) == ["Fish supper Draft"]
+    saved = copy chef.send(Server.orders.list())[0].order.ticket
+    expect saved.stations.map(it => "{it.name} {it.room}") == ["Grill 2", "Fryer 1", "Steamer 1"]
+    expect saved.items.map(it => "{it.name} {it.cooks_for} {it.can_wait}")
+      == ["Cod 7 3", "Peas 3 1"]
+  })
+}
+
+test "a mistake is explained, and what was typed stays" {
+  play(() => {
+    chef = signed_in("admin")
+    tab = chef.open_tab("/orders/{open_order(chef)}/edit")
+    tab.type("Item 1 cooking minutes", "0")
+    tab.click("Save")
+    expect tab.is_visible("Enter 1 to 120 minutes.")
+    enter_item(tab, 1, "fries", "Grill", 6, 2)
+    tab.click("Save")
+    expect tab.has_text(css("form"), "Give each item a name of its own")
+    expect tab.value("Item 1 name") == "fries"
+  })
+}
+
+test "if a cook hands in a plan during an edit, the ticket goes back and the title is still saved" {
+  play(() => {
+    chef = signed_in("admin")
+    id = open_order(chef)
+    tab = chef.open_tab("/orders/{id}/edit")
+    tab.type("Title", "Table 5")
+    tab.type("Item 1 cooking minutes", "5")
+    try_plans(joined("ann"), id, [all_at_once])
+    expect becomes_true(5s, () => tab.is_disabled("Item 1 name"))
+    expect tab.value("Item 1 cooking minutes") == "6"
+    scenarios.wait(1s)
+    tab.click("Save")
+    saved = chef.send(Server.authoring.details_of(id))
+    expect saved.title == "Table 5" and saved.ticket == table_four().ticket
+  })
+}
+
+test "a cook isn't offered the form, and is refused at its address" {
+  play(() => {
+    tab = joined("ann").open_tab("/")
+    expect not tab.is_visible("New order")
+    tab.visit("/new-order")
+    expect tab.count(css("form")) == 0 and tab.is_visible("Go to the orders")
+  })
+}
