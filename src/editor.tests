@@ -92,3 +92,35 @@ test "a cook isn't offered the form, and is refused at its address" {
     expect tab.count(css("form")) == 0 and tab.is_visible("Go to the orders")
   })
 }
+
+// ## An order's buttons
+
+test "an order reaches a cook's rail when it's opened, and leaves when it's deleted" {
+  play(() => {
+    chef = signed_in("admin")
+    office = chef.open_tab("/orders/{chef.send(Server.authoring.create(table_four()))}")
+    kitchen = joined("ann").open_tab("/")
+    office.click("Open to cooks")
+    expect becomes_true(5s, () => kitchen.texts(css("h2, h3")) == ["On the rail", "Table 4"])
+    office.click("Close order")
+    expect becomes_true(5s, () => kitchen.texts(css("h2, h3")) == ["Closed", "Table 4"])
+    office.click("More")
+    office.click("Delete order")
+    office.click("Delete")
+    expect office.address() == "/"
+    expect becomes_true(5s, () => kitchen.is_visible("No orders yet."))
+  })
+}
+
+test "an order with attempts can only be copied" {
+  play(() => {
+    chef = signed_in("admin")
+    id = open_order(chef)
+    try_plans(joined("ann"), id, [all_at_once])
+    tab = chef.open_tab("/orders/{id}")
+    tab.click("More")
+    expect tab.texts(css("[role=menuitem]")) == ["Make a copy"]
+    tab.click("Make a copy")
+    expect tab.value("Title") == "Table 4 (copy)" and tab.is_enabled("Item 1 name")
+  })
+}

@@ -3,6 +3,7 @@ import avatar { Avatar }
 import drafts
 import icons { Icon }
 import router
+import widgets/dialog
 import widgets/toasts
 import ../../src/account
 import ./sign_in { SignInAgain }
@@ -53,6 +54,7 @@ pub view Shell(children: view()) in Layout {
       </div>
     </header>
     <main class="flow">children() <drafts.UnsavedDrafts/></main>
+    <dialog.ConfirmDialog/>
     <toasts.ToastList/>
   </div>
 }

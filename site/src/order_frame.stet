@@ -4,6 +4,7 @@ import widgets/tabs
 import ../../src/account
 import ../../src/orders
 import ./layout { Shell }
+import ./order_actions { OrderActions }
 
 // `segment` is what follows the order's id in the screen's address.
 table Tab     | label: Str      | segment: Str {
@@ -42,6 +43,7 @@ pub view OrderFrame(id: Text, children: view()) at "/orders/{id}" in Shell {
       </h1>
       if not @order.brief.is_blank() { <p>{@order.brief}</p> }
     </hgroup>
+    if @is_trainer { <OrderActions order={@order}/> }
   </header>
   <div>
     <tabs.Tabs
