@@ -56,9 +56,22 @@ pub fn own_attempts(db: State, user: User, order_id: Str) -> List<Attempt> {
   attempts_of(db, order_id, user.id)
 }
 
+pub fn attempts_for_trainer(
+  db: State,
+  _staff: Staff,
+  order_id: Str,
+  cook_id: Str,
+) -> List<Attempt> {
+  attempts_of(db, order_id, cook_id)
+}
+
 // The ids of the cooks who have attempted an order.
 fn cooks_at(db: State, order_id: Str) -> List<Text> {
   db.attempts.all().under(order_id).keys().filter(key => key.2 == 1).map(key => key.1)
+}
+
+pub fn cooks_for_trainer(db: State, _staff: Staff, order_id: Str) -> List<Text> {
+  cooks_at(db, order_id)
 }
 
 // Each cook's id and fastest clean plan, or none if `user` may not see them yet.

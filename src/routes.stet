@@ -8,6 +8,7 @@ import ./authoring
 import ./leaderboard
 import ./orders
 import ./people
+import ./progress
 import ./reset
 import ./samples
 import ./state { database }
@@ -27,6 +28,7 @@ pub fn add(edit router: backend.Router) {
   leaderboard.add_routes(edit router)
   orders.add_routes(edit router)
   people.add_routes(edit router)
+  progress.add_routes(edit router)
   reset.add_routes(edit router)
   samples.add_routes(edit router)
   backend.add_sign_out(edit router, database)

@@ -11,13 +11,14 @@ table Tab     | label: Str      | segment: Str {
   plan        | "Plan"          | ""
   attempts    | "Your attempts" | "attempts"
   class_plans | "Class plans"   | "class"
+  results     | "Results"       | "results"
 }
 
 pub view OrderFrame(id: Text, children: view()) at "/orders/{id}" in Shell {
   live order = await Server.orders.one(id)
   live is_trainer = await Server.account.is_trainer()
   live offered: List<Tab> = if @is_trainer {
-    [:plan, :class_plans]
+    [:results, :class_plans, :plan]
   } else {
     [:plan, :attempts, :class_plans]
   }
@@ -53,7 +54,9 @@ pub view OrderFrame(id: Text, children: view()) at "/orders/{id}" in Shell {
       selected={@selected}
       on.select={open(value)}
     >
-      view label(tab) { {tab.label} }
+      view label(tab) {
+        if tab is :plan and @is_trainer { "Try it" } else { {tab.label} }
+      }
     </tabs.Tabs>
     <tabs.Panel id="order" class="stack">children()</tabs.Panel>
   </div>

@@ -3,6 +3,7 @@ import icons { Icon }
 import ../../src/orders { Listed, Order, Status }
 import ../../src/samples
 import ./layout { Shell }
+import ./result_badge { ResultBadge }
 import ../../src/account
 
 view OrdersScreen() at "/" in Shell {
@@ -27,7 +28,7 @@ view OrdersScreen() at "/" in Shell {
       <h2>{heading(status)}</h2>
       <ul class="rail">
         for entry in on_rail key entry.order.id {
-          <OrderCard order={entry.order}>
+          <OrderCard order={entry.order} shows_results={@is_trainer and status != :draft}>
             if not @is_trainer { <OwnProgress entry={entry}/> }
           </OrderCard>
         }
@@ -54,10 +55,14 @@ view NoOrders(is_trainer: Bool) {
   </div>
 }
 
-view OrderCard(order: Order, children: view()) {
+view OrderCard(order: Order, shows_results: Bool, children: view()) {
   <li>
     <div class="ticket">
-      <h3><a href="/orders/{order.id}">{order.title}</a></h3>
+      <h3>
+        <a href={if shows_results { "/orders/{order.id}/results" } else { "/orders/{order.id}" }}>
+          {order.title}
+        </a>
+      </h3>
       <ul>
         for item in order.ticket.items {
           <li><span>{item.name}</span><span>"{item.cooks_for} min"</span></li>
@@ -69,13 +74,7 @@ view OrderCard(order: Order, children: view()) {
 }
 
 view OwnProgress(entry: Listed) {
-  if entry.best_minutes is some(minutes) {
-    <span class="badge success">"Clean in {minutes} min"</span>
-  } else if entry.attempts > 0 {
-    <span class="badge warning">"Not clean yet"</span>
-  } else {
-    <span class="badge">"Not tried"</span>
-  }
+  <ResultBadge attempts={entry.attempts} best_minutes={entry.best_minutes}/>
   if entry.attempts > 0 {
     <small class="muted">{entry.attempts.with_noun("attempt", "attempts")}</small>
   }

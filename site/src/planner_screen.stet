@@ -6,6 +6,7 @@ import ../../share/schedule { Dish, Plan, Schedule, Start, last_start }
 import ../../src/account
 import ../../src/attempts
 import ../../src/orders
+import ../../src/progress
 import ./bar_drag { Move, bar_drag }
 import ./order_frame { OrderFrame }
 import ./scale { Scale }
@@ -35,11 +36,19 @@ view PlannerScreen(id: Text) at "/orders/{id}" in OrderFrame {
     )
   }
 
+  fn show_fastest() {
+    results = await Server.progress.of_order(id)
+    @plan.set(results.model_plan)
+  }
+
   // The working plan is stored already, so the fields needn't be.
   <form class="stack" data-never-store="" on.submit={hand_in()}>
     <div class="row">
       <Verdict schedule={@planned}/>
       <EditButtons plan={@plan}/>
+      if @is_trainer {
+        <button type="button" on.click={await show_fastest()}>"Show the fastest plan"</button>
+      }
       if @may_hand_in {
         <button class="primary"><Icon name={icons.concierge_bell}/>"Hand in"</button>
       }

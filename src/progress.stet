@@ -1,0 +1,73 @@
+// What trainers see of how the cooks are doing.
+import calls
+import fields
+import server/backend { Staff }
+import ../share/schedule { Plan }
+import ../share/ticket { Ticket }
+import ./access
+import ./account
+import ./attempts { History }
+import ./roles { Role }
+import ./scoring
+import ./state { database, State }
+
+// How one cook has done at one order.
+pub data Standing {
+  cook_id: Text,
+  name: Text,
+  attempts: Int,
+  best_minutes: Int?,
+  last_tried: Moment?,
+}
+
+pub Standing is fields.Fields
+
+// `model_plan` is a plan that takes the best possible time.
+pub data OrderProgress { best_possible: Int, model_plan: Plan, standings: List<Standing> }
+
+pub data CookProgress { name: Text, history: History }
+
+// The ids of the cooks who can sign in.
+fn current_cooks() -> List<Text> {
+  database.members()
+    .list().items
+    .filter(
+      member => member.role == Role.cook.rank() and not member.disabled and not member.invited
+    )
+    .map(member => member.id)
+}
+
+fn standing(db: State, staff: Staff, order_id: Str, ticket: Ticket, cook_id: Str) -> Standing {
+  tried = access.attempts_for_trainer(db, staff, order_id, cook_id)
+  Standing {
+    cook_id,
+    name: account.name_of(db, cook_id),
+    attempts: tried.size,
+    best_minutes: scoring.fastest_clean(ticket, tried)?.minutes,
+    last_tried: tried.last()?.handed_in,
+  }
+}
+
+// This has every cook, and also anyone who tried the order before they left or were promoted.
+export query of_order(staff: Staff, order_id: Text) -> OrderProgress {
+  db = database.state()
+  order = access.order_for_trainer(db, staff, order_id)
+  var cook_ids = Set.of(current_cooks())
+  for cook_id in access.cooks_for_trainer(db, staff, order_id) { _ = cook_ids.add(cook_id) }
+
+  var standings = List<Standing>()
+  for cook_id in cook_ids {
+    standings.push(standing(db, staff, order_id, order.ticket, cook_id))
+  }
+
+  OrderProgress { best_possible: order.best_possible(), model_plan: order.model_plan, standings }
+}
+
+export query of_cook(staff: Staff, db: State, order_id: Text, cook_id: Text) -> CookProgress {
+  order = access.order_for_trainer(db, staff, order_id)
+  name = db.names.get(cook_id) else fail calls.not_found("There's no such cook.")
+  CookProgress {
+    name,
+    history: History(order.ticket, access.attempts_for_trainer(db, staff, order_id, cook_id)),
+  }
+}

@@ -1,0 +1,71 @@
+import test_tabs { css }
+import server/scenarios { TestClient, wait }
+import ./account { joined, signed_in }
+import ./attempts { all_at_once, clean_in_14, clean_in_16, try_plans }
+import ./authoring { open_order }
+import ./main { play }
+import ./people { invited }
+
+with scenarios, test_tabs
+
+// Ann ends with a slower plan than her best, Cy has nothing clean, and Di hasn't tried.
+fn set_up_class(chef: TestClient) -> Text {
+  id = open_order(chef)
+  try_plans(joined("ann"), id, [all_at_once, clean_in_14, clean_in_16])
+  try_plans(joined("cy"), id, [all_at_once, [7, 9, 0]])
+  wait(10m)
+  try_plans(joined("bo"), id, [clean_in_16])
+  _ = joined("di")
+  wait(5m)
+  id
+}
+
+test "a trainer sees each cook's fastest clean plan, and then each of their attempts" {
+  play(() => {
+    chef = signed_in("admin")
+    _ = set_up_class(chef)
+    tab = chef.open_tab("/")
+    tab.click("Table 4")
+    expect tab.texts(css(".stats dd")) == ["2 of 4", "6", "14 min", "14 min"]
+    expect tab.texts(css("tbody tr")) == [
+      "ann Clean in 14 min 3 15 minutes ago",
+      "bo Clean in 16 min 1 5 minutes ago",
+      "cy Not clean yet 2 15 minutes ago",
+      "di Not tried 0",
+    ]
+    expect tab.count(css("[aria-label='Best possible']")) == 1
+
+    tab.click("ann")
+    expect tab.texts(css(".choices .row")) == ["Attempt 3", "Attempt 2 Fastest", "Attempt 1"]
+    tab.click("Attempt 2")
+    expect tab.texts(css(".dish .start")) == ["8", "0", "10"]
+  })
+}
+
+test "a cook who has left is only listed for the orders that they tried" {
+  play(() => {
+    (chef, (ann, ann_id)) = (signed_in("admin"), invited("ann"))
+    (id, other_id) = (open_order(chef), open_order(chef))
+    try_plans(ann, id, [clean_in_16])
+    chef.send(Server.people.set_disabled(ann_id, true))
+    expect chef.open_tab("/orders/{id}/results").texts(css(".stats dd"))
+      == ["1 of 1", "1", "16 min", "14 min"]
+    expect chef.open_tab("/orders/{other_id}/results").is_visible("No cooks have joined yet.")
+  })
+}
+
+test "a trainer can try an order and see its fastest plan, and a cook is refused both results and plan" {
+  play(() => {
+    (chef, (ann, ann_id)) = (signed_in("admin"), invited("ann"))
+    id = open_order(chef)
+    tab = chef.open_tab("/orders/{id}")
+    tab.click("Show the fastest plan")
+    expect tab.texts(css(".lane .cooking")) == ["8–14", "0–8", "10–14"]
+      and not tab.is_visible("Hand in")
+
+    try_plans(ann, id, [clean_in_16])
+    expect not ann.open_tab("/orders/{id}").is_visible("Show the fastest plan")
+    expect ann.send(Server.progress.of_order(id)) fails e and e.kind is :forbidden
+    expect ann.send(Server.progress.of_cook(id, ann_id)) fails e and e.kind is :forbidden
+  })
+}
