@@ -1,7 +1,7 @@
 // What trainers see of how the cooks are doing.
 import calls
 import fields
-import server/backend { Staff }
+import server/backend { Staff, User }
 import ../share/schedule { Plan }
 import ../share/ticket { Ticket }
 import ./access
@@ -70,4 +70,36 @@ export query of_cook(staff: Staff, db: State, order_id: Text, cook_id: Text) -> 
     name,
     history: History(order.ticket, access.attempts_for_trainer(db, staff, order_id, cook_id)),
   }
+}
+
+// ## The whole class
+
+// `standings` has one for each of the class's `cooks`, in the same order.
+pub data OrderColumn { id: Text, title: Text, best_possible: Int, standings: List<Standing> }
+pub data Cook { id: Text, name: Text, clean_orders: Int }
+
+pub Cook is fields.Fields
+
+pub data ClassProgress { cooks: List<Cook>, orders: List<OrderColumn> }
+
+// Every current cook's standing at every order that isn't a draft.
+export query of_class(staff: Staff) -> ClassProgress {
+  db = database.state()
+  cook_ids = current_cooks()
+  orders = access.orders(db, User.of_staff(staff))
+    .filter(((_, order)) => order.status != :draft)
+    .map(((id, order)) => OrderColumn {
+      id,
+      title: order.title,
+      best_possible: order.best_possible(),
+      standings: cook_ids.map(cook_id => standing(db, staff, id, order.ticket, cook_id)),
+    })
+
+  cooks = List.filled_by(cook_ids.size, i => Cook {
+    id: cook_ids[i],
+    name: account.name_of(db, cook_ids[i]),
+    clean_orders: orders.count(order => order.standings[i].best_minutes is not none),
+  })
+
+  ClassProgress { cooks, orders }
 }

@@ -2,7 +2,7 @@ import test_tabs { css }
 import server/scenarios { TestClient, wait }
 import ./account { joined, signed_in }
 import ./attempts { all_at_once, clean_in_14, clean_in_16, try_plans }
-import ./authoring { open_order }
+import ./authoring { Details, open_order, table_four }
 import ./main { play }
 import ./people { invited }
 
@@ -67,5 +67,31 @@ test "a trainer can try an order and see its fastest plan, and a cook is refused
     expect not ann.open_tab("/orders/{id}").is_visible("Show the fastest plan")
     expect ann.send(Server.progress.of_order(id)) fails e and e.kind is :forbidden
     expect ann.send(Server.progress.of_cook(id, ann_id)) fails e and e.kind is :forbidden
+  })
+}
+
+test "the class's table and the rail count clean plans, and leave out drafts and trainers" {
+  play(() => {
+    chef = signed_in("admin")
+    _ = set_up_class(chef)
+    _ = invited("sous", :trainer)
+    _ = chef.send(Server.authoring.create(table_four()))
+    try_plans(signed_in("bo"), open_order(chef, Details { ..table_four(), title: "Table 9" }), [
+      clean_in_14,
+    ])
+
+    tab = chef.open_tab("/")
+    expect tab.texts(css(".ticket footer"))[..2]
+      == ["2 of 4 clean Best possible 14 min", "1 of 4 clean Best possible 14 min"]
+    tab.click("Class")
+    expect tab.texts(css("thead th")) == ["Cook", "Clean", "Table 4", "Table 9"]
+    expect tab.texts(css("tbody tr")) == [
+      "ann 1 of 2 Clean in 14 min Not tried",
+      "bo 2 of 2 Clean in 16 min Clean in 14 min",
+      "cy 0 of 2 Not clean yet Not tried",
+      "di 0 of 2 Not tried Not tried",
+    ]
+    tab.click("Not clean yet")
+    expect tab.is_visible("cy's attempts")
   })
 }

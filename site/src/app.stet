@@ -5,6 +5,7 @@ import site
 import ./layout { Entrance }
 import ./account_screen
 import ./attempts_screen
+import ./class_screen
 import ./editor_screens
 import ./leaderboard_screen
 import ./orders_screen

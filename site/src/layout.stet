@@ -40,6 +40,9 @@ pub view Shell(children: view()) in Layout {
           <Icon name={icons.receipt_text}/>"Orders"
         </a>
         if @is_trainer {
+          <a href="/class" aria-current={if @section == "class" { "page" }}>
+            <Icon name={icons.chef_hat}/>"Class"
+          </a>
           <a href="/people" aria-current={if @section == "people" { "page" }}>
             <Icon name={icons.users}/>"People"
           </a>

@@ -1,6 +1,7 @@
 // The first screen has every order, drawn as the tickets on a kitchen's rail.
 import icons { Icon }
 import ../../src/orders { Listed, Order, Status }
+import ../../src/progress
 import ../../src/samples
 import ./layout { Shell }
 import ./result_badge { ResultBadge }
@@ -29,7 +30,11 @@ view OrdersScreen() at "/" in Shell {
       <ul class="rail">
         for entry in on_rail key entry.order.id {
           <OrderCard order={entry.order} shows_results={@is_trainer and status != :draft}>
-            if not @is_trainer { <OwnProgress entry={entry}/> }
+            if @is_trainer {
+              <ClassProgress order_id={entry.order.id}/>
+            } else {
+              <OwnProgress entry={entry}/>
+            }
           </OrderCard>
         }
       </ul>
@@ -78,4 +83,15 @@ view OwnProgress(entry: Listed) {
   if entry.attempts > 0 {
     <small class="muted">{entry.attempts.with_noun("attempt", "attempts")}</small>
   }
+}
+
+// Every card makes the same call, so they share one request.
+view ClassProgress(order_id: Str) {
+  live class = Server.progress.of_class()
+
+  order = @class?.orders.first_where(it => it.id == order_id) else return
+  clean = order.standings.count(it => it.best_minutes is not none)
+
+  <span class="badge" class.success={clean > 0}>"{clean} of {order.standings.size} clean"</span>
+  <small class="muted">"Best possible {order.best_possible} min"</small>
 }

@@ -1,0 +1,62 @@
+// A trainer's view of the whole class, with a row for each cook and a column for each order.
+import extra/data_table
+import ../../src/progress { ClassProgress, Cook, OrderColumn }
+import ./layout { Shell }
+import ./result_badge { ResultBadge }
+
+fn columns_for(class: ClassProgress) -> List<data_table.Column> {
+  [data_table.column("name", "Cook"), data_table.column("clean_orders", "Clean")]
+    + class.orders.map(order => data_table.column(order.id, order.title, has_data: false))
+}
+
+view ClassScreen() at "/class" in Shell {
+  live class = await Server.progress.of_class()
+  live table = data_table.table(
+    @class.cooks,
+    cook => cook.id,
+    columns_for(@class),
+    default_sort: "name",
+    is_paged: false,
+  )
+
+  <title>"Class"</title>
+  <header>
+    <hgroup>
+      <h1>"Class"</h1>
+      <p>"Each cook's fastest clean plans. A star means that none could be faster."</p>
+    </hgroup>
+    <data_table.Search table={@table} label="Find a cook"/>
+  </header>
+  <data_table.Table
+    table={@table}
+    label="Class"
+    class="pin-first"
+    empty="No cooks have joined yet."
+  >
+    view cell(cook, field) {
+      match field {
+        "name" => "{cook.name}"
+        "clean_orders" => "{cook.clean_orders} of {@class.orders.size}"
+        else => if @class.orders.first_where(it => it.id == field) is some(order) {
+          <Result cook={cook} order={order}/>
+        }
+      }
+    }
+  </data_table.Table>
+}
+
+view Result(cook: Cook, order: OrderColumn) {
+  standing = order.standings.first_where(it => it.cook_id == cook.id) else return
+
+  if standing.attempts == 0 {
+    <span class="muted">"Not tried"</span>
+  } else {
+    <a href="/orders/{order.id}/results/{cook.id}" style.text-decoration="none">
+      <ResultBadge
+        attempts={standing.attempts}
+        best_minutes={standing.best_minutes}
+        best_possible={order.best_possible}
+      />
+    </a>
+  }
+}
