@@ -6,7 +6,7 @@ import server/private_rows
 import ../share/schedule
 import ./roles { Role }
 import ./scoring { Best }
-import ./state { Attempt, Order, State }
+import ./state { Attempt, Note, Order, State }
 
 pub fn is_trainer(user: User) -> Bool { user.role >= Role.trainer.rank() }
 
@@ -91,4 +91,26 @@ pub fn class_bests(db: State, user: User, order_id: Str) -> List<(Text, Best)>? 
   cooks_at(db, order_id).filter_map(cook_id => {
     (copy cook_id, try scoring.fastest_clean(ticket, attempts_of(db, order_id, cook_id)))
   })
+}
+
+// ## Notes
+
+// Like `attempts_of`, this tests nothing. It gives each note by its attempt's number.
+fn notes_to(db: State, order_id: Str, cook_id: Str) -> Map<Int, Note> {
+  reader = private_rows.read_as(cook_id)
+  var notes = Map<Int, Note>()
+  for row in db.notes.all().under((order_id, cook_id)) {
+    stored = row.value()
+    if stored.read(reader) is some(note) { notes[row.key().2] = note }
+  }
+
+  notes
+}
+
+pub fn own_notes(db: State, user: User, order_id: Str) -> Map<Int, Note> {
+  notes_to(db, order_id, user.id)
+}
+
+pub fn notes_for_trainer(db: State, _staff: Staff, order_id: Str, cook_id: Str) -> Map<Int, Note> {
+  notes_to(db, order_id, cook_id)
 }

@@ -5,7 +5,8 @@ import ./account { joined, signed_in }
 import ./attempts { all_at_once, clean_in_14, clean_in_16, handing_in, try_plans }
 import ./authoring { move_to, open_order, table_four }
 import ./main { play }
-import ./people { invited }
+import ./notes { first_note }
+import ./people { id_of, invited }
 
 // This fails if a user can see or change what's another's, or use what's only for staff. It finds
 // each export by itself. What the whole class is meant to share is listed here.
@@ -51,12 +52,15 @@ fn set_up_users(name: Str) -> Customer {
     (invited("clerk-{name}", :trainer), invited("left-{name}", :trainer))
   move_to(admin, open_order(admin), :closed)
   _ = admin.send(Server.authoring.solve(table_four().ticket))
-  try_plans(user, open_order(admin), [clean_in_14])
+  order_id = open_order(admin)
+  try_plans(user, order_id, [clean_in_14])
+  _ = admin.send(first_note(order_id, id_of(admin, name), "Well done, {name}"))
   Customer {
     people: [user],
     staff: [copy admin, copy clerk],  // They may see every user's data.
     staff_only: [
-      "/_calls/authoring/*", "/_calls/people/*", "/_calls/progress/*", "/_calls/samples/*",
+      "/_calls/authoring/*", "/_calls/notes/*", "/_calls/people/*", "/_calls/progress/*",
+      "/_calls/samples/*",
     ],
     refused: [(signed_out, "/_calls/account/my_name"), (clerk, only_for_admins)],
     leavers: [(leaver, admin.new_call(Server.people.set_disabled(leaver_id, true)))],
@@ -104,6 +108,21 @@ test "even with a clean plan, a cook can't tell what else a classmate has tried"
     })
 
     try_plans(ann, id, [clean_in_14])
+    try_plans(bo, id, [clean_in_16])
+  })
+}
+
+test "a cook can't tell that a classmate has been written a note" with scenarios {
+  set_time_limit(5m)
+  two_worlds.run(play, worlds => {
+    (chef, (ann, ann_id), bo) = (signed_in("admin"), invited("ann"), joined("bo"))
+    id = open_order(chef)
+    try_plans(ann, id, [clean_in_14])
+    _ = worlds.secretly(
+      owner: ann,
+      outsiders: [bo],
+      () => chef.post_call(first_note(id, ann_id, "Well done")),
+    )
     try_plans(bo, id, [clean_in_16])
   })
 }

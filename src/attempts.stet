@@ -5,6 +5,7 @@ import server/private_rows { Private }
 import ../share/schedule { Plan }
 import ../share/ticket { Ticket }
 import ./access
+import ./account
 import ./scoring { Best }
 import ./state { State }
 
@@ -12,23 +13,37 @@ import ./state { State }
 // locked out of their classmates' plans.
 const free_attempts = 50
 
-pub data Attempt { key number: Int, plan: Plan, handed_in: Moment }
+pub data Note { text: state.Remark, trainer: Text }
+pub data Attempt { key number: Int, plan: Plan, handed_in: Moment, note: Note? }
 
 // One cook's attempts at one order, oldest first.
 pub data History { attempts: List<Attempt>, best: Best? }
 
-pub fn History.new(ticket: Ticket, saved: [state.Attempt]) -> History {
+pub fn History.new(
+  db: State,
+  ticket: Ticket,
+  saved: [state.Attempt],
+  notes: Map<Int, state.Note>,
+) -> History {
   attempts = List.filled_by(saved.size, i => Attempt {
     number: i + 1,
     plan: saved[i].plan,
     handed_in: saved[i].handed_in,
+    note: notes.get(i + 1)
+      .map(note => Note { text: note.text, trainer: account.name_of(db, note.trainer_id) }),
   })
 
   History { attempts, best: scoring.fastest_clean(ticket, saved) }
 }
 
 export query mine(user: User, db: State, order_id: Text) -> History {
-  History(access.order(db, user, order_id).ticket, access.own_attempts(db, user, order_id))
+  order = access.order(db, user, order_id)
+  History(
+    db,
+    order.ticket,
+    access.own_attempts(db, user, order_id),
+    access.own_notes(db, user, order_id),
+  )
 }
 
 // Returns the attempt's number. `seen` is the ticket that the cook planned for, so that they aren't

@@ -18,7 +18,11 @@ import ./routes
 import ./state { database }
 
 // Nothing else can look inside a private row, including any query that's added later.
-claim never uses private_rows.read_as except [access.attempts_of, state.State.rules]
+claim never uses private_rows.read_as except [
+  access.attempts_of,
+  access.notes_to,
+  state.State.rules,
+]
 
 fn main() {
   system.private_file_modes()  // so that this machine's other users can't read what it saves

@@ -14,13 +14,18 @@ pub fn shown(id: Str, saved: state.Order) -> Order {
 }
 
 // An order, and how the user has done at it.
-pub data Listed { order: Order, attempts: Int, best_minutes: Int? }
+pub data Listed { order: Order, attempts: Int, best_minutes: Int?, notes: Int }
 
 export query list(user: User, db: State) -> List<Listed> {
   access.orders(db, user).map(((id, saved)) => {
     attempts = access.own_attempts(db, user, id)
     best = scoring.fastest_clean(saved.ticket, attempts)
-    Listed { order: shown(id, saved), attempts: attempts.size, best_minutes: best?.minutes }
+    Listed {
+      order: shown(id, saved),
+      attempts: attempts.size,
+      best_minutes: best?.minutes,
+      notes: access.own_notes(db, user, id).size,
+    }
   })
 }
 

@@ -66,10 +66,9 @@ export query of_order(staff: Staff, order_id: Text) -> OrderProgress {
 export query of_cook(staff: Staff, db: State, order_id: Text, cook_id: Text) -> CookProgress {
   order = access.order_for_trainer(db, staff, order_id)
   name = db.names.get(cook_id) else fail calls.not_found("There's no such cook.")
-  CookProgress {
-    name,
-    history: History(order.ticket, access.attempts_for_trainer(db, staff, order_id, cook_id)),
-  }
+  tried = access.attempts_for_trainer(db, staff, order_id, cook_id)
+  notes = access.notes_for_trainer(db, staff, order_id, cook_id)
+  CookProgress { name, history: History(db, order.ticket, tried, notes) }
 }
 
 // ## The whole class

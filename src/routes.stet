@@ -6,6 +6,7 @@ import ./account_mail
 import ./attempts
 import ./authoring
 import ./leaderboard
+import ./notes
 import ./orders
 import ./people
 import ./progress
@@ -26,6 +27,7 @@ pub fn add(edit router: backend.Router) {
   attempts.add_routes(edit router)
   authoring.add_routes(edit router)
   leaderboard.add_routes(edit router)
+  notes.add_routes(edit router)
   orders.add_routes(edit router)
   people.add_routes(edit router)
   progress.add_routes(edit router)

@@ -29,6 +29,8 @@ pub fn Order.best_possible(self) -> Int { schedule.Schedule(@ticket, @model_plan
 // Whether a plan is clean isn't saved. It's worked out from the ticket, which can no longer change.
 pub data Attempt { plan: Plan, handed_in: Moment }
 
+pub data Note { text: Remark, trainer_id: Text }
+
 // The order's id, the cook's id, and the attempt's number, which counts from 1.
 pub type AttemptKey = (Text, Text, Int)
 
@@ -37,6 +39,8 @@ pub type State {
   pub names: store.Table<Text, UserName> = store.Table(),
   pub orders: store.Table<Text, Order> = store.Table(),  // by id, which puts the oldest first
   // each owned by its cook
+  // each owned by the cook that it's for
+  pub notes: store.Table<AttemptKey, Private<Note>> = store.Table(),
   pub attempts: store.Table<AttemptKey, Private<Attempt>> = store.Table(),
 }
 
@@ -63,7 +67,7 @@ pub State is saved_state.Stored {
   // This runs after every change, whichever mutation, job or sign-up made it. If a rule is broken,
   // nothing is saved.
   fn rules(before: State, after: State, edit tx: saved_state.Tx) {
-    State { names, orders, attempts } = after
+    State { names, orders, attempts, notes } = after
     is_trainer = tx.role >= Role.trainer.rank()
 
     only_own_name = names.all_changes(before.names, (member_id, _, _) => member_id == tx.user_id)
@@ -98,5 +102,8 @@ pub State is saved_state.Stored {
     })
 
     tx.guard_rule("a plan is for an open order, and has a start for each item", fit_open_orders)
+
+    notes_by_trainer = notes.all_changes(before.notes, (_, _, _) => is_trainer)
+    tx.guard_rule("only a trainer writes a note", notes_by_trainer)
   }
 }

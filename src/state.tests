@@ -76,3 +76,9 @@ test "a plan is for an open order, and has a start for each item" {
     8, 10,
   ])))
 }
+
+test "only a trainer writes a note" {
+  note = Private("ann", Note { text: "Perfect", trainer_id: "chef" })
+  expect is_allowed("chef", :trainer, db => db.notes.put(("tried", "ann", 1), note))
+  expect not is_allowed("ann", :cook, db => db.notes.put(("tried", "ann", 1), note))
+}

@@ -4,6 +4,7 @@ import router
 import ../../share/schedule { Schedule }
 import ../../src/attempts
 import ../../src/orders
+import ./note_views { NoteCard }
 import ./order_frame { OrderFrame }
 import ./plan_review { AttemptBrowser, PlanReview }
 import ./working_plan { working_plan }
@@ -22,6 +23,7 @@ view AttemptsScreen(id: Text) at "/orders/{id}/attempts" in OrderFrame {
   } else {
     <AttemptBrowser ticket={@order.ticket} history={@history}>
       view detail(attempt) {
+        if attempt.note is some(note) { <NoteCard note={note}/> }
         <PlanReview schedule={Schedule(@order.ticket, attempt.plan)}>
           <button
             on.click={

@@ -33,3 +33,4 @@
 .ticket li > :first-child { overflow-wrap: anywhere }
 .ticket li > :last-child { color: var(--muted-foreground); white-space: nowrap }
 .ticket footer { display: flex; align-items: center; justify-content: space-between; gap: .5rem }
+.notes { position: relative; display: flex; align-items: center; gap: .3rem; font-size: .8125rem }

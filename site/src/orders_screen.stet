@@ -80,7 +80,11 @@ view OrderCard(order: Order, shows_results: Bool, children: view()) {
 
 view OwnProgress(entry: Listed) {
   <ResultBadge attempts={entry.attempts} best_minutes={entry.best_minutes}/>
-  if entry.attempts > 0 {
+  if entry.notes > 0 {
+    <a class="notes" href="/orders/{entry.order.id}/attempts">
+      <Icon name={icons.message_square_text}/>{entry.notes.with_noun("note", "notes")}
+    </a>
+  } else if entry.attempts > 0 {
     <small class="muted">{entry.attempts.with_noun("attempt", "attempts")}</small>
   }
 }

@@ -30,10 +30,11 @@ pub view AttemptBrowser(ticket: Ticket, history: History, detail: view(Attempt))
             aria-pressed={attempt.number == @chosen}
             on.click={@chosen = attempt.number}
           >
-            <span class="row">
+            <span class="row" style.--gap=".4rem">
               <b>"Attempt {attempt.number}"</b>
+              if attempt.note is not none { <span class="badge warning">"Note"</span> }
               if history.best?.number == attempt.number {
-                <span class="badge success end">"Fastest"</span>
+                <span class="badge success">"Fastest"</span>
               }
             </span>
             <small class={if schedule.is_clean() { "success" } else { "danger" }}>

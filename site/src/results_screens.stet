@@ -5,6 +5,7 @@ import widgets/relative_time { RelativeTime }
 import ../../share/schedule { Schedule }
 import ../../src/orders
 import ../../src/progress { OrderProgress, Standing }
+import ./note_views { NoteForm }
 import ./order_frame { OrderFrame }
 import ./plan_review { AttemptBrowser, PlanReview }
 import ./result_badge { ResultBadge }
@@ -80,6 +81,7 @@ view CookScreen(id: Text, cook_id: Text) at "/orders/{id}/results/{cook_id}" in 
     <AttemptBrowser ticket={@order.ticket} history={@cook.history}>
       view detail(attempt) {
         <PlanReview schedule={Schedule(@order.ticket, attempt.plan)}/>
+        <NoteForm order_id={id} cook_id={cook_id} cook_name={@cook.name} attempt={attempt}/>
       }
     </AttemptBrowser>
   }

@@ -1,0 +1,41 @@
+// A trainer's note on an attempt, as the cook reads it and as the trainer writes it.
+import editing { Draft }
+import icons { Icon }
+import widgets/toasts
+import ../../src/attempts { Attempt, Note }
+import ../../src/notes { Remark }
+
+pub view NoteCard(note: Note) {
+  <div class="note">
+    <Icon name={icons.message_square_text}/>
+    <p><b>{note.trainer}</b> <span>{note.text}</span></p>
+  </div>
+}
+
+pub view NoteForm(order_id: Text, cook_id: Text, cook_name: Str, attempt: Attempt) {
+  live saved: Remark = attempt.note?.text else ""
+  var draft = Draft.of(@saved)
+
+  <form
+    edits={edit @draft}
+    key={attempt.number}
+    on.submit={
+      await Server.notes.write(order_id, cook_id, attempt.number, form)
+      toasts.show("Your note is saved.", kind: :success)
+    }
+  >
+    <div>
+      <label>
+        "Note on this attempt"
+        <textarea rows="2" value={edit @draft}></textarea>
+      </label>
+    </div>
+    <footer>
+      <button class="primary">"Save note"</button>
+      <small class="muted">
+        "Only {cook_name} and the trainers can read it."
+        if attempt.note is some(note) { " Written by {note.trainer}." }
+      </small>
+    </footer>
+  </form>
+}
