@@ -43,6 +43,10 @@ pub fn Schedule.new(ticket: Ticket, plan: [Start]) -> Schedule {
   Schedule { stations: ticket.stations, dishes, served }
 }
 
+pub fn Schedule.stations_in_use(self) -> List<Station> {
+  @stations.filter(station => @dishes.any(dish => dish.item.station_id == station.id))
+}
+
 // How many items are cooking at `station` during the minute that begins at `minute`.
 pub fn Schedule.load(self, station: Station, minute: Int) -> Int {
   @dishes.count(dish => dish.is_on(station, minute))

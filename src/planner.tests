@@ -119,6 +119,25 @@ test "starting over puts everything at minute 0, and can be undone" {
   })
 }
 
+test "the walk-through shows the stations and the pass at each minute, and plays to the end" {
+  play(() => {
+    tab = open_planner()
+    enter_plan(tab, 6, 2, 1)
+    tab.type("Minute", "6")
+    expect tab.texts(css(".call")) == ["Minute 6 Fries to the pass. Fire Steak."]
+    expect tab.texts(css(".place"))
+      == ["Grill 2/1 Steak 6 to go Chicken 3 to go", "Fryer 0/2", "The pass Fries waited 0 of 1"]
+    expect tab.texts(css(".crowded h3")) == ["Grill 2/1"] and tab.count(css(".free")) == 2
+    tab.type("Minute", "7")
+    expect tab.count(css(".pass .cold")) == 0
+
+    tab.click("Play")
+    wait(10s)
+    expect tab.texts(css(".call")) == ["Minute 12 All plates up!"] and tab.is_visible("Play")
+    expect tab.texts(css(".pass .cold")) == ["Fries waited 6 of 1"]
+  })
+}
+
 // ## Handing in
 
 test "a plan is handed in once, whatever the network does" {

@@ -12,6 +12,7 @@ import ./order_frame { OrderFrame }
 import ./scale { Scale }
 import ./timeline { Timeline }
 import ./verdict { Faults, Verdict }
+import ./walkthrough { Walkthrough }
 import ./working_plan { working_plan }
 
 view PlannerScreen(id: Text) at "/orders/{id}" in OrderFrame {
@@ -70,6 +71,7 @@ view PlannerScreen(id: Text) at "/orders/{id}" in OrderFrame {
     "Drag a bar, or type its start minute. A plan is clean if no station is ever overfull, and nothing waits beyond its limit for the last item to finish."
     if @order.status is :closed { " This order is closed, so it's just for practice." }
   </p>
+  <Walkthrough schedule={@planned}/>
 }
 
 fn with_move(take plan: Plan, pending: Move?) -> Plan {

@@ -16,8 +16,7 @@ pub view Timeline(
 ) {
   <div class="timeline" class.movable={is_movable} style.--ticks="{scale.minutes / scale.tick}">
     <Axis scale={scale} served={schedule.served}/>
-    for station in schedule.stations {
-      if not schedule.dishes.any(dish => dish.item.station_id == station.id) { continue }
+    for station in schedule.stations_in_use() {
       <div class="station" role="group" aria-label={station.name}>
         <LoadLine schedule={schedule} station={station} scale={scale}/>
         for index, dish in schedule.dishes key dish.item.id {
