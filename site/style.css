@@ -12,6 +12,7 @@
 .sign-in { width: 100%; max-width: 24rem; margin: 6vh auto 0 }
 .sign-in hgroup { text-align: center }
 .sign-in hgroup svg { width: 3rem; height: 3rem; margin-inline: auto; color: var(--primary-text) }
+.sign-in button { width: 100% }
 .signed-out { visibility: hidden }
 .sign-in-again { width: 26rem; border: 0; background: none; box-shadow: none }
 .sign-in-again[open] { display: grid; gap: 1rem }

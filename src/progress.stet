@@ -1,6 +1,7 @@
 // What trainers see of how the cooks are doing.
 import calls
 import fields
+import unicode
 import server/backend { Staff, User }
 import ../share/schedule { Plan }
 import ../share/ticket { Ticket }
@@ -60,6 +61,7 @@ export query of_order(staff: Staff, order_id: Text) -> OrderProgress {
     standings.push(standing(db, staff, order_id, order.ticket, cook_id))
   }
 
+  standings.sort_by(it => unicode.name_key(it.name))
   OrderProgress { best_possible: order.best_possible(), model_plan: order.model_plan, standings }
 }
 

@@ -25,7 +25,7 @@ view ClassScreen() at "/class" in Shell {
       <h1>"Class"</h1>
       <p>"Each cook's fastest clean plans. A star means that none could be faster."</p>
     </hgroup>
-    <data_table.Search table={@table} label="Find a cook"/>
+    <div><data_table.Search table={@table} label="Find a cook"/></div>
   </header>
   <data_table.Table
     table={@table}

@@ -47,6 +47,9 @@ pub view Shell(children: view()) in Layout {
             <Icon name={icons.users}/>"People"
           </a>
         }
+        <a href="/account" class="narrow-only" aria-current={if @section == "account" { "page" }}>
+          <Icon name={icons.user}/>"Account"
+        </a>
       </nav>
       <div class="row">
         <a class="account" href="/account" aria-label="Your account">

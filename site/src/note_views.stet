@@ -30,12 +30,12 @@ pub view NoteForm(order_id: Text, cook_id: Text, cook_name: Str, attempt: Attemp
         <textarea rows="2" value={edit @draft}></textarea>
       </label>
     </div>
-    <footer>
+    <div class="row">
       <button class="primary">"Save note"</button>
       <small class="muted">
         "Only {cook_name} and the trainers can read it."
         if attempt.note is some(note) { " Written by {note.trainer}." }
       </small>
-    </footer>
+    </div>
   </form>
 }

@@ -58,6 +58,6 @@ pub view OrderFrame(id: Text, children: view()) at "/orders/{id}" in Shell {
         if tab is :plan and @is_trainer { "Try it" } else { {tab.label} }
       }
     </tabs.Tabs>
-    <tabs.Panel id="order" class="stack">children()</tabs.Panel>
+    <tabs.Panel id="order" class="stack panel">children()</tabs.Panel>
   </div>
 }

@@ -15,7 +15,13 @@ view OrdersScreen() at "/" in Shell {
   <header>
     <hgroup>
       <h1>"Orders"</h1>
-      <p>"Choose when to start each item, so that it all comes up together."</p>
+      <p>
+        if @is_trainer {
+          "Write practice orders, and see how your cooks time them."
+        } else {
+          "Choose when to start each item, so that it all comes up together."
+        }
+      </p>
     </hgroup>
     if @is_trainer {
       <a class="button primary" href="/new-order"><Icon name={icons.plus}/>"New order"</a>

@@ -42,17 +42,24 @@ view PlannerScreen(id: Text) at "/orders/{id}" in OrderFrame {
     @plan.set(results.model_plan)
   }
 
+  <p class="hint muted">
+    "Drag a bar, or type its start. A plan is clean if no station is ever overfull, and nothing waits beyond its limit for the last item."
+    if @order.status is :closed { " This order is closed, so it's just for practice." }
+  </p>
+
   // The working plan is stored already, so the fields needn't be.
-  <form class="stack" data-never-store="" on.submit={hand_in()}>
-    <div class="row">
+  <form data-never-store="" on.submit={hand_in()}>
+    <div class="toolbar">
       <Verdict schedule={@planned}/>
-      <EditButtons plan={@plan}/>
-      if @is_trainer {
-        <button type="button" on.click={await show_fastest()}>"Show the fastest plan"</button>
-      }
-      if @may_hand_in {
-        <button class="primary"><Icon name={icons.concierge_bell}/>"Hand in"</button>
-      }
+      <div class="buttons">
+        <EditButtons plan={@plan}/>
+        if @is_trainer {
+          <button type="button" on.click={await show_fastest()}>"Show the fastest plan"</button>
+        }
+        if @may_hand_in {
+          <button class="primary"><Icon name={icons.concierge_bell}/>"Hand in"</button>
+        }
+      </div>
     </div>
     <Timeline
       schedule={@planned}
@@ -67,10 +74,6 @@ view PlannerScreen(id: Text) at "/orders/{id}" in OrderFrame {
     </Timeline>
   </form>
   <Faults schedule={@planned}/>
-  <p class="muted">
-    "Drag a bar, or type its start minute. A plan is clean if no station is ever overfull, and nothing waits beyond its limit for the last item to finish."
-    if @order.status is :closed { " This order is closed, so it's just for practice." }
-  </p>
   <Walkthrough schedule={@planned}/>
 }
 
@@ -93,15 +96,25 @@ view StartField(dish: Dish, on.enter: Start) {
 }
 
 view EditButtons(plan: working_plan) {
-  <div class="row end" style.--gap="0px">
-    <button type="button" class="ghost" disabled={not plan.can_undo} on.click={plan.undo()}>
-      <Icon name={icons.undo_2}/>"Undo"
-    </button>
-    <button type="button" class="ghost" disabled={not plan.can_redo} on.click={plan.redo()}>
-      <Icon name={icons.redo_2}/>"Redo"
-    </button>
-    <button type="button" class="ghost" on.click={plan.set([])}>
-      <Icon name={icons.rotate_ccw}/>"Start over"
-    </button>
-  </div>
+  <button
+    type="button"
+    class="ghost"
+    aria-label="Undo"
+    disabled={not plan.can_undo}
+    on.click={plan.undo()}
+  >
+    <Icon name={icons.undo_2}/><span class="wide-only">"Undo"</span>
+  </button>
+  <button
+    type="button"
+    class="ghost"
+    aria-label="Redo"
+    disabled={not plan.can_redo}
+    on.click={plan.redo()}
+  >
+    <Icon name={icons.redo_2}/><span class="wide-only">"Redo"</span>
+  </button>
+  <button type="button" class="ghost" aria-label="Start over" on.click={plan.set([])}>
+    <Icon name={icons.rotate_ccw}/><span class="wide-only">"Start over"</span>
+  </button>
 }

@@ -22,7 +22,7 @@ view ResultsScreen(id: Text) at "/orders/{id}/results" in OrderFrame {
     @results.standings,
     it => it.cook_id,
     @columns,
-    default_sort: "best_minutes,name",
+    default_sort: "best_minutes",
     is_paged: false,
   )
 

@@ -64,5 +64,6 @@
   .lane { grid-column: span 2; min-height: 2.1rem }
   .label { display: flex; flex-wrap: wrap; align-items: baseline; column-gap: .5rem }
   .start { padding: 0; text-align: end }
+  .timeline:not(.movable) .start::before { content: "Start "; color: var(--muted-foreground); font-size: .75rem }
   .axis > :not(.lane) { display: none }
 }

@@ -33,14 +33,29 @@ pub view Walkthrough(schedule: Schedule) {
   <section class="card stack" aria-label="Walk through it">
     <div class="controls">
       <h2>"Walk through it"</h2>
-      <button class="icon" aria-label={if @is_playing { "Pause" } else { "Play" }} on.click={play_or_pause()}>
+      <button
+        class="icon"
+        aria-label={if @is_playing { "Pause" } else { "Play" }}
+        on.click={play_or_pause()}
+      >
         <Icon name={if @is_playing { icons.pause } else { icons.play }}/>
       </button>
-      <input type="range" aria-label="Minute" min="0" max={schedule.served} value={@minute} on.input={@chosen = value}/>
+      <input
+        type="range"
+        aria-label="Minute"
+        min="0"
+        max={schedule.served}
+        value={@minute}
+        on.input={@chosen = value}
+      />
     </div>
-    <p class="call" aria-live="polite"><b>"Minute {@minute}"</b> " " <span>{call_at(schedule, @minute)}</span></p>
+    <p class="call" aria-live="polite">
+      <b>"Minute {@minute}"</b> " " <span>{call_at(schedule, @minute)}</span>
+    </p>
     <div class="kitchen">
-      for station in schedule.stations_in_use() { <StationNow schedule={schedule} station={station} minute={@minute}/> }
+      for station in schedule.stations_in_use() {
+        <StationNow schedule={schedule} station={station} minute={@minute}/>
+      }
       <PassNow schedule={schedule} minute={@minute}/>
     </div>
   </section>
