@@ -165,6 +165,14 @@ test "a start that's blank or isn't a minute stops the plan from being handed in
   })
 }
 
+test "pressing Enter after a start doesn't hand in the plan" {
+  play(() => {
+    (ann, id) = (joined("ann"), open_order(signed_in("admin")))
+    ann.open_tab("/orders/{id}").press_in("Start Fries", "enter")
+    expect plans_of(ann, id).is_empty()
+  })
+}
+
 test "a cook is told if the order was changed while they were planning" {
   play(() => {
     (chef, ann) = (signed_in("admin"), joined("ann"))

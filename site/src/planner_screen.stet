@@ -27,8 +27,6 @@ view PlannerScreen(id: Text) at "/orders/{id}" in OrderFrame {
   action hand_in() {
     skip if running
 
-    // Enter sends a form that has only one field, even if it has no button.
-    if not @may_hand_in { return }
     schedule = copy @planned
     number = await Server.attempts.hand_in(id, @decision.seen, @plan.starts)
     toasts.show(
@@ -82,6 +80,7 @@ fn with_move(take plan: Plan, pending: Move?) -> Plan {
   plan
 }
 
+// An attempt can't be taken back, so pressing Enter here doesn't hand one in.
 view StartField(dish: Dish, on.enter: Start) {
   <input
     type="number"
@@ -92,6 +91,7 @@ view StartField(dish: Dish, on.enter: Start) {
     aria-label="Start {dish.item.name}"
     value={dish.start}
     on.input={on.enter(value)}
+    on.keydown.enter.prevent={}
   />
 }
 
