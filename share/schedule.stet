@@ -94,6 +94,10 @@ pub fn Schedule.is_clean(self) -> Bool {
 
 // The minute at which a clean plan is served. It's none for any other plan.
 pub fn clean_time(ticket: Ticket, plan: [Start]) -> Int? {
+  claim (result is not none)
+    == (plan.size == ticket.items.size and Schedule(ticket, plan).is_clean())
+  claim if result is some(minutes) { minutes == Schedule(ticket, plan).served }
+
   if plan.size != ticket.items.size { return none }
   schedule = Schedule(ticket, plan)
   if schedule.is_clean() { schedule.served } else { none }

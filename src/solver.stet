@@ -64,6 +64,8 @@ fn Search.place_from(edit self, index: Int) {
     if wait > can_wait or @spots[..spot].has(wait) { continue }
     @spots[spot] = wait + cooks_for
     @leads[id] = wait + cooks_for
+
+    // allow(may-not-terminate): each call places one more item, and there are at most 12.
     @place_from(index + 1)
     @spots[spot] = wait
   }

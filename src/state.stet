@@ -74,25 +74,32 @@ pub State is saved_state.Stored {
     tx.guard_rule("only a trainer can set someone else's name", only_own_name or is_trainer)
 
     by_trainer = orders.all_changes(before.orders, (_, _, _) => is_trainer)
-    tx.guard_rule("only a trainer changes an order", by_trainer)
+    kept_by_trainer = tx.keeps_rule("only a trainer changes an order", by_trainer)
+    proved require kept_by_trainer
 
     stays_as_attempted = orders.all_changes(before.orders, (id, old_order, new_order) => {
-      not after.has_attempts(id)
-        or (new_order is some(order)
-          and order.status != :draft
-          and old_order?.ticket == order.ticket)
+      was = old_order else return true
+      if not after.has_attempts(id) { return true }
+      order = new_order else return false
+      order.ticket == was.ticket and (order.status != :draft or was.status is :draft)
     })
 
-    tx.guard_rule("an order with attempts keeps its ticket, and stays in sight", stays_as_attempted)
+    kept_stays_as_attempted = tx.keeps_rule(
+      "an order with attempts keeps its ticket, and stays in sight",
+      stays_as_attempted,
+    )
+    proved require kept_stays_as_attempted
 
     are_final = attempts.all_old_rows(before.attempts, _ => false)
-    tx.guard_rule("an attempt is never changed or removed", are_final)
+    kept_are_final = tx.keeps_rule("an attempt is never changed or removed", are_final)
+    proved require kept_are_final
 
     are_own = attempts.all_changes(before.attempts, ((_, cook_id, _), _, row) => {
       not is_trainer and cook_id == tx.user_id and row?.owner == cook_id
     })
 
-    tx.guard_rule("only a cook hands in a plan, and only in their own name", are_own)
+    kept_are_own = tx.keeps_rule("only a cook hands in a plan, and only in their own name", are_own)
+    proved require kept_are_own
 
     fit_open_orders = attempts.all_changes(before.attempts, ((order_id, _, _), _, new_row) => {
       row = new_row else return true
@@ -101,9 +108,12 @@ pub State is saved_state.Stored {
       order.status is :open and attempt.plan.size == order.ticket.items.size
     })
 
-    tx.guard_rule("a plan is for an open order, and has a start for each item", fit_open_orders)
+    kept_fit_open_orders =
+      tx.keeps_rule("a plan is for an open order, and has a start for each item", fit_open_orders)
+    proved require kept_fit_open_orders
 
     notes_by_trainer = notes.all_changes(before.notes, (_, _, _) => is_trainer)
-    tx.guard_rule("only a trainer writes a note", notes_by_trainer)
+    kept_notes_by_trainer = tx.keeps_rule("only a trainer writes a note", notes_by_trainer)
+    proved require kept_notes_by_trainer
   }
 }

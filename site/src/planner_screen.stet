@@ -82,6 +82,7 @@ fn with_move(take plan: Plan, pending: Move?) -> Plan {
 
 // An attempt can't be taken back, so pressing Enter here doesn't hand one in.
 view StartField(dish: Dish, on.enter: Start) {
+  // allow(form-timing): a start has no sign or decimal point, so nothing half-typed is lost.
   <input
     type="number"
     inputmode="numeric"
