@@ -47,3 +47,15 @@ test "each cook is ranked by their fastest clean plan, and a tie shares a rank" 
     expect tab.texts(css(".dish .start")) == ["10", "2", "12"] and tab.is_visible("ann's plan")
   })
 }
+
+test "a trainer sees the class's plans without handing one in" {
+  play(() => {
+    chef = signed_in("admin")
+    id = open_order(chef)
+    tab = chef.open_tab("/orders/{id}/class")
+    expect tab.is_visible("Nobody has handed in a clean plan yet.")
+    try_plans(joined("ann"), id, [clean_in_16])
+    expect becomes_true(5s, () => tab.texts(css(".choices li")) == ["1 ann 16 min"])
+    expect tab.texts(css(".standing")) == ["The best possible is 14 min."]
+  })
+}

@@ -34,6 +34,7 @@ test "the timeline marks an overfull station and food that waits too long, until
     expect tab.texts(css(".load")) == ["1/1", "2/1", "1/1", "1/2"]
     expect tab.name_of(css(".load.overfull")) == "2 on from minute 5 to 9"
     expect tab.name_of(css(".lane .too-long")) == "Fries waits 4 min too long"
+    expect tab.texts(css(".lane .too-long")) == ["+4"]
     expect tab.texts(css(".faults li")) == [
       "Grill: 2 items from minute 5 to 9, with room for 1.",
       "Fries: 5 min on the pass, with a limit of 1.",
@@ -105,6 +106,20 @@ test "a bar is dragged by whole minutes, no earlier than 0, and each drag is one
     expect starts(tab) == ["0", "0", "0"] and tab.is_disabled("Undo")
     tab.click("Redo")
     expect starts(tab) == ["8", "0", "0"]
+  })
+}
+
+test "the axis holds still while a bar is dragged to its end, and then grows" {
+  play(() => {
+    tab = open_planner()
+    steak = css(".lane .cooking[aria-label^=Steak]")
+    per_minute = tab.bounding_box(steak).width / 6.0
+    tab.point_at(steak, 5.0, 5.0)
+    tab.pointer_down()
+    tab.point_at(steak, 5.0 + 14.0 * per_minute, 5.0)
+    expect tab.texts(steak) == ["12–18"] and tab.count(css(".tick")) == 9
+    tab.pointer_up()
+    expect tab.count(css(".tick")) == 10
   })
 }
 

@@ -70,11 +70,12 @@ test "a trainer can try an order and see its fastest plan, and a cook is refused
   })
 }
 
-test "the class's table and the rail count clean plans, and leave out drafts and trainers" {
+test "the class's table and the rail count clean plans, and leave out drafts, trainers and invitees" {
   play(() => {
     chef = signed_in("admin")
     _ = set_up_class(chef)
     _ = invited("sous", :trainer)
+    chef.send(Server.people.invite("Not here yet", "ed@example.com", :cook))
     _ = chef.send(Server.authoring.create(table_four()))
     try_plans(signed_in("bo"), open_order(chef, Details { ..table_four(), title: "Table 9" }), [
       clean_in_14,
@@ -91,6 +92,8 @@ test "the class's table and the rail count clean plans, and leave out drafts and
       "cy 0 of 2 Not clean yet Not tried",
       "di 0 of 2 Not tried Not tried",
     ]
+    expect tab.texts(css(".badge:has([aria-label='Best possible'])"))
+      == ["Clean in 14 min", "Clean in 14 min"]
     tab.click("Not clean yet")
     expect tab.is_visible("cy's attempts")
   })
