@@ -9,7 +9,7 @@
 
 .line { display: grid; grid-template-columns: 10.5rem 4.75rem 1fr; align-items: center }
 .station { border-top: 1px solid var(--border) }
-.label { display: grid; padding-block: .2rem; line-height: 1.25; overflow-wrap: anywhere }
+.label { display: grid; padding-block: .2rem; padding-inline-end: .5rem; line-height: 1.25; overflow-wrap: anywhere }
 .label b { font-weight: 500 }
 .label small { color: var(--muted-foreground); font-size: .75rem }
 .start { padding-right: .75rem; text-align: center }
@@ -32,7 +32,7 @@
 .flag span { padding: .15rem .5rem; border-radius: .25rem .25rem 0 .25rem; background: var(--foreground) }
 .served { border-left: 2px solid var(--foreground); pointer-events: none }
 
-.load-line .label { grid-column: span 2; display: flex; align-items: baseline; gap: .5rem }
+.load-line .label { grid-column: span 2; display: flex; flex-wrap: wrap; align-items: baseline; gap: 0 .5rem }
 .load-line b { color: var(--primary-text); font-weight: 700; letter-spacing: .05em; text-transform: uppercase; font-size: .75rem }
 .load-line .lane { min-height: 1.9rem }
 .lane > .load { inset-block: .4rem .3rem; border-inline: 1px solid var(--card) }
