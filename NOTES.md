@@ -4,7 +4,8 @@
 - **Who are a cook's classmates?** One server is one class. Anyone who can reach it may join as a cook, unless `share/joining.stet` says that trainers have to invite them.
 - **When does the clock start?** At minute 0, when the order comes in, and not at a plan's first start. A plan that stands idle for three minutes is three minutes slower.
 - **Does finished food take up room?** No. It waits on the pass, so a station that's emptied at minute 5 can be filled again at minute 5.
-- **What does a clean plan unlock?** Each classmate's fastest clean plan, for that order alone. Their other attempts stay between them and the trainers.
+- **What does a clean plan unlock?** Each classmate's fastest clean plan, for that order alone. Their other attempts stay between them and the trainers. Nothing stops a cook from then copying a faster plan, but the trainer can see which came first.
+- **Should a cook see the faults before handing in?** Yes, as they type, since the point is practice. So most attempts will be clean, and the app doesn't suit an exam.
 
 ## Who may see and do what
 - **A visitor** can sign in or join, and sees nothing else.
@@ -32,3 +33,7 @@
 - Of two clean plans that are equally fast, the earlier counts as a cook's fastest. Cooks with equal times share a rank.
 - A cook is told an order's best possible time once they have a clean plan. Only trainers see the app's own plan for it.
 - Closing an order unlocks nothing, and a closed order can be opened again.
+- A plan in progress starts with everything at minute 0. It's kept on the device until its cook signs out, and nobody else sees it.
+- An attempt has at most one note, which any trainer can rewrite, or remove by saving it blank.
+- A cook who has been disabled or promoted leaves the Class screen, but stays in the results and class plans of the orders that they tried.
+- A new order, or a copy, is saved as a draft. The sample orders are open at once.

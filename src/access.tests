@@ -8,7 +8,7 @@ import ./main { play }
 import ./notes { first_note }
 import ./people { id_of, invited }
 
-// This fails if a user can see or change what's another's, or use what's only for staff. It finds
+// This fails if a user can see or change what's another's, or use what's only for trainers. It finds
 // each export by itself. What the whole class is meant to share is listed here.
 test "each route keeps users apart" with scenarios {
   set_time_limit(5m)
@@ -22,9 +22,9 @@ test "each route keeps users apart" with scenarios {
 }
 
 // The test above lets a `:shared` route send anything. This one plays a scene twice, changing only
-// a secret, and fails if any route then sends an outsider something different. Copy it for each
-// thing that your app hides, such as a private title or a bid.
-test "only staff can tell what a member's email address is" with scenarios {
+// a secret, and fails if any route then sends an outsider something different. The tests at the
+// end of this file do the same for drafts, attempts and notes.
+test "only a trainer can tell what a cook's email address is" with scenarios {
   set_time_limit(5m)
   two_worlds.run(play, worlds => {
     (admin, (bo, _)) = (signed_in("admin"), invited("bo"))
