@@ -8,8 +8,8 @@ import ./main { play }
 import ./notes { first_note }
 import ./people { id_of, invited }
 
-// This fails if a user can see or change what's another's, or use what's only for trainers. It finds
-// each export by itself. What the whole class is meant to share is listed here.
+// This fails if a user can see or change what's another's, or use what's only for trainers. It
+// finds each export by itself. What the whole class is meant to share is listed here.
 test "each route keeps users apart" with scenarios {
   set_time_limit(5m)
   access_test.run(play, set_up_users, [

@@ -1,4 +1,5 @@
-// The trainers' list of accounts. For anyone else the query is refused, and they get the error page.
+// The trainers' list of accounts. For anyone else the query is refused, and they get the error
+// page.
 import ../../src/account
 import ../../src/people { Person }
 import ../../src/roles { Role }
