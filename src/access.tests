@@ -71,11 +71,14 @@ test "a cook can't tell that there's a draft" with scenarios {
   set_time_limit(5m)
   two_worlds.run(play, worlds => {
     (chef, ann) = (signed_in("admin"), joined("ann"))
-    _ = worlds.secretly(
+    created = worlds.secretly(
       owner: chef,
       outsiders: [ann, anonymous()],
       () => chef.post_call(Server.authoring.create(table_four())),
     )
+
+    draft_id = created.body.replace(`"`, "")
+    expect ann.send(handing_in(draft_id, clean_in_14)) fails e and e.kind is :not_found
 
     // Without time for the server to settle, a later sign-in draws different random cookies in the
     // two worlds, which the test takes for a leak.
