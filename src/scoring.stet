@@ -6,18 +6,19 @@ import ./state { Attempt }
 // `number` says which attempt it was, counting from 1.
 pub data Best { number: Int, minutes: Int, plan: Plan, handed_in: Moment }
 
-// Of two that are equally fast, it's the earlier.
 pub fn fastest_clean(ticket: Ticket, attempts: [Attempt]) -> Best? {
   claim (result is none) == every attempt in attempts { clean_time(ticket, attempt.plan) is none }
   claim if result is some(best) {
     1 <= best.number <= attempts.size
-      and attempts[best.number - 1].plan == best.plan
+      and attempts[best.number - 1] == Attempt { plan: best.plan, handed_in: best.handed_in }
       and clean_time(ticket, best.plan) == best.minutes
   }
 
-  claim every attempt in attempts {
+  // None is faster, and of two that are equally fast, it's the earlier.
+  claim every index, attempt in attempts {
     if clean_time(ticket, attempt.plan) is some(time) {
-      result is some(best) and best.minutes <= time
+      result is some(best)
+        and (best.minutes < time or (best.minutes == time and best.number <= index + 1))
     }
   }
 
