@@ -38,12 +38,21 @@ pub fn Schedule.new(ticket: Ticket, plan: [Start]) -> Schedule {
     result.dishes[i] == Dish { item: ticket.items[i], start: plan[i] }
   }
 
+  // This doesn't go through `done`, so that a slip there can't hide.
+  claim every i in 0..plan.size { plan[i] + ticket.items[i].cooks_for <= result.served }
+  claim any i in 0..plan.size { plan[i] + ticket.items[i].cooks_for == result.served }
+
   dishes = List.filled_by(plan.size, i => Dish { item: ticket.items[i], start: plan[i] })
   served = dishes.map(dish => dish.done()).max() else panic("a ticket has an item")
   Schedule { stations: ticket.stations, dishes, served }
 }
 
 pub fn Schedule.stations_in_use(self) -> List<Station> {
+  // The timeline only draws these, so a station that's left out must have nothing to mark.
+  claim every station in @stations {
+    result.has(station) or every minute: Int { @load(station, minute) == 0 }
+  }
+
   @stations.filter(station => @dishes.any(dish => dish.item.station_id == station.id))
 }
 
@@ -61,7 +70,12 @@ pub fn Schedule.wait(self, dish: Dish) -> Int { @served - dish.done() }
 
 pub fn Schedule.waits_too_long(self, dish: Dish) -> Bool { @wait(dish) > dish.item.can_wait }
 
-pub fn Schedule.late_dishes(self) -> List<Dish> { @dishes.filter(dish => @waits_too_long(dish)) }
+pub fn Schedule.late_dishes(self) -> List<Dish> {
+  claim result
+    == @dishes.filter(dish => @served > dish.start + dish.item.cooks_for + dish.item.can_wait)
+
+  @dishes.filter(dish => @waits_too_long(dish))
+}
 
 pub fn Schedule.overfull_minutes(self, station: Station) -> List<Int> {
   // This covers every minute there is, and not just those that the loop tries.
@@ -76,6 +90,10 @@ pub fn Schedule.overfull_minutes(self, station: Station) -> List<Int> {
 }
 
 pub fn Schedule.overfull_stations(self) -> List<Station> {
+  claim every station in @stations {
+    result.has(station) == any minute: Int { @load(station, minute) > station.room }
+  }
+
   @stations.filter(station => not @overfull_minutes(station).is_empty())
 }
 
@@ -86,7 +104,10 @@ pub fn Schedule.is_clean(self) -> Bool {
     }
   }
 
-  spec is_all_hot = every dish in @dishes { @served <= dish.done() + dish.item.can_wait }
+  spec is_all_hot = every dish in @dishes {
+    @served <= dish.start + dish.item.cooks_for + dish.item.can_wait
+  }
+
   claim result == (is_never_overfull and is_all_hot)
 
   @overfull_stations().is_empty() and @late_dishes().is_empty()
