@@ -38,8 +38,6 @@ pub type State {
   // By user id. Show these to others, and not email addresses.
   pub names: store.Table<Text, UserName> = store.Table(),
   pub orders: store.Table<Text, Order> = store.Table(),  // by id, which puts the oldest first
-  // each owned by its cook
-  // each owned by the cook that it's for
   pub notes: store.Table<AttemptKey, Private<Note>> = store.Table(),
   pub attempts: store.Table<AttemptKey, Private<Attempt>> = store.Table(),
 }
@@ -47,6 +45,22 @@ pub type State {
 pub State is store.Tables
 
 pub fn State.has_attempts(self, order_id: Str) -> Bool { @attempts.count_under(order_id) > 0 }
+
+// `invariants` makes this true of all the rows, so a claim about a query can take it as given.
+pub spec fn State.is_valid(self) -> Bool {
+  every key: AttemptKey {
+    if @attempts.row(key) is some(attempt) {
+      (order_id, cook_id, number) = key
+      follows_another = number > 1 and @attempts.row((order_id, cook_id, number - 1)) is not none
+      attempt.owner == cook_id and (number == 1 or follows_another)
+    }
+  }
+    and every key: AttemptKey {
+      if @notes.row(key) is some(note) { note.owner == key.1 and @attempts.row(key) is not none }
+    }
+}
+
+pub proof fn new_state_is_valid() { claim State {}.is_valid() }
 
 pub const database = saved_state.Database<State>.new()
 
@@ -115,5 +129,43 @@ pub State is saved_state.Stored {
     notes_by_trainer = notes.all_changes(before.notes, (_, _, _) => is_trainer)
     kept_notes_by_trainer = tx.keeps_rule("only a trainer writes a note", notes_by_trainer)
     proved require kept_notes_by_trainer
+  }
+
+  // These also run after every change. A new release tests all the saved rows by them too, and
+  // doesn't start if one is false.
+  fn invariants(before: State, after: State, edit checks: saved_state.Checks) {
+    State { attempts, notes, .. } = after
+
+    are_numbered = attempts.all_changes(before.attempts, ((order_id, cook_id, number), _, row) => {
+      if row is none { return not attempts.has((order_id, cook_id, number + 1)) }
+      number == 1 or (number > 1 and attempts.has((order_id, cook_id, number - 1)))
+    })
+
+    checks.guard_rule("a cook's attempts are numbered from 1, without a gap", are_numbered)
+
+    are_owned = attempts.all_changes(
+      before.attempts,
+      ((_, cook_id, _), _, row) => row is none or row?.owner == cook_id,
+    )
+    checks.guard_rule("an attempt is owned by its cook", are_owned)
+
+    // This can be broken by saving a note, or by removing an attempt.
+    are_attached = notes.all_changes(
+      before.notes,
+      (key, _, row) => row is none or attempts.has(key),
+    )
+      and attempts.all_changes(
+        before.attempts,
+        (key, _, row) => row is not none or not notes.has(key),
+      )
+    checks.guard_rule("a note is on an attempt that exists", are_attached)
+
+    are_addressed = notes.all_changes(
+      before.notes,
+      ((_, cook_id, _), _, row) => row is none or row?.owner == cook_id,
+    )
+    checks.guard_rule("a note is owned by its attempt's cook", are_addressed)
+
+    proved require if before.is_valid() and checks.have_passed() { after.is_valid() }
   }
 }
