@@ -6,6 +6,8 @@ import ../share/schedule { Plan }
 import ../share/ticket { Ticket }
 import ./access
 import ./account
+import ./facts
+import ./roles { Role }
 import ./scoring { Best }
 import ./state { State }
 
@@ -36,7 +38,31 @@ pub fn History.new(
   History { attempts, best: scoring.fastest_clean(ticket, saved) }
 }
 
+// It has all of this cook's attempts and nobody else's, each with its own number and note, and
+// `best` is the fastest clean one.
+pub spec fn History.is_of(self, db: State, order_id: Str, cook_id: Str) -> Bool {
+  every number: Int {
+    key = (order_id, cook_id, number)
+    match facts.attempt_at(db, key) {
+      none => not (1 <= number <= @attempts.size)
+      some(saved) => 1 <= number <= @attempts.size
+        and @attempts[number - 1].number == number
+        and @attempts[number - 1].plan == saved.plan
+        and @attempts[number - 1].handed_in == saved.handed_in
+        and @attempts[number - 1].note?.text == facts.note_at(db, key)?.text
+    }
+  }
+    and match @best {
+      none => not facts.has_clean_plan(db, order_id, cook_id)
+      some(best) => facts.is_fastest(db, (order_id, cook_id, best.number))
+        and facts.time_at(db, (order_id, cook_id, best.number)) == best.minutes
+        and facts.attempt_at(db, (order_id, cook_id, best.number))?.plan == best.plan
+    }
+}
+
 export query mine(user: User, db: State, order_id: Text) -> History {
+  claim if succeeds and db.is_valid() { result.is_of(db, order_id, user.id) }
+
   order = access.order(db, user, order_id)
   History(
     db,
@@ -56,6 +82,22 @@ export mutation hand_in(
   seen: Seen<Ticket>,
   plan: Plan,
 ) -> Int {
+  // The plan is saved as it was sent, under the cook's next number.
+  claim if succeeds {
+    facts.attempt_at(db, (order_id, user.id, result)) == state.Attempt { plan, handed_in: tx.now }
+  }
+
+  // A cook's first clean plan for an open order is always taken.
+  claim if (old db).is_valid()
+      and user.role < Role.trainer.rank()
+      and (old db).orders.row(order_id) is some(order)
+      and order.status is :open
+      and seen.value == order.ticket
+      and schedule.clean_time(order.ticket, plan) is not none
+      and not facts.has_clean_plan(old db, order_id, user.id) {
+    succeeds
+  }
+
   ticket = copy access.order_to_attempt(db, user, order_id).ticket
   seen.check_unchanged(
     ticket,

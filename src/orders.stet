@@ -2,6 +2,7 @@
 import server/backend { User }
 import ../share/ticket { Ticket }
 import ./access
+import ./facts
 import ./scoring
 import ./state { State }
 
@@ -17,16 +18,29 @@ pub fn shown(id: Str, saved: state.Order) -> Order {
 pub data Listed { order: Order, attempts: Int, best_minutes: Int?, notes: Int }
 
 export query list(user: User, db: State) -> List<Listed> {
-  access.orders(db, user).map(((id, saved)) => {
-    attempts = access.own_attempts(db, user, id)
-    best = scoring.fastest_clean(saved.ticket, attempts)
-    Listed {
-      order: shown(id, saved),
-      attempts: attempts.size,
-      best_minutes: best?.minutes,
-      notes: access.own_notes(db, user, id).size,
+  claim if succeeds and db.is_valid() {
+    every it in result {
+      facts.is_record(db, it.order.id, user.id, it.attempts, it.best_minutes)
     }
-  })
+  }
+
+  access.orders(db, user).map(((id, saved)) => listed(db, user, id, saved))
+}
+
+fn listed(db: State, user: User, id: Str, saved: state.Order) -> Listed {
+  claim result.order.id == id
+  claim if db.is_valid() and db.orders.row(id) == saved {
+    facts.is_record(db, id, user.id, result.attempts, result.best_minutes)
+  }
+
+  attempts = access.own_attempts(db, user, id)
+  best = scoring.fastest_clean(saved.ticket, attempts)
+  Listed {
+    order: shown(id, saved),
+    attempts: attempts.size,
+    best_minutes: best?.minutes,
+    notes: access.own_notes(db, user, id).size,
+  }
 }
 
 export query one(user: User, db: State, id: Text) -> Order { shown(id, access.order(db, user, id)) }

@@ -8,6 +8,7 @@ import ../share/ticket { Ticket }
 import ./access
 import ./account
 import ./attempts { History }
+import ./facts
 import ./roles { Role }
 import ./scoring
 import ./state { database, State }
@@ -39,6 +40,11 @@ fn current_cooks() -> List<Text> {
 }
 
 fn standing(db: State, staff: Staff, order_id: Str, ticket: Ticket, cook_id: Str) -> Standing {
+  claim if db.is_valid() and db.orders.row(order_id)?.ticket == ticket {
+    result.cook_id == cook_id
+      and facts.is_record(db, order_id, cook_id, result.attempts, result.best_minutes)
+  }
+
   tried = access.attempts_for_trainer(db, staff, order_id, cook_id)
   Standing {
     cook_id,
@@ -66,6 +72,8 @@ export query of_order(staff: Staff, order_id: Text) -> OrderProgress {
 }
 
 export query of_cook(staff: Staff, db: State, order_id: Text, cook_id: Text) -> CookProgress {
+  claim if succeeds and db.is_valid() { result.history.is_of(db, order_id, cook_id) }
+
   order = access.order_for_trainer(db, staff, order_id)
   name = db.names.get(cook_id) else fail calls.not_found("There's no such cook.")
   tried = access.attempts_for_trainer(db, staff, order_id, cook_id)

@@ -129,6 +129,11 @@ pub State is saved_state.Stored {
     notes_by_trainer = notes.all_changes(before.notes, (_, _, _) => is_trainer)
     kept_notes_by_trainer = tx.keeps_rule("only a trainer writes a note", notes_by_trainer)
     proved require kept_notes_by_trainer
+
+    // No mutation makes a valid State invalid. The `if` leaves out the tests that do so on purpose.
+    if not tx.skips_proof {
+      proved require if before.is_valid() { after.is_valid() }
+    }
   }
 
   // These also run after every change. A new release tests all the saved rows by them too, and
