@@ -3,11 +3,12 @@
 import calls
 import server/backend { Staff, User }
 import server/private_rows
-import ../share/schedule
+import ../share/schedule { Plan }
+import ../share/ticket { Ticket }
 import ./facts { are_attempts_of, are_notes_to }
 import ./roles { Role }
-import ./scoring { Best }
-import ./state { Attempt, Note, Order, State }
+import ./scoring
+import ./state { Attempt, AttemptKey, Note, Order, State }
 
 pub fn is_trainer(user: User) -> Bool { user.role >= Role.trainer.rank() }
 
@@ -123,6 +124,15 @@ pub fn attempts_for_trainer(
 
 // The ids of the cooks who have attempted an order.
 fn cooks_at(db: State, order_id: Str) -> List<Text> {
+  // It only looks for first attempts, but that misses nobody.
+  claim every key: AttemptKey {
+    if db.is_valid() and key.0 == order_id and db.attempts.row(key) is not none {
+      result.has(key.1)
+    }
+  } by {
+    state.has_a_first(db, key)
+  }
+
   claim every cook_id: Text {
     result.has(cook_id) == (db.attempts.row((order_id, cook_id, 1)) is not none)
   }
@@ -155,8 +165,12 @@ pub fn cooks_for_trainer(db: State, _staff: Staff, order_id: Str) -> List<Text> 
   cooks_at(db, order_id)
 }
 
-// Each cook's id and fastest clean plan, or none if `user` may not see them yet.
-pub fn class_bests(db: State, user: User, order_id: Str) -> List<(Text, Best)>? {
+// All that classmates may learn of a cook's attempts. It leaves out the attempt's number, which
+// would tell how many tries they took.
+pub data ClassBest { cook_id: Text, minutes: Int, plan: Plan, handed_in: Moment }
+
+// Each cook's fastest clean plan, or none if `user` may not see them yet.
+pub fn class_bests(db: State, user: User, order_id: Str) -> List<ClassBest>? {
   claim if succeeds {
     db.orders.row(order_id) is some(saved)
       and (result is not none)
@@ -165,13 +179,58 @@ pub fn class_bests(db: State, user: User, order_id: Str) -> List<(Text, Best)>? 
         })
   }
 
+  claim if succeeds and db.is_valid() {
+    (result is not none)
+      == (user.role >= Role.trainer.rank() or facts.has_clean_plan(db, order_id, user.id))
+  }
+
+  claim if succeeds and db.is_valid() and result is some(bests) {
+    facts.are_class_bests(bests, db, order_id)
+  }
+
   ticket = copy order(db, user, order_id).ticket
   has_clean_plan = scoring.fastest_clean(ticket, attempts_of(db, order_id, user.id)) is not none
   if not (has_clean_plan or is_trainer(user)) { return none }
 
-  cooks_at(db, order_id).filter_map(cook_id => {
-    (copy cook_id, try scoring.fastest_clean(ticket, attempts_of(db, order_id, cook_id)))
-  })
+  all_bests(db, order_id, ticket)
+}
+
+fn all_bests(db: State, order_id: Str, ticket: Ticket) -> List<ClassBest> {
+  claim if db.is_valid() and db.orders.row(order_id)?.ticket == ticket {
+    facts.are_class_bests(result, db, order_id)
+  }
+
+  cook_ids = cooks_at(db, order_id)
+  var bests = List<ClassBest>()
+  for done, cook_id in cook_ids {
+    invariant every best in bests { cook_ids[..done].has(best.cook_id) }
+    invariant every j in 0..bests.size {
+      every i in 0..j { bests[i].cook_id < bests[j].cook_id }
+    }
+
+    invariant if db.is_valid() and db.orders.row(order_id)?.ticket == ticket {
+      every best: ClassBest {
+        bests.has(best)
+          == (cook_ids[..done].has(best.cook_id) and facts.is_class_best(db, order_id, best))
+      }
+    }
+
+    if best_of(db, order_id, ticket, cook_id) is some(best) { bests.push(best) }
+  }
+
+  bests
+}
+
+fn best_of(db: State, order_id: Str, ticket: Ticket, cook_id: Str) -> ClassBest? {
+  claim if result is some(best) { best.cook_id == cook_id }
+  claim if db.is_valid() and db.orders.row(order_id)?.ticket == ticket {
+    every best: ClassBest {
+      if best.cook_id == cook_id { (result == best) == facts.is_class_best(db, order_id, best) }
+    }
+  }
+
+  best = try scoring.fastest_clean(ticket, attempts_of(db, order_id, cook_id))
+  ClassBest { cook_id, minutes: best.minutes, plan: best.plan, handed_in: best.handed_in }
 }
 
 // ## Notes

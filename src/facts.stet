@@ -2,6 +2,7 @@
 // by its key, so it shares nothing with the walks that it judges.
 import server/private_rows
 import ../share/schedule
+import ./access { ClassBest }
 import ./state { Attempt, AttemptKey, Note, State }
 
 // What's inside a saved attempt, whoever owns it.
@@ -69,5 +70,24 @@ pub spec fn is_record(
         is_fastest(db, (order_id, cook_id, number))
           and time_at(db, (order_id, cook_id, number)) == minutes
       }
+    }
+}
+
+// `best` describes its cook's fastest clean attempt at the order.
+pub spec fn is_class_best(db: State, order_id: Str, best: ClassBest) -> Bool {
+  opaque
+  any number: Int {
+    key = (order_id, best.cook_id, number)
+    is_fastest(db, key)
+      and time_at(db, key) == best.minutes
+      and attempt_at(db, key) == Attempt { plan: best.plan, handed_in: best.handed_in }
+  }
+}
+
+// `found` has the fastest of each cook who has a clean plan, once, by cook's id, and nothing else.
+pub spec fn are_class_bests(found: [ClassBest], db: State, order_id: Str) -> Bool {
+  (every best: ClassBest { found.has(best) == is_class_best(db, order_id, best) })
+    and every j in 0..found.size {
+      every i in 0..j { found[i].cook_id < found[j].cook_id }
     }
 }

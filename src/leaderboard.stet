@@ -1,8 +1,10 @@
 // Each cook's fastest clean plan for an order, for those who may see them.
 import server/backend { User }
 import ../share/schedule { Plan }
-import ./access
+import ./access { ClassBest }
 import ./account
+import ./facts
+import ./roles { Role }
 import ./state { State }
 
 pub data Entry { key cook_id: Text, name: Text, is_you: Bool, rank: Int, minutes: Int, plan: Plan }
@@ -12,18 +14,47 @@ pub data Leaderboard { best_possible: Int, entries: List<Entry> }
 
 // It's none for a cook who hasn't handed in a clean plan.
 export query of_order(user: User, db: State, order_id: Text) -> Leaderboard? {
+  claim if succeeds and db.is_valid() {
+    (result is not none)
+      == (user.role >= Role.trainer.rank() or facts.has_clean_plan(db, order_id, user.id))
+  }
+
+  claim if succeeds and db.is_valid() and result is some(board) {
+    any bests: List<ClassBest> {
+      facts.are_class_bests(bests, db, order_id) and ranks(board.entries, bests)
+    }
+  }
+
   order = access.order(db, user, order_id)
-  bests = (try access.class_bests(db, user, order_id)).sorted_by(
-    ((_, best)) => (best.minutes, best.handed_in)
-  )
-  entries = bests.map(((cook_id, best)) => Entry {
-    cook_id,
-    name: account.name_of(db, cook_id),
-    is_you: cook_id == user.id,
-    rank: 1 + bests.count(((_, other)) => other.minutes < best.minutes),
+  bests = try access.class_bests(db, user, order_id)
+  Leaderboard { best_possible: order.best_possible(), entries: ranked(db, user, bests) }
+}
+
+// `entries` has a line for each of `bests`, fastest first and then earliest, and ties share a rank.
+spec fn ranks(entries: [Entry], bests: [ClassBest]) -> Bool {
+  any sorted: List<ClassBest> {
+    is_permutation(sorted, bests) and sorted.size == entries.size and every j, entry in entries {
+      best = sorted[j]
+      (entry.cook_id, entry.minutes, entry.plan) == (best.cook_id, best.minutes, best.plan)
+        and entry.rank == 1 + entries.count(other => other.minutes < entry.minutes)
+        and every i in 0..j {
+          sorted[i].minutes < best.minutes
+            or (sorted[i].minutes == best.minutes and sorted[i].handed_in <= best.handed_in)
+        }
+    }
+  }
+}
+
+fn ranked(db: State, user: User, class_bests: [ClassBest]) -> List<Entry> {
+  claim ranks(result, class_bests)
+
+  bests = class_bests.sorted_by(best => (best.minutes, best.handed_in))
+  bests.map(best => Entry {
+    cook_id: best.cook_id,
+    name: account.name_of(db, best.cook_id),
+    is_you: best.cook_id == user.id,
+    rank: 1 + bests.count(other => other.minutes < best.minutes),
     minutes: best.minutes,
     plan: best.plan,
   })
-
-  Leaderboard { best_possible: order.best_possible(), entries }
 }

@@ -1,5 +1,5 @@
 import test_tabs { becomes_true, css }
-import server/scenarios
+import server/scenarios { TestClient }
 import ./account { joined, signed_in }
 import ./attempts { all_at_once, clean_in_14, clean_in_16, try_plans }
 import ./authoring { move_to, open_order }
@@ -57,5 +57,28 @@ test "a trainer sees the class's plans without handing one in" {
     try_plans(joined("ann"), id, [clean_in_16])
     expect becomes_true(5s, () => tab.texts(css(".choices li")) == ["1 ann 16 min"])
     expect tab.texts(css(".standing")) == ["The best possible is 14 min."]
+  })
+}
+
+test "of two cooks who tie, the one whose fastest plan came first is listed first" {
+  (first_name, second_name) = each(("ann", "bo"), ("bo", "ann"))
+  play(() => {
+    (id, _, _) = (open_order(signed_in("admin")), joined("ann"), joined("bo"))
+    (first, second) = (signed_in(first_name), signed_in(second_name))
+
+    // Going by their first attempts, or by their last, would put them the other way round.
+    turns: [(TestClient, Plan)] = [
+      (second, clean_in_16),
+      (first, clean_in_14),
+      (second, clean_in_14),
+      (first, [8, 9, 0]),
+    ]
+    for (cook, plan) in turns {
+      scenarios.wait(1m)
+      try_plans(cook, id, [plan])
+    }
+
+    board = first.send(Server.leaderboard.of_order(id)) else panic("they have a clean plan")
+    expect board.entries.map(entry => entry.name) == [first_name, second_name]
   })
 }
