@@ -14,6 +14,7 @@ import server/private_rows
 import server/saved_state
 import ./access
 import ./people
+import ./privacy
 import ./routes
 import ./state { database }
 
@@ -23,6 +24,15 @@ claim never uses private_rows.read_as except [
   access.notes_to,
   state.State.rules,
 ]
+
+// And those are only reached for the user's own rows, for a trainer, or for the class's plans.
+claim never uses access.attempts_of except [
+  access.own_attempts,
+  access.attempts_for_trainer,
+  access.class_bests,
+]
+
+claim never uses access.notes_to except [access.own_notes, access.notes_for_trainer]
 
 fn main() {
   system.private_file_modes()  // so that this machine's other users can't read what it saves

@@ -27,7 +27,7 @@ export query list(user: User, db: State) -> List<Listed> {
   access.orders(db, user).map(((id, saved)) => listed(db, user, id, saved))
 }
 
-fn listed(db: State, user: User, id: Str, saved: state.Order) -> Listed {
+pub fn listed(db: State, user: User, id: Str, saved: state.Order) -> Listed {
   claim result.order.id == id
   claim if db.is_valid() and db.orders.row(id) == saved {
     facts.is_record(db, id, user.id, result.attempts, result.best_minutes)
