@@ -34,6 +34,7 @@ test "only a trainer can tell what a cook's email address is" with scenarios {
       () => admin.post_call(Server.people.invite("Ann", "ann@example.com", :cook)),
       () => admin.post_call(Server.people.invite("Ann", "amy@example.com", :cook)),
     )
+    try_plans(bo, open_order(admin), [clean_in_14])
   })
 }
 
@@ -67,29 +68,36 @@ fn set_up_users(name: Str) -> Customer {
   }
 }
 
+// In each of these scenes, someone joins and someone is invited. two_worlds learns how to call
+// those routes by seeing them used.
 test "a cook can't tell that there's a draft" with scenarios {
   set_time_limit(5m)
   two_worlds.run(play, worlds => {
-    (chef, ann) = (signed_in("admin"), joined("ann"))
+    (chef, ann, (bo, _)) = (signed_in("admin"), joined("ann"), invited("bo"))
+
+    // Once a mutation has been saved, the server draws a random number every 10 seconds. If the
+    // draft were the only one, just its world would draw them, and a sign-in that was waiting at
+    // such a moment would get a different cookie there.
+    open_id = open_order(chef)
+
     created = worlds.secretly(
       owner: chef,
-      outsiders: [ann, anonymous()],
+      outsiders: [ann, bo, anonymous()],
       () => chef.post_call(Server.authoring.create(table_four())),
     )
 
     draft_id = created.body.replace(`"`, "")
-    expect ann.send(handing_in(draft_id, clean_in_14)) fails e and e.kind is :not_found
-
-    // Without time for the server to settle, a later sign-in draws different random cookies in the
-    // two worlds, which the test takes for a leak.
-    scenarios.wait(5s)
+    for cook in [ann, bo] {
+      expect cook.send(handing_in(draft_id, clean_in_14)) fails e and e.kind is :not_found
+      try_plans(cook, open_id, [clean_in_14])
+    }
   })
 }
 
 test "without a clean plan, a cook can't tell that a classmate has handed one in" with scenarios {
   set_time_limit(5m)
   two_worlds.run(play, worlds => {
-    (chef, ann, bo, cy) = (signed_in("admin"), joined("ann"), joined("bo"), joined("cy"))
+    (chef, ann, bo, (cy, _)) = (signed_in("admin"), joined("ann"), joined("bo"), invited("cy"))
     (id, other_id) = (open_order(chef), open_order(chef))
     try_plans(bo, other_id, [clean_in_14])
     _ = worlds.secretly(
@@ -104,7 +112,7 @@ test "without a clean plan, a cook can't tell that a classmate has handed one in
 test "even with a clean plan, a cook can't tell what else a classmate has tried" with scenarios {
   set_time_limit(5m)
   two_worlds.run(play, worlds => {
-    (id, ann, bo) = (open_order(signed_in("admin")), joined("ann"), joined("bo"))
+    (id, (ann, _), bo) = (open_order(signed_in("admin")), invited("ann"), joined("bo"))
     _ = worlds.secretly(owner: ann, outsiders: [bo], () => {
       try_plans(ann, id, [all_at_once])
       ann.post_call(handing_in(id, clean_in_16))
