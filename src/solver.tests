@@ -1,4 +1,4 @@
-import ../share/ticket { Room, steak_night }
+import ../share/ticket { Item, steak_night }
 
 fn best_time(ticket: Ticket) -> Int? {
   schedule.clean_time(ticket, fastest_plan(ticket) catch _ { return none })
@@ -73,4 +73,41 @@ test "no clean plan is faster, and none is missed" (sketches: [Sketch; 5], grill
   ]
   ticket = Ticket { stations, items }
   expect best_time(ticket) == best_by_trying_all(ticket, [])
+}
+
+// ## Full tickets
+
+type Gap = Int where 0 <= it <= 2
+type Spot = Int where 0 <= it <= 11
+type Usual = Int where 1 <= it <= 8  // so that twelve on one spot can all wait long enough
+
+// An item goes on a spot, and is done `gap` minutes before the next one there starts. It can wait
+// for `spare` minutes more than it has to.
+data Stacked { spot: Spot, cooks_for: Usual, gap: Gap, spare: Gap }
+
+// Trying every plan would take too long, so this makes up a plan first, and then a ticket that it
+// only just suits.
+test "twelve items are done at least as fast as a plan that's known to be clean" (
+  stacked: [Stacked; 12],
+  room: Room,
+) {
+  var items = List<Item>(), leads = List<Int>(), spots = List.filled(room, 0)
+  for id, it in stacked {
+    wait = spots[it.spot % room] + it.gap
+    spots[it.spot % room] = wait + it.cooks_for
+    leads.push(wait + it.cooks_for)
+    items.push(Item {
+      id,
+      name: "Item {id}",
+      station_id: 0,
+      cooks_for: it.cooks_for,
+      can_wait: wait + it.spare,
+    })
+  }
+
+  ticket = Ticket { stations: [Station { id: 0, name: "Grill", room }], items }
+  served = leads.max() else 0
+  known = schedule.clean_time(ticket, leads.map(lead => Start(served - lead)))
+    else panic("the made-up plan is clean")
+  expect best_time(ticket) is some(time) and time <= known
 }
