@@ -4,7 +4,9 @@
 // It works backward from the moment that the order is served. A station with room for three has
 // three spots, and an item waits for as long as the items after it on its spot take to cook.
 // Stations don't affect each other, so each is packed by itself.
-import ../share/schedule { Plan, Start }
+part proofs/solver
+
+import ../share/schedule { Plan, Schedule, Start }
 import ../share/ticket { CookMinutes, Room, Station, Ticket, WaitMinutes }
 
 // No plan can get this station's items out in time.
@@ -47,8 +49,30 @@ fn job_at(ticket: Ticket, position: Size) -> Job {
 fn Job.longest_lead(self) -> Int { @cooks_for + @can_wait }
 
 // Returns the quickest packing of one station, or none if there's no packing.
-fn pack(take jobs: List<Job>, room: Room) -> List<Slot>? {
+fn pack(jobs: [Job], room: Room) -> List<Slot>? {
+  proved require is_queued(jobs)
+  claim if result is some(slots) { is_packing(slots, jobs, room) }
+  claim every other: List<Slot> {
+    every limit: Size {
+      if is_packing(other, jobs, room) and takes_at_most(other, limit) {
+        result is some(slots) and takes_at_most(slots, limit)
+      }
+    }
+  }
+
   var search = Search { jobs, spots: List.filled(room, 0) }
+  prove every other: List<Slot> {
+    every limit: Size {
+      if is_packing(other, jobs, room) and takes_at_most(other, limit) {
+        can_finish(jobs, 0, search.spots, limit)
+      }
+    }
+  } by {
+    if is_packing(other, jobs, room) and takes_at_most(other, limit) {
+      search_can_match(other, jobs, search.spots, limit)
+    }
+  }
+
   search.place_the_rest()
   search.best
 }
@@ -64,6 +88,15 @@ type Search {
 
 // Tries every way to share out the remaining jobs that could beat the best so far.
 fn Search.place_the_rest(edit self) {
+  proved require @is_sound()
+  decreases @jobs.size - @placed.size
+  claim @is_sound()
+  claim identical(self, Search { ..old self, best: @best, best_time: @best_time })
+  claim @best_time <= old @best_time
+  claim every limit: Int {
+    if can_finish(@jobs, @placed.size, @spots, limit) { @best_time <= limit }
+  }
+
   time = @spots.max() else 0
   if time >= @best_time { return }
   if @placed.size == @jobs.size {
@@ -73,14 +106,32 @@ fn Search.place_the_rest(edit self) {
 
   job = copy @jobs[@placed.size]
   for spot in 0..@spots.size {
+    invariant identical(self, Search { ..old self, best: @best, best_time: @best_time })
+    invariant @is_sound() and @best_time <= old @best_time
+    invariant every limit: Int {
+      every tried in 0..spot {
+        if can_finish_by(@jobs, @placed.size, @spots, tried, limit) { @best_time <= limit }
+      }
+    }
+
     wait = @spots[spot]
+    prove every limit: Int {
+      if @spots[..spot].has(wait) and can_finish_by(@jobs, @placed.size, @spots, spot, limit) {
+        @best_time <= limit
+      }
+    } by {
+      if @spots[..spot].find(wait) is some(twin) {
+        twins_agree(@jobs, @placed.size, @spots, spot, twin, limit)
+      }
+    }
 
     // Two spots that are equally busy lead to the same packings.
     if wait > job.can_wait or @spots[..spot].has(wait) { continue }
+    proof placing_keeps_shape(@placed, @spots, spot, job)
     @spots[spot] = wait + job.cooks_for
     @placed.push(Slot { job, lead: wait + job.cooks_for })
 
-    // allow(may-not-terminate): each call places one more job, and there are at most 12.
+    // allow(deep-input): each call places one more job, and there are at most 12.
     @place_the_rest()
     _ = @placed.pop()
     @spots[spot] = wait
