@@ -31,6 +31,9 @@ fn solution_for(ticket: Ticket) -> Solution {
 
 // Refuses an order that no cook could get right.
 pub fn solved(details: Details, status: Status) -> state.Order {
+  claim succeeds == any plan: Plan { schedule.clean_time(details.ticket, plan) is not none }
+  claim if succeeds { result.ticket == details.ticket and result.is_unbeaten() }
+
   Details { title, brief, ticket } = details
   match solution_for(ticket) {
     :fastest(model_plan) => state.Order { title, brief, ticket, status, model_plan }

@@ -24,7 +24,17 @@ pub type Status = draft | open | closed
 pub data Order { title: Title, brief: Remark, ticket: Ticket, status: Status, model_plan: Plan }
   where schedule.clean_time(ticket, model_plan) is not none
 
-pub fn Order.best_possible(self) -> Int { schedule.Schedule(@ticket, @model_plan).served }
+pub fn Order.best_possible(self) -> Int {
+  claim schedule.clean_time(@ticket, @model_plan) == result  // so a cook really can match it
+
+  schedule.Schedule(@ticket, @model_plan).served
+}
+
+pub spec fn Order.is_unbeaten(self) -> Bool {
+  every plan: Plan {
+    if schedule.clean_time(@ticket, plan) is some(minutes) { @best_possible() <= minutes }
+  }
+}
 
 // Whether a plan is clean isn't saved. It's worked out from the ticket, which can no longer change.
 pub data Attempt { plan: Plan, handed_in: Moment }
@@ -60,7 +70,14 @@ pub spec fn State.is_valid(self) -> Bool {
     }
 }
 
-pub proof fn new_state_is_valid() { claim State {}.is_valid() }
+// No clean plan beats any order's best possible time.
+spec fn State.has_true_best_times(self) -> Bool {
+  every id: Text {
+    if @orders.row(id) is some(order) { order.is_unbeaten() }
+  }
+}
+
+pub proof fn new_state_is_valid() { claim State {}.is_valid() and State {}.has_true_best_times() }
 
 // With no gaps, a cook who has any attempt at an order has one that's number 1.
 pub proof fn has_a_first(db: State, key: AttemptKey) {
@@ -140,9 +157,11 @@ pub State is saved_state.Stored {
     kept_notes_by_trainer = tx.keeps_rule("only a trainer writes a note", notes_by_trainer)
     proved require kept_notes_by_trainer
 
-    // No mutation makes a valid State invalid. The `if` leaves out the tests that do so on purpose.
+    // These two are only proved, and never run. The `if` leaves out the tests that break rules on
+    // purpose.
     if not tx.skips_proof {
       proved require if before.is_valid() { after.is_valid() }
+      proved require if before.has_true_best_times() { after.has_true_best_times() }
     }
   }
 
