@@ -124,6 +124,16 @@ fn check_plan(ticket: Ticket, earlier: [state.Attempt], plan: Plan) {
     succeeds
   }
 
+  // A repeat never is, and after 50 attempts it takes only a clean plan that's faster than them
+  // all.
+  spec is_new = every it in earlier { it.plan != plan }
+  spec is_best_yet = schedule.clean_time(ticket, plan) is some(minutes) and every it in earlier {
+    if schedule.clean_time(ticket, it.plan) is some(other) { minutes < other }
+  }
+
+  claim succeeds
+    == (plan.size == ticket.items.size and is_new and (earlier.size < 50 or is_best_yet))
+
   if plan.size != ticket.items.size { fail calls.invalid("Give each item a start minute.") }
   if earlier.find_where(attempt => attempt.plan == plan) is some(index) {
     fail calls.invalid("You've already handed in this plan, as attempt {index + 1}.")
