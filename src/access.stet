@@ -1,8 +1,10 @@
 // Who may see and do what. Queries and mutations get their rows from these functions, and don't
 // test the user themselves.
+part proofs/walks
+
 import calls
 import server/backend { Staff, User }
-import server/private_rows
+import server/private_rows { Private }
 import ../share/schedule { Plan }
 import ../share/ticket { Ticket }
 import ./facts { are_attempts_of, are_notes_to }
@@ -61,50 +63,15 @@ fn attempts_of(db: State, order_id: Str, cook_id: Str) -> List<Attempt> {
 
   reader = private_rows.read_as(cook_id)
   rows = db.attempts.all().under((order_id, cook_id)).to_list()
-  spec numbers = rows.map(row => row.0.2)
-
-  // The walk gives each of the cook's rows once, in order. With no gaps, that's 1, 2, 3 and so on.
-  prove every i in 0..rows.size {
-    db.attempts.row((order_id, cook_id, numbers[i])) == rows[i].1
-  }
-
-  prove every j in 0..rows.size {
-    every i in 0..j { numbers[i] < numbers[j] }
-  }
-
-  prove every number: Int {
-    if db.attempts.row((order_id, cook_id, number)) is not none { numbers.has(number) }
-  }
-
-  prove if db.is_valid() {
-    every i in 0..rows.size { numbers[i] == i + 1 }
-  } by {
-    count_from_one(numbers, numbers.size)
-  }
-
+  proof rows_are_attempts(db, order_id, cook_id, rows)
   found = rows.filter_map(((_, row)) => copy row.read(reader))
-  prove if db.is_valid() {
-    every i in 0..rows.size { rows[i].1.read(reader) is not none }
-  }
 
+  // Each row is the cook's own, so none is dropped.
   prove if db.is_valid() {
     found.size == rows.size and every i in 0..rows.size { rows[i].1.read(reader) == found[i] }
   }
 
   found
-}
-
-// Rising numbers that each follow another, back to 1, are 1, 2, 3 and so on.
-proof fn count_from_one(numbers: [Int], count: Int) {
-  require 0 <= count <= numbers.size
-  require every j in 0..numbers.size {
-    every i in 0..j { numbers[i] < numbers[j] }
-  }
-
-  require every number in numbers { number == 1 or (number > 1 and numbers.has(number - 1)) }
-  claim every i in 0..count { numbers[i] == i + 1 }
-
-  if count > 0 { count_from_one(numbers, count - 1) }
 }
 
 pub fn own_attempts(db: State, user: User, order_id: Str) -> List<Attempt> {
@@ -122,17 +89,8 @@ pub fn attempts_for_trainer(
   attempts_of(db, order_id, cook_id)
 }
 
-// The ids of the cooks who have attempted an order.
+// The ids of the cooks who have attempted an order. Each of them has an attempt that's number 1.
 fn cooks_at(db: State, order_id: Str) -> List<Text> {
-  // It only looks for first attempts, but that misses nobody.
-  claim every key: AttemptKey {
-    if db.is_valid() and key.0 == order_id and db.attempts.row(key) is not none {
-      result.has(key.1)
-    }
-  } by {
-    state.has_a_first(db, key)
-  }
-
   claim every cook_id: Text {
     result.has(cook_id) == (db.attempts.row((order_id, cook_id, 1)) is not none)
   }
@@ -142,23 +100,8 @@ fn cooks_at(db: State, order_id: Str) -> List<Text> {
   }
 
   keys = db.attempts.all().under(order_id).keys()
-  prove every key in keys { key.0 == order_id and db.attempts.row(key) is not none }
-  firsts = keys.filter(key => key.2 == 1)
-  prove every key in firsts {
-    key.0 == order_id and key.2 == 1 and db.attempts.row((order_id, key.1, 1)) is not none
-  }
-
-  prove every j in 0..keys.size {
-    every i in 0..j {
-      keys[i].1 < keys[j].1 or (keys[i].1 == keys[j].1 and keys[i].2 < keys[j].2)
-    }
-  }
-
-  prove every j in 0..firsts.size {
-    every i in 0..j { firsts[i].1 < firsts[j].1 }
-  }
-
-  firsts.map(key => key.1)
+  proof first_attempts_rise(db, order_id, keys)
+  keys.filter(key => key.2 == 1).map(key => key.1)
 }
 
 pub fn cooks_for_trainer(db: State, _staff: Staff, order_id: Str) -> List<Text> {
@@ -201,6 +144,7 @@ fn all_bests(db: State, order_id: Str, ticket: Ticket) -> List<ClassBest> {
   }
 
   cook_ids = cooks_at(db, order_id)
+  proof nobody_is_missed(db, order_id)
   var bests = List<ClassBest>()
   for done, cook_id in cook_ids {
     invariant every best in bests { cook_ids[..done].has(best.cook_id) }

@@ -25,7 +25,9 @@ export query of_order(user: User, db: State, order_id: Text) -> Leaderboard? {
     }
   }
 
-  claim if succeeds and result is some(board) { db.orders.row(order_id)?.best_possible() == board.best_possible }
+  claim if succeeds and result is some(board) {
+    db.orders.row(order_id)?.best_possible() == board.best_possible
+  }
 
   order = access.order(db, user, order_id)
   bests = try access.class_bests(db, user, order_id)

@@ -65,18 +65,8 @@ fn plan_station(ticket: Ticket, station: Station, edit leads: List<Int>) {
   }
 
   jobs = queue_for(ticket, station)
-  packed = pack(jobs, station.room)
-  prove every plan: Plan {
-    if schedule.clean_time(ticket, plan) is some(minutes) {
-      packed is some(best) and takes_at_most(best, minutes)
-    }
-  } by {
-    if schedule.clean_time(ticket, plan) is some(minutes) {
-      clean_plan_is_packing(ticket, station, jobs, plan, minutes)
-    }
-  }
-
-  slots = packed else fail Bottleneck { station }
+  proof clean_plans_are_packings(ticket, station, jobs)
+  slots = pack(jobs, station.room) else fail Bottleneck { station }
   for done, slot in slots {
     invariant are_leads(leads, ticket) and is_unbeaten(leads, ticket)
     invariant every i, item in ticket.items {
@@ -124,18 +114,7 @@ fn pack(jobs: [Job], room: Room) -> List<Slot>? {
   }
 
   var search = Search { jobs, spots: List.filled(room, 0) }
-  prove every other: List<Slot> {
-    every limit: Size {
-      if is_packing(other, jobs, room) and takes_at_most(other, limit) {
-        can_finish(jobs, 0, search.spots, limit)
-      }
-    }
-  } by {
-    if is_packing(other, jobs, room) and takes_at_most(other, limit) {
-      search_can_match(other, jobs, search.spots, limit)
-    }
-  }
-
+  proof search_can_match(jobs, search.spots)
   search.place_the_rest()
   search.best
 }
@@ -178,15 +157,7 @@ fn Search.place_the_rest(edit self) {
     }
 
     wait = @spots[spot]
-    prove every limit: Int {
-      if @spots[..spot].has(wait) and can_finish_by(@jobs, @placed.size, @spots, spot, limit) {
-        @best_time <= limit
-      }
-    } by {
-      if @spots[..spot].find(wait) is some(twin) {
-        twins_agree(@jobs, @placed.size, @spots, spot, twin, limit)
-      }
-    }
+    proof twin_was_tried(@jobs, @placed.size, @spots, spot)
 
     // Two spots that are equally busy lead to the same packings.
     if wait > job.can_wait or @spots[..spot].has(wait) { continue }

@@ -79,16 +79,6 @@ spec fn State.has_true_best_times(self) -> Bool {
 
 pub proof fn new_state_is_valid() { claim State {}.is_valid() and State {}.has_true_best_times() }
 
-// With no gaps, a cook who has any attempt at an order has one that's number 1.
-pub proof fn has_a_first(db: State, key: AttemptKey) {
-  decreases max(key.2, 0)
-  claim if db.is_valid() and db.attempts.row(key) is not none {
-    db.attempts.row((key.0, key.1, 1)) is not none
-  }
-
-  if key.2 > 1 { has_a_first(db, (key.0, key.1, key.2 - 1)) }
-}
-
 pub const database = saved_state.Database<State>.new()
 
 // Users sign in with an email address that they've shown is theirs. Their session is in a cookie.

@@ -102,10 +102,6 @@ proof fn spots_can_swap(jobs: [Job], next: Int, spots: [Int], a: Int, b: Int, li
     load = spots[spot] + jobs[next].cooks_for
     moved = if spot == a { b } else if spot == b { a } else { spot }
     spots_can_swap(jobs, next + 1, spots.with_item_at(spot, load), a, b, limit)
-    prove identical(
-      swapped(spots.with_item_at(spot, load), a, b),
-      swapped(spots, a, b).with_item_at(moved, load),
-    )
     prove can_finish_by(jobs, next, swapped(spots, a, b), moved, limit)
   }
 }
@@ -118,10 +114,27 @@ proof fn twins_agree(jobs: [Job], next: Int, spots: [Int], spot: Int, twin: Int,
 
   load = spots[spot] + jobs[next].cooks_for
   spots_can_swap(jobs, next + 1, spots.with_item_at(spot, load), spot, twin, limit)
-  prove identical(
-    swapped(spots.with_item_at(spot, load), spot, twin),
-    spots.with_item_at(twin, load),
-  )
+}
+
+proof fn twin_was_tried(jobs: [Job], next: Int, spots: [Int], spot: Int) {
+  require 0 <= spot < spots.size
+  claim if spots[..spot].find(spots[spot]) is some(twin) {
+    every limit: Int {
+      if can_finish_by(jobs, next, spots, spot, limit) {
+        can_finish_by(jobs, next, spots, twin, limit)
+      }
+    }
+  }
+
+  if spots[..spot].find(spots[spot]) is some(twin) {
+    prove every limit: Int {
+      if can_finish_by(jobs, next, spots, spot, limit) {
+        can_finish_by(jobs, next, spots, twin, limit)
+      }
+    } by {
+      twins_agree(jobs, next, spots, spot, twin, limit)
+    }
+  }
 }
 
 // ## Any packing can be shared out among the spots
@@ -184,7 +197,6 @@ proof fn a_spot_is_free(slots: [Slot], places: [Int], room: Int, minute: Size, o
   claim any spot in 0..room { not is_taken(slots, places, spot, minute, slots.size) }
 
   count_taken(slots, places, room, minute, other, slots.size)
-  prove slots[..slots.size].count(slot => slot.is_on(minute)) <= room
 }
 
 proof fn count_taken(slots: [Slot], places: [Int], room: Int, minute: Int, other: Int, count: Int) {
@@ -200,12 +212,6 @@ proof fn count_taken(slots: [Slot], places: [Int], room: Int, minute: Int, other
     count_differs_at(
       range_list(0, room),
       places[count - 1],
-      spot => is_taken(slots, places, spot, minute, count),
-      spot => is_taken(slots, places, spot, minute, count - 1),
-    )
-  } else {
-    count_same(
-      range_list(0, room),
       spot => is_taken(slots, places, spot, minute, count),
       spot => is_taken(slots, places, spot, minute, count - 1),
     )
@@ -258,18 +264,7 @@ proof fn no_spot_is_overworked(
   if until > 0 {
     no_spot_is_overworked(slots, places, room, spot, count, until - 1)
     one_more_minute(slots, places, room, spot, count, until - 1)
-  } else {
-    prove every n in 0..=count { busy_for(slots, places, spot, n, 0) == 0 }
   }
-}
-
-// Once its slots have all ended, a spot gets no busier.
-proof fn ends_agree(slots: [Slot], places: [Int], spot: Int, count: Int, a: Int, b: Int) {
-  require 0 <= count <= slots.size, places.size == slots.size
-  require every i in 0..count { slots[i].lead <= min(a, b) }
-  claim busy_for(slots, places, spot, count, a) == busy_for(slots, places, spot, count, b)
-
-  if count > 0 { ends_agree(slots, places, spot, count - 1, a, b) }
 }
 
 // The search can put each job on its slot's spot. It doesn't wait too long there, since it and the
@@ -292,7 +287,6 @@ proof fn follow(slots: [Slot], jobs: [Job], places: [Int], spots: [Int], next: I
 
   if next == jobs.size { return }
   (job, spot) = (jobs[next], places[next])
-  ends_agree(slots, places, spot, next + 1, limit, job.longest_lead())
   no_spot_is_overworked(slots, places, spots.size, spot, next + 1, job.longest_lead())
   follow(
     slots,
@@ -302,17 +296,18 @@ proof fn follow(slots: [Slot], jobs: [Job], places: [Int], spots: [Int], next: I
     next + 1,
     limit,
   )
-  prove can_finish_by(jobs, next, spots, spot, limit)
 }
 
-proof fn search_can_match(slots: [Slot], jobs: [Job], spots: [Int], limit: Size) {
-  require is_queued(jobs),
-    is_packing(slots, jobs, spots.size),
-    takes_at_most(slots, limit),
-    spots.size > 0,
-    every load in spots { load == 0 }
-  claim can_finish(jobs, 0, spots, limit)
-
-  // No job can wait beyond minute 120, so by 121 they all have spots.
-  follow(slots, jobs, share_out(slots, spots.size, 121, 0), spots, 0, limit)
+proof fn search_can_match(jobs: [Job], spots: [Int]) {
+  require is_queued(jobs), spots.size > 0, every load in spots { load == 0 }
+  claim every slots: List<Slot> {
+    every limit: Size {
+      if is_packing(slots, jobs, spots.size) and takes_at_most(slots, limit) {
+        can_finish(jobs, 0, spots, limit)
+      }
+    }
+  } by {
+    // No job can wait beyond minute 120, so by 121 they all have spots.
+    follow(slots, jobs, share_out(slots, spots.size, 121, 0), spots, 0, limit)
+  }
 }

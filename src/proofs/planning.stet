@@ -138,6 +138,21 @@ proof fn clean_plan_is_packing(
   prove is_packing(slots, jobs, station.room) and takes_at_most(slots, minutes)
 }
 
+proof fn clean_plans_are_packings(ticket: Ticket, station: Station, jobs: [Job]) {
+  require ticket.stations.has(station), are_jobs_at(jobs, ticket, station)
+  claim every plan: Plan {
+    if schedule.clean_time(ticket, plan) is some(minutes) {
+      0 <= minutes <= 360 and any slots: List<Slot> {
+        is_packing(slots, jobs, station.room) and takes_at_most(slots, minutes)
+      }
+    }
+  } by {
+    if schedule.clean_time(ticket, plan) is some(minutes) {
+      clean_plan_is_packing(ticket, station, jobs, plan, minutes)
+    }
+  }
+}
+
 // And the other way round.
 proof fn leads_make_clean_plan(ticket: Ticket, leads: [Int], served: Int, plan: Plan) {
   require are_leads(leads, ticket),
@@ -148,16 +163,11 @@ proof fn leads_make_clean_plan(ticket: Ticket, leads: [Int], served: Int, plan: 
   claim schedule.clean_time(ticket, plan) is some(minutes) and minutes <= served
 
   cooked = Schedule(ticket, plan)
-  prove cooked.served <= served
   prove every station in ticket.stations {
     every minute: Int {
       cooked.dishes.count(dish => dish.is_on(station, minute)) <= station.room
     }
   } by {
     if 0 <= minute < served { plan_has_load(ticket, station, plan, leads, served, minute) }
-  }
-
-  prove every dish in cooked.dishes {
-    cooked.served <= dish.start + dish.item.cooks_for + dish.item.can_wait
   }
 }

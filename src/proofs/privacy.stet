@@ -34,12 +34,6 @@ proof fn same_attempts(
 
   prove attempt_at(a, (id, cook.id, in_a.size)) == attempt_at(b, (id, cook.id, in_a.size))
   prove attempt_at(a, (id, cook.id, in_b.size)) == attempt_at(b, (id, cook.id, in_b.size))
-  prove in_a.size == in_b.size
-  prove every i in 0..in_a.size {
-    attempt_at(a, (id, cook.id, i + 1)) == in_a[i]
-      and attempt_at(b, (id, cook.id, i + 1)) == in_b[i]
-      and in_a[i] == in_b[i]
-  }
 }
 
 proof fn same_class(a: State, b: State, cook: User, id: Text) {
