@@ -24,13 +24,17 @@
 8. Only a trainer changes an order or writes a note.
 9. Every saved order has a clean plan, so nobody is set one that can't be done.
 10. Cooks never see a draft, or a note that was written to someone else.
+11. A cook's attempts at an order are numbered from 1, without a gap.
+12. A note is on an attempt that exists, and belongs to that attempt's cook.
+13. Some clean plan takes an order's best possible time, and none is faster. No order is refused as impossible if it has a clean plan.
+14. A plan has something marked or listed as a fault exactly when it isn't clean.
 
 ## Other rules that a user would notice
 - Times are whole minutes. An item cooks for 1 to 120 and can wait for 0 to 120, and a plan starts it from minute 0 to 240. Waiting for exactly the limit is allowed.
 - An order has 1 to 6 stations, each with room for 1 to 12 items, and 1 to 12 items. No two of its stations, and no two of its items, have the same name.
 - A plan needn't be clean to be handed in, but the same plan isn't taken twice from one cook.
 - After 50 attempts at an order, a cook can only hand in a clean plan that beats their best.
-- Of two clean plans that are equally fast, the earlier counts as a cook's fastest. Cooks with equal times share a rank.
+- Of two clean plans that are equally fast, the earlier counts as a cook's fastest. Cooks with equal times share a rank, and whoever handed that plan in first is listed first.
 - A cook is told an order's best possible time once they have a clean plan. Only trainers see the app's own plan for it.
 - Closing an order unlocks nothing, and a closed order can be opened again.
 - A plan in progress starts with everything at minute 0. It's kept on the device until its cook signs out, and nobody else sees it.

@@ -15,26 +15,50 @@ Open http://127.0.0.1:8081, sign in as that admin, and load the sample orders. C
 
 `stet prove --thorough` and `stet test --thorough --scripts` check it. They need Node 22.15 or later, Python 3 and Chromium. Run `stet accept` after changing a saved type.
 
-Start reading at share/schedule.stet, which judges a plan for both the page (site/) and the server (src/). src/state.stet has the saved data and its rules, and src/access.stet says who may see what.
+Start reading at share/schedule.stet, which judges a plan for both the page (site/) and the server (src/). src/state.stet has the saved data and its rules, and src/access.stet says who may see what. src/facts.stet has the words that claims about saved rows use, and src/proofs/ has the lemmas.
 
 ## What's proved
-- An order is served when its last item finishes. A plan is called clean exactly when no station is overfull in any minute, and no item waits beyond its limit.
-- Of the attempts that are found for a cook, the one that's picked as their fastest is clean, no clean one is faster, and one is picked if any is clean. Finding the attempts is only tested.
-- The function that gives out the class's plans gives them only to a trainer, or to a cook who has a clean plan among the attempts that are found for them at that order. Only two functions in src/access.stet, and the store's rules, can look inside a saved attempt or note.
-- A cook's first clean plan is never turned away as a repeat, or for the limit on attempts.
-- No mutation can break these, and each is also checked on every save:
-  - Only a trainer changes an order or writes a note.
-  - Only a cook hands in a plan, in their own name, for an open order, and with a start for each item.
-  - An attempt is never changed or removed.
-  - An order with attempts isn't deleted or taken back to a draft, and its stations and items don't change.
+These are about calls that return, and take Stet's store at its word.
 
-That an order has a clean plan is checked each time one is saved.
+**Judging a plan** (share/schedule.stet, site/src/stretches.stet)
+- An order is served when its last item finishes. A plan is called clean exactly when no station is overfull in any minute, and no item waits beyond its limit.
+- The stretches that are marked and listed as overfull cover just the minutes when a station is, each with its real count of items. A plan is clean exactly when there's no such stretch and no late item. Drawing and wording them is only tested.
+
+**The best possible time** (src/solver.stet)
+- For any order, the solver finds a clean plan if there is one, and no clean plan is faster. It gives up only on an order that can't be done, and never panics, unless it runs out of stack. How long it takes is only tested.
+- Every mutation saves an order with that true best time, and it's the time that's sent with the class's plans. It isn't worked out again for orders that an earlier release saved.
+
+**Attempts** (src/attempts.stet, src/access.stet, src/leaderboard.stet)
+- A plan is saved as it was sent. A cook's first clean plan for an open order is always taken, if it's for the ticket as it now stands. The check for repeats and for the limit of 50 turns away just what NOTES.md says.
+- The history that a cook or a trainer is sent has all of that cook's attempts at the order and nobody else's, in order, each with its own note. Their fastest is clean, none is faster, and of two that tie it's the earlier. The count and the best time on a cook's rail are right too.
+- The class's plans go to a trainer, or to a cook who has handed in a clean plan for that order, and to nobody else. They're each cook's fastest clean plan and nothing more, fastest first and then earliest, and equal times share a rank. The names beside them are only tested.
+
+**Secrets** (src/privacy.stet)
+- When a cook lists or opens orders, looks at their attempts or the class's plans, hands in a plan, or reads or changes their name, the reply or refusal doesn't depend on:
+  - drafts, notes to others, or the app's own plan;
+  - classmates' attempts, or the best possible time, at an order where they have no clean plan;
+  - any of a classmate's attempts but their fastest clean one, even after that.
+- The proof trusts the server to say who is calling. It doesn't cover the calls for accounts or for trainers, or a new call until it's added there.
+- Only two functions in src/access.stet, and the store's rules, can look inside a saved attempt or note. They're only used for a user's own rows, for a trainer, and for the class's plans.
+
+**Saved data** (src/state.stet). No mutation can break these, and each is also checked on every save:
+- Only a trainer changes an order or writes a note.
+- Only a cook hands in a plan, in their own name, for an open order, and with a start for each item.
+- An attempt is never changed or removed.
+- An order with attempts isn't deleted or taken back to a draft, and its stations and items don't change.
+- A cook's attempts are numbered from 1 without a gap, and are owned by that cook. A note is on an attempt that exists, and is owned by that attempt's cook. The proofs about attempts and secrets rest on these, so a new release also checks them on all the saved rows, and won't start if one is false.
+
+## What's checked as it runs
+- That a saved order has a clean plan.
+- That only a trainer sets someone else's name.
 
 ## What's only tested
-- That the "best possible" time really is, and that no order which can be done is refused. The search is compared with trying every plan, on small orders.
-- That no reply gives away a draft, a classmate's attempts or a note. Each scene is played with the secret and without it, and the replies are compared.
-- Ranks, totals, and everything that the page draws, including where the bars and marks fall on the axis.
+- That cooks are refused the trainers' calls, and that no other route gives away a draft, a classmate's attempts or a note. Each scene is played with the secret and without it, and every route's replies are compared.
+- Who is listed in the trainers' tables, and their totals and stars. Each cook's count and best time there come from a proved function, but what it's given is only tested.
+- Everything that the page draws, including where the bars and marks fall on the axis.
 - Stale screens, lost replies, people acting at once, crashes and restarts.
+
+Nothing checks what could be learned from timing. An open page refreshes after any save, so a cook who watches its traffic can tell that something was saved.
 
 ## Stet's parts
 It uses the starter's look, data_table, tabs, menus, dialog, toasts, relative_time, avatar, icons, undo, and sortable's drag helper. These were left:
