@@ -58,7 +58,7 @@ These are about calls that return, and take Stet's store at its word.
 - Everything that the page draws, including where the bars and marks fall on the axis.
 - Stale screens, lost replies, people acting at once, crashes and restarts.
 
-Nothing checks what could be learned from timing. An open page refreshes after any save, so a cook who watches its traffic can tell that something was saved.
+Nothing checks what could be learned from how long a reply takes.
 
 ## Stet's parts
 It uses the starter's look, data_table, tabs, menus, dialog, toasts, relative_time, avatar, icons, undo, and sortable's drag helper. These were left:
