@@ -123,6 +123,25 @@ test "the axis holds still while a bar is dragged to its end, and then grows" {
   })
 }
 
+test "a drag moves the bar that was picked up, even if the item above it is removed meanwhile" {
+  play(() => {
+    chef = signed_in("admin")
+    id = open_order(chef)
+    tab = joined("ann").open_tab("/orders/{id}")
+    fries = css(".lane .cooking[aria-label^=Fries]")
+    per_minute = tab.bounding_box(fries).width / 4.0
+    tab.point_at(fries, 5.0, 5.0)
+    tab.pointer_down()
+    tab.point_at(fries, 5.0 + 3.0 * per_minute, 5.0)
+    var no_steak = table_four()
+    _ = no_steak.ticket.items.remove(0)
+    _ = chef.send(Server.authoring.update(id, Edit.of(table_four(), no_steak)))
+    expect becomes_true(5s, () => tab.count(css(".dish")) == 2)
+    tab.pointer_up()
+    expect (tab.value("Start Fries"), tab.value("Start Chicken")) == ("3", "0")
+  })
+}
+
 test "starting over puts everything at minute 0, and can be undone" {
   play(() => {
     tab = open_planner()
