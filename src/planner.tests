@@ -2,6 +2,7 @@
 import calls { Edit }
 import test_tabs { BrowserTab, becomes_true, css, wait }
 import server/scenarios
+import ../share/ticket { Item }
 import ./account { joined, signed_in }
 import ./attempts { all_at_once, clean_in_14, clean_in_16, plans_of, try_plans }
 import ./authoring { move_to, open_order, table_four, with_chicken_waiting }
@@ -123,22 +124,37 @@ test "the axis holds still while a bar is dragged to its end, and then grows" {
   })
 }
 
-test "a drag moves the bar that was picked up, even if the item above it is removed meanwhile" {
+test "a drag moves the bar that was picked up and no other, whatever a trainer changes meanwhile" {
+  set_time_limit(3m)
+  items = copy table_four().ticket.items
+  held = copy items[each(1, 2)]
+
+  // The held item moves up, moves down, changes places or goes.
+  var edited = table_four()
+  peas = Item { id: 4, name: "Peas", station_id: 3, cooks_for: 2, can_wait: 9 }
+  edited.ticket.items = each(
+    items.filter(item => item.name != "Steak"),
+    [peas] + items,
+    items.reversed(),
+    items.filter(item => item != held),
+  )
+
   play(() => {
     chef = signed_in("admin")
     id = open_order(chef)
     tab = joined("ann").open_tab("/orders/{id}")
-    fries = css(".lane .cooking[aria-label^=Fries]")
-    per_minute = tab.bounding_box(fries).width / 4.0
-    tab.point_at(fries, 5.0, 5.0)
+    bar = css(".lane .cooking[aria-label^={held.name}]")
+    per_minute = tab.bounding_box(bar).width / F64(held.cooks_for)
+    tab.point_at(bar, 5.0, 5.0)
     tab.pointer_down()
-    tab.point_at(fries, 5.0 + 3.0 * per_minute, 5.0)
-    var no_steak = table_four()
-    _ = no_steak.ticket.items.remove(0)
-    _ = chef.send(Server.authoring.update(id, Edit.of(table_four(), no_steak)))
-    expect becomes_true(5s, () => tab.count(css(".dish")) == 2)
+    tab.point_at(bar, 5.0 + 3.0 * per_minute, 5.0)
+    _ = chef.send(Server.authoring.update(id, Edit.of(table_four(), edited)))
+    wait(2s)
+
+    expected: List<Text> = edited.ticket.items.map(item => if item == held { "3" } else { "0" })
+    expect edited.ticket.items.map(item => tab.value("Start {item.name}")) == expected
     tab.pointer_up()
-    expect (tab.value("Start Fries"), tab.value("Start Chicken")) == ("3", "0")
+    expect edited.ticket.items.map(item => tab.value("Start {item.name}")) == expected
   })
 }
 
