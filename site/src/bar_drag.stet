@@ -2,10 +2,11 @@
 import extra/sortable/dragging
 import ../../share/schedule { Schedule, Start, last_start }
 import ./scale { Scale }
+import ./working_plan { ItemStart }
 
 // The bar that's held, and how things stood when it was pressed.
 data Grip {
-  index: Int,
+  item_id: Int,
   start: Start,
   latest: Int,
   pointer_x: F64,
@@ -13,12 +14,11 @@ data Grip {
   scale: Scale,
 }
 
-pub data Move { index: Int, start: Start }
 
 // A drag only sends its `on.move` when it's dropped. Until then, it's `pending`.
-pub helper bar_drag(on.move: Move) {
+pub helper bar_drag(on.move: ItemStart) {
   var grip: Grip? = none
-  pub var pending: Move? = none
+  pub var pending: ItemStart? = none
 
   live drag = dragging.drag<Int>(
     on.lift: follow(),
@@ -32,9 +32,9 @@ pub helper bar_drag(on.move: Move) {
 
   pub fn press(schedule: Schedule, index: Int, pointer: PointerEvent) {
     (dish, scale) = (copy schedule.dishes[index], Scale.fitting(schedule))
-    if not @drag.begin(index, pointer.handle, on_handle: true) { return }
+    if not @drag.begin(dish.item.id, pointer.handle, on_handle: true) { return }
     @grip = Grip {
-      index,
+      item_id: dish.item.id,
       start: dish.start,
       latest: min(scale.minutes - dish.item.cooks_for, last_start),
       pointer_x: pointer.client_x,
@@ -46,8 +46,8 @@ pub helper bar_drag(on.move: Move) {
   fn follow() {
     held = @grip else return
     minutes = ((@drag.pointer.x - held.pointer_x) / held.pixels_a_minute).round()
-    @pending = Move {
-      index: held.index,
+    @pending = ItemStart {
+      item_id: held.item_id,
       start: (F64(held.start) + minutes).to_int_clamped(0, held.latest),
     }
   }

@@ -2,18 +2,18 @@
 import calls
 import icons { Icon }
 import widgets/toasts
-import ../../share/schedule { Dish, Plan, Schedule, Start, last_start }
+import ../../share/schedule { Dish, Schedule, Start, last_start }
 import ../../src/account
 import ../../src/attempts
 import ../../src/orders
 import ../../src/progress
-import ./bar_drag { Move, bar_drag }
+import ./bar_drag { bar_drag }
 import ./order_frame { OrderFrame }
 import ./scale { Scale }
 import ./timeline { Timeline }
 import ./verdict { Faults, Verdict }
 import ./walkthrough { Walkthrough }
-import ./working_plan { working_plan }
+import ./working_plan { ItemStart, with_move, working_plan }
 
 view PlannerScreen(id: Text) at "/orders/{id}" in OrderFrame {
   live order = await Server.orders.one(id)
@@ -21,8 +21,8 @@ view PlannerScreen(id: Text) at "/orders/{id}" in OrderFrame {
   live may_hand_in = @order.status is :open and not @is_trainer
   live decision = calls.deciding_on(@order.ticket)
   live plan = working_plan(@order)
-  live drag = bar_drag(on.move: @plan.move(value.index, value.start))
-  live planned = Schedule(@order.ticket, with_move(@plan.starts, @drag.pending))
+  live drag = bar_drag(on.move: @plan.move(value))
+  live planned = Schedule(@order.ticket, with_move(@order.ticket, @plan.starts, @drag.pending))
 
   action hand_in() {
     skip if running
@@ -67,17 +67,12 @@ view PlannerScreen(id: Text) at "/orders/{id}" in OrderFrame {
     >
       view start_cell(index) {
         dish = @planned.dishes.get(index) else return
-        <StartField dish={dish} on.enter={@plan.move(index, value)}/>
+        <StartField dish={dish} on.enter={@plan.move(ItemStart { item_id: dish.item.id, start: value })}/>
       }
     </Timeline>
   </form>
   <Faults schedule={@planned}/>
   <Walkthrough schedule={@planned}/>
-}
-
-fn with_move(take plan: Plan, pending: Move?) -> Plan {
-  if pending is some(move) and move.index < plan.size { plan[move.index] = move.start }
-  plan
 }
 
 // An attempt can't be taken back, so pressing Enter here doesn't hand one in.

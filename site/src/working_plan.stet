@@ -4,10 +4,11 @@ import json { Json }
 import storage
 import extra/undo { History }
 import ../../share/schedule { Plan, Start }
+import ../../share/ticket { Ticket }
 import ../../src/orders { Order }
 
-// Starts are kept by item, so that a plan survives a trainer's adding or removing one.
-data ItemStart { item_id: Int, start: Start }
+// Starts go by item and not by position, since a trainer may add or remove one at any moment.
+pub data ItemStart { item_id: Int, start: Start }
 
 ItemStart is Json
 
@@ -44,9 +45,14 @@ pub helper working_plan(order: Order) {
     if @history.redo(edit current) { @saved.set(current) }
   }
 
-  pub fn move(index: Int, start: Start) {
-    var plan = copy @starts
-    plan[index] = start
-    set(plan)
+  pub fn move(moved: ItemStart) { set(with_move(order.ticket, @starts, moved)) }
+}
+
+// If the item has left the ticket, nothing moves.
+pub fn with_move(ticket: Ticket, take plan: Plan, moved: ItemStart?) -> Plan {
+  if moved is some(move) and ticket.items.find_where(it => it.id == move.item_id) is some(index) {
+    plan[index] = move.start
   }
+
+  plan
 }
