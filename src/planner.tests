@@ -169,6 +169,20 @@ test "starting over puts everything at minute 0, and can be undone" {
   })
 }
 
+test "working from an attempt can be undone" {
+  play(() => {
+    (ann, id) = (joined("ann"), open_order(signed_in("admin")))
+    try_plans(ann, id, [clean_in_16])
+    tab = ann.open_tab("/orders/{id}")
+    enter_plan(tab, 8, 9, 1)
+    tab.click("Your attempts")
+    tab.click("Work from this plan")
+    expect tab.is_enabled("Undo")
+    tab.click("Undo")
+    expect starts(tab) == ["8", "9", "1"]
+  })
+}
+
 test "the walk-through shows the stations and the pass at each minute, and plays to the end" {
   play(() => {
     tab = open_planner()
