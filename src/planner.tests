@@ -5,7 +5,7 @@ import server/scenarios
 import ../share/ticket { Item }
 import ./account { joined, signed_in }
 import ./attempts { all_at_once, clean_in_14, clean_in_16, plans_of, try_plans }
-import ./authoring { move_to, open_order, table_four, with_chicken_waiting }
+import ./authoring { Details, move_to, open_order, table_four, with_chicken_waiting }
 import ./main { play }
 
 with scenarios, test_tabs
@@ -169,17 +169,50 @@ test "starting over puts everything at minute 0, and can be undone" {
   })
 }
 
-test "working from an attempt can be undone" {
+type Overwrite = typing | starting_over | working_from_attempt
+type Detour = no_detour | another_tab | another_order
+
+test "whatever overwrites a plan in progress can be undone, even after a look at another screen" {
+  set_time_limit(3m)
+  (overwrite, detour) = (each(Overwrite.all), each(Detour.all))
   play(() => {
-    (ann, id) = (joined("ann"), open_order(signed_in("admin")))
+    (chef, ann) = (signed_in("admin"), joined("ann"))
+    id = open_order(chef)
+    _ = open_order(chef, Details { ..table_four(), title: "Table 9" })
     try_plans(ann, id, [clean_in_16])
     tab = ann.open_tab("/orders/{id}")
     enter_plan(tab, 8, 9, 1)
-    tab.click("Your attempts")
-    tab.click("Work from this plan")
-    expect tab.is_enabled("Undo")
+    match overwrite {
+      :typing => tab.type("Start Fries", "2")
+      :starting_over => tab.click("Start over")
+      :working_from_attempt => {
+        tab.click("Your attempts")
+        tab.click("Work from this plan")
+      }
+    }
+
+    overwritten = starts(tab)
+    match detour {
+      :no_detour => {}
+      :another_tab => {
+        tab.click("Class plans")
+        tab.click("Plan")
+      }
+      :another_order => {
+        tab.click("Orders")
+        tab.click("Table 9")
+        expect tab.is_disabled("Undo")
+        enter_plan(tab, 4, 4, 4)
+        tab.click("Orders")
+        tab.click("Table 4")
+      }
+    }
+
+    expect starts(tab) == overwritten and tab.is_enabled("Undo")
     tab.click("Undo")
     expect starts(tab) == ["8", "9", "1"]
+    tab.click("Redo")
+    expect starts(tab) == overwritten
   })
 }
 
