@@ -14,7 +14,6 @@ data Grip {
   scale: Scale,
 }
 
-
 // A drag only sends its `on.move` when it's dropped. Until then, it's `pending`.
 pub helper bar_drag(on.move: ItemStart) {
   var grip: Grip? = none

@@ -67,7 +67,10 @@ view PlannerScreen(id: Text) at "/orders/{id}" in OrderFrame {
     >
       view start_cell(index) {
         dish = @planned.dishes.get(index) else return
-        <StartField dish={dish} on.enter={@plan.move(ItemStart { item_id: dish.item.id, start: value })}/>
+        <StartField
+          dish={dish}
+          on.enter={@plan.move(ItemStart { item_id: dish.item.id, start: value })}
+        />
       }
     </Timeline>
   </form>

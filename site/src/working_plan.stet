@@ -12,18 +12,22 @@ pub data ItemStart { item_id: Int, start: Start }
 
 ItemStart is Json
 
-pub helper working_plan(order: Order) {
-  var history = History<List<ItemStart>>.new()
+// By order id. These outlast a screen, since a plan can be overwritten from another.
+var histories = Map<Text, History<List<ItemStart>>>()
 
-  live saved =
-    storage.slot("plan {order.id}", List<ItemStart>(), on.outside_change: @history.clear())
+pub helper working_plan(order: Order) {
+  live saved = storage.slot(
+    "plan {order.id}",
+    List<ItemStart>(),
+    on.outside_change: _ = @histories.swap_remove(order.id),
+  )
 
   pub live starts: Plan = order.ticket.items.map(
     item => @saved.value.first_where(it => it.item_id == item.id)?.start else 0
   )
 
-  pub live can_undo = @history.can_undo()
-  pub live can_redo = @history.can_redo()
+  pub live can_undo = @histories.get(order.id)?.can_undo() else false
+  pub live can_redo = @histories.get(order.id)?.can_redo() else false
 
   // An item that `plan` leaves out starts at minute 0.
   pub fn set(plan: Plan) {
@@ -31,18 +35,19 @@ pub helper working_plan(order: Order) {
     next =
       List.filled_by(items.size, i => ItemStart { item_id: items[i].id, start: plan.get(i) else 0 })
     if next.map(it => it.start) == @starts { return }
-    @history.record(@saved.value)
+    before = copy @saved.value
+    @histories.get_or_insert(order.id, History.new()).record(before)
     @saved.set(next)
   }
 
   pub fn undo() {
     var current = copy @saved.value
-    if @history.undo(edit current) { @saved.set(current) }
+    if @histories.get_or_insert(order.id, History.new()).undo(edit current) { @saved.set(current) }
   }
 
   pub fn redo() {
     var current = copy @saved.value
-    if @history.redo(edit current) { @saved.set(current) }
+    if @histories.get_or_insert(order.id, History.new()).redo(edit current) { @saved.set(current) }
   }
 
   pub fn move(moved: ItemStart) { set(with_move(order.ticket, @starts, moved)) }
