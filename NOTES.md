@@ -37,7 +37,8 @@
 - Of two clean plans that are equally fast, the earlier counts as a cook's fastest. Cooks with equal times share a rank, and whoever handed that plan in first is listed first.
 - A cook is told an order's best possible time once they have a clean plan. Only trainers see the app's own plan for it.
 - Closing an order unlocks nothing, and a closed order can be opened again.
-- A plan in progress starts with everything at minute 0. It's kept on the device until its cook signs out, and nobody else sees it. Any change to it can be undone, until the page is reloaded or another browser tab changes it.
+- A plan in progress starts with everything at minute 0. It's kept on the device, and nobody else sees it. Any change to it can be undone, until the page is reloaded or another browser tab changes it.
+- Plans in progress and unsaved typing are erased from a device when their owner signs out or someone else signs in, and may be once the session has expired.
 - An attempt has at most one note, which any trainer can rewrite, or remove by saving it blank.
 - A cook who has been disabled or promoted leaves the Class screen, but stays in the results and class plans of the orders that they tried.
 - A new order, or a copy, is saved as a draft. The sample orders are open at once.

@@ -15,8 +15,9 @@ import ./reset_screens
 import ./results_screens
 import ./sign_in { SignInForm }
 
-// The page's settings, which an ordinary app leaves as they are.
-const config = site.Config {}
+// Trainers and cooks may share a device, so what a trainer hasn't saved mustn't outlast their
+// visit.
+const config = site.Config { erase_unsent_at_sign_out: true }
 
 // This takes a screen's place if there's no such address, or if a query that the screen awaits is
 // refused.
