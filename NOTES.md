@@ -38,6 +38,7 @@
 - A cook is told an order's best possible time once they have a clean plan. Only trainers see the app's own plan for it.
 - Closing an order unlocks nothing, and a closed order can be opened again.
 - A plan in progress starts with everything at minute 0. It's kept on the device, and nobody else sees it. Any change to it can be undone, until the page is reloaded or another browser tab changes it.
+- An order or a note that a trainer hasn't saved is put back in its form when they return, unless they pressed Cancel.
 - Plans in progress and unsaved typing are erased from a device when their owner signs out or someone else signs in, and may be once the session has expired.
 - An attempt has at most one note, which any trainer can rewrite, or remove by saving it blank.
 - A cook who has been disabled or promoted leaves the Class screen, but stays in the results and class plans of the orders that they tried.

@@ -3,8 +3,9 @@ import test_tabs { BrowserTab, TabStorageArea, css, wait }
 import server/scenarios { TestClient }
 import ./account { sign_in_by_form, signed_in }
 import ./attempts { all_at_once, clean_in_16, try_plans }
-import ./authoring { open_order }
+import ./authoring { Details, open_order, table_four }
 import ./main { play }
+import ./orders
 import ./people { invited }
 
 with scenarios, test_tabs
@@ -84,8 +85,14 @@ test "whatever is typed in a form is back after an interruption, and can then be
     expect entries(tab, form) == before
     tab.click(form.save_button)
     wait(5s)
-    expect tab.texts(css("h1, .choices .row")).any(it => it.contains(typed) or it.ends_with("Note"))
-    expect not stored_text(tab).contains(typed)
+    id = copy (chef.send(Server.orders.list()).last() else panic("there's an order")).order.id
+    saved = if form is :note {
+      signed_in("ann").send(Server.attempts.mine(id)).attempts[1].note?.text
+    } else {
+      some(chef.send(Server.orders.one(id)).title)
+    }
+
+    expect saved == typed and not stored_text(tab).contains(typed)
   })
 }
 
@@ -102,6 +109,24 @@ test "a half-written note is still there after a look at another attempt, or ano
     }
 
     expect tab.value(Form.note.field) == typed
+  })
+}
+
+test "an edit isn't put back in an order that has since been attempted, which can still be renamed" {
+  play(() => {
+    chef = signed_in("admin")
+    left = filled_in(chef, :order)
+    left.close()
+    id = copy chef.send(Server.orders.list())[0].order.id
+    try_plans(signed_in("ann"), id, [all_at_once])
+
+    tab = chef.open_tab("/orders/{id}/edit")
+    wait(5s)
+    expect tab.has_text(css("form"), "These couldn't be put back")
+    tab.type("Title", "Table 5")
+    tab.click("Save")
+    expect chef.send(Server.authoring.details_of(id))
+      == Details { ..table_four(), title: "Table 5" }
   })
 }
 

@@ -65,10 +65,19 @@ view EditOrderScreen(id: Text) at "/orders/{id}/edit" in Shell {
       router.push("/orders/{id}")
     }
   >
+    <drafts.Autosave name="order"/>
     <OrderFields draft={edit @draft} is_attempted={@is_attempted}/>
     <footer>
       <button class="primary">"Save"</button>
-      <button type="button" on.click={router.push("/orders/{id}")}>"Cancel"</button>
+      <button
+        type="button"
+        on.click={
+          form.reset()
+          router.push("/orders/{id}")
+        }
+      >
+        "Cancel"
+      </button>
     </footer>
   </form>
   <TicketPreview ticket={@draft.ticket.value()}/>

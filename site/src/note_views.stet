@@ -1,4 +1,5 @@
 // A trainer's note on an attempt, as the cook reads it and as the trainer writes it.
+import drafts
 import editing { Draft }
 import icons { Icon }
 import widgets/toasts
@@ -24,6 +25,7 @@ pub view NoteForm(order_id: Text, cook_id: Text, cook_name: Str, attempt: Attemp
       toasts.show("Your note is saved.", kind: :success)
     }
   >
+    <drafts.Autosave name="note on attempt {attempt.number}"/>
     <div>
       <label>
         "Note on this attempt"
