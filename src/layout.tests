@@ -1,22 +1,36 @@
 // Whether things can be seen, where they fall in a real browser's window.
-import test_tabs { BrowserTab, css }
+import test_tabs { css }
 import server/scenarios
 import ./account { joined, signed_in }
 import ./main { play }
+import ./orders
 import ./samples
 
 with scenarios, test_tabs
 
-test "a start that's reached by the keyboard isn't under the toolbar" {
+test "a field that's reached by the keyboard isn't under any of the bars that stay in the window" {
+  set_time_limit(5m)
+  (is_planner, width) = (each(true, false), each(1280, 800, 390))
   play(() => {
-    signed_in("admin").send(Server.samples.load())
-    tab = joined("ann").open_tab("/")
-    tab.click("Chef's table for six")
-    tab.resize(1280, 600)
-    tab.focus("Play")
-    for _ in 0..12 {
-      tab.press("shift+tab")
-      expect not tab.bounding_box(css(":focus")).overlaps(tab.bounding_box(css(".toolbar")))
+    chef = signed_in("admin")
+    chef.send(Server.samples.load())
+    id = copy chef.send(Server.orders.list())[3].order.id
+    tab = if is_planner {
+      joined("ann").open_tab("/orders/{id}")
+    } else {
+      chef.open_tab("/orders/{id}/edit")
+    }
+
+    tab.resize(width, 500)
+    tab.focus(if is_planner { "Start Rack of lamb" } else { "Item 7 name" })
+    for key in ["tab", "shift+tab"] {
+      for _ in 0..if is_planner { 11 } else { 28 } {
+        tab.press(key)
+        field = tab.bounding_box(css(":focus"))
+        for bar in tab.bounding_boxes(css(".shell > header, nav, .toolbar")) {
+          expect not field.overlaps(bar)
+        }
+      }
     }
   })
 }
