@@ -7,6 +7,10 @@
 
 .brand { font-family: var(--font-heading) }
 .account { display: flex; align-items: center; gap: .5rem; color: inherit; text-decoration: none }
+
+/* Keeps whatever has the focus clear of the header, and of a phone's nav. */
+main :is(a, button, input, select, textarea) { scroll-margin-block: 4.5rem }
+
 .short-form { max-width: 28rem }
 
 .sign-in { width: 100%; max-width: 24rem; margin: 6vh auto 0 }

@@ -2,6 +2,7 @@ form { max-width: none; gap: 0 }
 
 /* The verdict stays in sight while a long order scrolls under it. */
 .toolbar { position: sticky; top: 3.25rem; z-index: 1; display: flex; flex-wrap: wrap; align-items: center; justify-content: space-between; gap: .5rem 1rem; padding-block: .5rem; background: var(--background) }
+form input { scroll-margin-top: 9rem }
 .buttons { display: flex; align-items: center; gap: .25rem }
 .buttons > :last-child { margin-inline-start: auto }
 .hint { max-width: none; margin-bottom: -.5rem }
