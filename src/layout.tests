@@ -1,4 +1,5 @@
 // Whether things can be seen, where they fall in a real browser's window.
+import calls { Edit }
 import test_tabs { css }
 import server/scenarios
 import ./account { joined, signed_in }
@@ -32,5 +33,15 @@ test "a field that's reached by the keyboard isn't under any of the bars that st
         }
       }
     }
+  })
+}
+
+test "the longest name doesn't push Sign out off the screen" {
+  play(() => {
+    ann = joined("ann")
+    _ = ann.send(Server.account.rename(Edit.of("ann", "W".repeat(100))))
+    tab = ann.open_tab("/")
+    tab.resize(1280, 800)
+    expect tab.bounding_box("Sign out").x < 1280.0
   })
 }
