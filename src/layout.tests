@@ -1,10 +1,14 @@
 // Whether things can be seen, where they fall in a real browser's window.
-import calls { Edit }
+import calls { Edit, Seen }
 import test_tabs { css }
-import server/scenarios
+import server/scenarios { TestClient }
 import ./account { joined, signed_in }
+import ./attempts { all_at_once, clean_in_14 }
+import ./authoring { Details, open_order, table_four }
 import ./main { play }
+import ./notes
 import ./orders
+import ./people { invited }
 import ./samples
 
 with scenarios, test_tabs
@@ -36,12 +40,49 @@ test "a field that's reached by the keyboard isn't under any of the bars that st
   })
 }
 
-test "the longest name doesn't push Sign out off the screen" {
+fn longest(length: Int, last: Int) -> Text { "{"W".repeat(length - 1)}{last}" }
+
+test "every screen fits the window, with every name and note as long as it can be" {
+  set_time_limit(5m)
+  width = each(1280, 800, 390)
+  var ticket = table_four().ticket
+  for i, edit station in ticket.stations { station.name = longest(40, i) }
+  for i, edit item in ticket.items { item.name = longest(40, i) }
+
   play(() => {
-    ann = joined("ann")
-    _ = ann.send(Server.account.rename(Edit.of("ann", "W".repeat(100))))
-    tab = ann.open_tab("/")
-    tab.resize(1280, 800)
-    expect tab.bounding_box("Sign out").x < 1280.0
+    (chef, (ann, ann_id), (_, bo_id)) = (signed_in("admin"), invited("ann"), invited("bo"))
+    _ = chef.send(Server.account.rename(Edit.of("Admin", longest(100, 0))))
+    _ = ann.send(Server.account.rename(Edit.of("ann", longest(100, 1))))
+    _ = signed_in("bo").send(Server.account.rename(Edit.of("bo", longest(100, 2))))
+    id = open_order(chef, Details { title: longest(60, 0), brief: longest(500, 0), ticket })
+    for plan in [clean_in_14, all_at_once] {
+      _ = ann.send(Server.attempts.hand_in(id, Seen.of(ticket), plan))
+    }
+
+    _ = chef.send(Server.notes.write(id, ann_id, 2, Edit.of("", longest(500, 0))))
+
+    order: Text = "/orders/{id}"
+    screens: [(TestClient, List<Text>)] = [
+      (ann, ["/", order, "{order}/attempts", "{order}/class", "/account"]),
+      (
+        chef,
+        [
+          "/class",
+          "/people",
+          "{order}/edit",
+          "{order}/results",
+          "{order}/results/{ann_id}",
+          "{order}/results/{bo_id}",
+        ],
+      ),
+    ]
+    for (viewer, addresses) in screens {
+      tab = viewer.open_tab("/")
+      tab.resize(width, 800)
+      for address in addresses {
+        tab.visit(address)
+        expect not tab.overflows_horizontally(css("html"))
+      }
+    }
   })
 }
