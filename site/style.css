@@ -7,6 +7,11 @@
 
 .brand { font-family: var(--font-heading) }
 .account { display: flex; align-items: center; gap: .5rem; color: inherit; text-decoration: none }
+.account .wide-only { max-width: 12vw; overflow: hidden; text-overflow: ellipsis; white-space: nowrap }
+
+/* A long name wraps wherever it's shown, except in a table, which scrolls. */
+main { overflow-wrap: anywhere }
+main table { overflow-wrap: normal }
 
 /* Keeps whatever has the focus clear of the header, and of a phone's nav. */
 main :is(a, button, input, select, textarea) { scroll-margin-block: 4.5rem }

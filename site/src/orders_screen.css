@@ -18,7 +18,7 @@
 }
 
 .ticket:hover, .ticket:focus-within { background: var(--selected) }
-.ticket h3 { margin: 0; font-size: 1.15rem; overflow-wrap: anywhere }
+.ticket h3 { margin: 0; font-size: 1.15rem }
 .ticket h3 a { color: inherit; text-decoration: none }
 .ticket h3 a::after { content: ""; position: absolute; inset: 0 }
 
@@ -30,7 +30,6 @@
 }
 
 .ticket li { display: flex; justify-content: space-between; gap: 1rem; margin: 0 }
-.ticket li > :first-child { overflow-wrap: anywhere }
 .ticket li > :last-child { color: var(--muted-foreground); white-space: nowrap }
 .ticket footer { display: flex; align-items: center; justify-content: space-between; gap: .5rem }
 .notes { position: relative; display: flex; align-items: center; gap: .3rem; font-size: .8125rem }

@@ -9,7 +9,7 @@
 
 .line { display: grid; grid-template-columns: 10.5rem 4.75rem 1fr; align-items: center }
 .station { border-top: 1px solid var(--border) }
-.label { display: grid; padding-block: .2rem; padding-inline-end: .5rem; line-height: 1.25; overflow-wrap: anywhere }
+.label { display: grid; padding-block: .2rem; padding-inline-end: .5rem; line-height: 1.25 }
 .label b { font-weight: 500 }
 .label small { color: var(--muted-foreground); font-size: .75rem }
 .start { padding-right: .75rem; text-align: center }

@@ -9,7 +9,7 @@ h2, h3, p { margin: 0 }
 .place h3 { display: flex; justify-content: space-between; font-size: .75rem; letter-spacing: .05em; text-transform: uppercase }
 .place small { color: inherit; font-size: .75rem; white-space: nowrap }
 .place ul { display: grid; gap: .3rem; min-height: 2rem; margin: .5rem 0 0; padding: 0; list-style: none }
-.place li { display: flex; align-items: center; justify-content: space-between; gap: .5rem; min-height: 2rem; margin: 0; padding: .2rem .6rem; border-radius: .3rem; background: var(--card); overflow-wrap: anywhere }
+.place li { display: flex; align-items: center; justify-content: space-between; gap: .5rem; min-height: 2rem; margin: 0; padding: .2rem .6rem; border-radius: .3rem; background: var(--card) }
 
 .place .on { background: var(--primary); color: var(--primary-foreground) }
 .place .free { border: 1px dashed var(--input); background: none }
