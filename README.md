@@ -28,6 +28,9 @@ These are about calls that return, and take Stet's store at its word.
 - For any order, the solver finds a clean plan if there is one, and no clean plan is faster. It gives up only on an order that can't be done, and never panics, unless it runs out of stack. How long it takes is only tested.
 - Every mutation saves an order with that true best time, and it's the time that's sent with the class's plans. It isn't worked out again for orders that an earlier release saved.
 
+**Opening and closing** (src/authoring.stet)
+- A new order or a copy is saved as a draft. Writing, copying or editing an order never opens or closes one, or shows one to cooks. Setting an order's status sets just that order's, to the one that was asked for.
+
 **Attempts** (src/attempts.stet, src/access.stet, src/leaderboard.stet)
 - A plan is saved as it was sent. A cook's first clean plan for an open order is always taken, if it's for the ticket as it now stands. The check for repeats and for the limit of 50 turns away just what NOTES.md says.
 - The history that a cook or a trainer is sent has all of that cook's attempts at the order and nobody else's, in order, each with its own note. Their fastest is clean, none is faster, and of two that tie it's the earlier. The count and the best time on a cook's rail are right too.

@@ -33,6 +33,7 @@ fn solution_for(ticket: Ticket) -> Solution {
 pub fn solved(details: Details, status: Status) -> state.Order {
   claim succeeds == any plan: Plan { schedule.clean_time(details.ticket, plan) is not none }
   claim if succeeds { result.ticket == details.ticket and result.is_unbeaten() }
+  claim if succeeds { result.status == status }
 
   Details { title, brief, ticket } = details
   match solution_for(ticket) {
@@ -61,14 +62,25 @@ export query usual_stations(_: Staff, db: State) -> List<Station> {
   ]
 }
 
+// No order has been shown to cooks, hidden from them, opened or closed.
+spec fn keeps_statuses(before: State, after: State) -> Bool {
+  every id: Text {
+    (after.orders.row(id)?.status else :draft) == (before.orders.row(id)?.status else :draft)
+  }
+}
+
 // Saves a draft, and returns its id.
 export mutation create(_: Staff, edit db: State, edit tx: Tx, details: Details) -> Text {
+  claim if succeeds { keeps_statuses(old db, db) }
+
   id = tx.new_id()
   db.orders.insert(id, solved(details, :draft))
   id
 }
 
 export mutation update(staff: Staff, edit db: State, id: Text, change: Edit<Details>) -> Details {
+  claim if succeeds { keeps_statuses(old db, db) }
+
   saved = access.order_for_trainer(db, staff, id)
   details = change.over(Details(saved))
   if details.ticket != saved.ticket {
@@ -81,6 +93,8 @@ export mutation update(staff: Staff, edit db: State, id: Text, change: Edit<Deta
 
 // Saves a copy as a draft, and returns its id.
 export mutation duplicate(staff: Staff, edit db: State, edit tx: Tx, id: Text) -> Text {
+  claim if succeeds { keeps_statuses(old db, db) }
+
   saved = access.order_for_trainer(db, staff, id)
   title = Title.of("{saved.title} (copy)") else copy saved.title
   copy_id = tx.new_id()
@@ -89,6 +103,17 @@ export mutation duplicate(staff: Staff, edit db: State, edit tx: Tx, id: Text) -
 }
 
 export mutation set_status(staff: Staff, edit db: State, seen: Seen<Order>, status: Status) {
+  claim if succeeds {
+    every each_id: Text {
+      db.orders.row(each_id)?.status
+        == if each_id == seen.value.id {
+          some(status)
+        } else {
+          (old db).orders.row(each_id)?.status
+        }
+    }
+  }
+
   id = seen.value.id
   saved = access.order_for_trainer(db, staff, id)
   seen.check_unchanged(orders.shown(id, saved))

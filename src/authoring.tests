@@ -43,6 +43,17 @@ test "cooks see an order once it's open, and never while it's a draft" {
   })
 }
 
+test "editing an order doesn't open it, close it or show it to cooks" {
+  status = each(Status.all)
+  play(() => {
+    chef = signed_in("admin")
+    id = open_order(chef)
+    move_to(chef, id, status)
+    _ = chef.send(Server.authoring.update(id, Edit.of(table_four(), with_chicken_waiting(9))))
+    expect chef.send(Server.orders.one(id)).status == status
+  })
+}
+
 test "an order with no clean plan can't be saved" {
   play(() => {
     chef = signed_in("admin")
