@@ -31,9 +31,10 @@ These are about calls that return, and take Stet's store at its word.
 **Opening and closing** (src/authoring.stet)
 - A new order or a copy is saved as a draft. Writing, copying or editing an order never opens or closes one, or shows one to cooks. Setting an order's status sets just that order's, to the one that was asked for.
 
-**Attempts** (src/attempts.stet, src/access.stet, src/leaderboard.stet)
-- A plan is saved as it was sent. A cook's first clean plan for an open order is always taken, if it's for the ticket as it now stands. The check for repeats and for the limit of 50 turns away just what NOTES.md says.
+**Attempts** (src/attempts.stet, src/access.stet, src/leaderboard.stet, src/notes.stet)
+- A plan is saved as it was sent, and only for the ticket that its cook saw. A cook's first clean plan for an open order is always taken, if it's for the ticket as it now stands. The check for repeats and for the limit of 50 turns away just what NOTES.md says.
 - The history that a cook or a trainer is sent has all of that cook's attempts at the order and nobody else's, in order, each with its own note. Their fastest is clean, none is faster, and of two that tie it's the earlier. The count and the best time on a cook's rail are right too.
+- Saving a note changes the note on that attempt, and on no other. That its text is what the trainer typed is only tested.
 - The class's plans go to a trainer, or to a cook who has handed in a clean plan for that order, and to nobody else. They're each cook's fastest clean plan and nothing more, fastest first and then earliest, and equal times share a rank. The names beside them are only tested.
 
 **Secrets** (src/privacy.stet)

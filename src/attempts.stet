@@ -87,6 +87,9 @@ export mutation hand_in(
     facts.attempt_at(db, (order_id, user.id, result)) == state.Attempt { plan, handed_in: tx.now }
   }
 
+  // It's never judged against a ticket that the cook didn't plan for.
+  claim if succeeds { db.orders.row(order_id)?.ticket == seen.value }
+
   // A cook's first clean plan for an open order is always taken.
   claim if (old db).is_valid()
       and user.role < Role.trainer.rank()
