@@ -44,6 +44,16 @@ const only_for_admins = """
   /_calls/people/set_disabled
   """
 
+// A route that's added for cooks fails the test until it's listed here. If it reads the app's
+// tables, first prove in privacy.stet that its reply gives nothing away.
+const not_for_cooks = """
+  /_calls/* except /_calls/orders/list /_calls/orders/one /_calls/attempts/mine
+  /_calls/attempts/hand_in /_calls/leaderboard/of_order /_calls/account/my_name
+  /_calls/account/rename /_calls/account/is_trainer /_calls/account/is_admin /_calls/account/join
+  /_calls/account/sign_in /_calls/account/change_password /_calls/reset/send_link
+  /_calls/reset/set_password /_calls/session /_calls/sign_out /_calls/live
+  """
+
 // This is called for each of two users, on one server. If the test can't make an export work, it
 // prints a line to add here, and a release waits for that.
 fn set_up_users(name: Str) -> Customer {
@@ -57,13 +67,17 @@ fn set_up_users(name: Str) -> Customer {
   try_plans(user, order_id, [clean_in_14])
   _ = admin.send(first_note(order_id, id_of(admin, name), "Well done, {name}"))
   Customer {
-    people: [user],
+    people: [copy user],
     staff: [copy admin, copy clerk],  // They may see every user's data.
     staff_only: [
       "/_calls/authoring/*", "/_calls/notes/*", "/_calls/people/*", "/_calls/progress/*",
       "/_calls/samples/*",
     ],
-    refused: [(signed_out, "/_calls/account/my_name"), (clerk, only_for_admins)],
+    refused: [
+      (signed_out, "/_calls/account/my_name"),
+      (clerk, only_for_admins),
+      (user, not_for_cooks),
+    ],
     leavers: [(leaver, admin.new_call(Server.people.set_disabled(leaver_id, true)))],
   }
 }
