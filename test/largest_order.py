@@ -32,6 +32,12 @@ def full_ticket(room, shortest, longest):
     return {"stations": [{"id": 0, "name": "Grill", "room": room}], "items": items}
 
 
+def with_roast(ticket):
+    """One long item sets the time, so no way of sharing out the others can be cut short."""
+    ticket["items"][-1]["cooks_for"] = 120
+    return ticket
+
+
 def seconds_to_solve(ticket):
     began = time.monotonic()
     call("authoring/solve", {"ticket": ticket})
@@ -45,7 +51,9 @@ try:
     call("account/sign_in", ADMIN)
     random.seed(1)
     spreads = [(1, 20), (20, 30), (40, 60), (1, 120), (100, 120)]
-    slowest = max(seconds_to_solve(full_ticket(room, *spread)) for room in range(1, 13) for spread in spreads)
+    tickets = [full_ticket(room, *spread) for room in range(1, 13) for spread in spreads]
+    tickets += [with_roast(full_ticket(room, 1, 20)) for room in range(1, 13)]
+    slowest = max(seconds_to_solve(ticket) for ticket in tickets)
     print(f"the slowest ticket took {slowest:.3f} s")
     assert slowest < SLOWEST_ALLOWED
 finally:
