@@ -1,11 +1,13 @@
 # Notes
 
 ## Open questions about the spec
-- **Who are a cook's classmates?** One server is one class. Anyone who can reach it may join as a cook, unless `share/joining.stet` says that trainers have to invite them.
+- **Who are a cook's classmates?** One server is one class. Anyone who can reach it may join as a cook, unless `share/joining.stet` says that trainers have to invite them. So a stranger who solves an order sees the names of those who have, and dozens of made-up accounts with thousands of attempts each could stall the trainers' Class screen until they're disabled. Invitations are the safer choice for a server on the internet.
 - **When does the clock start?** At minute 0, when the order comes in, and not at a plan's first start. A plan that stands idle for three minutes is three minutes slower.
 - **Does finished food take up room?** No. It waits on the pass, so a station that's emptied at minute 5 can be filled again at minute 5.
 - **What does a clean plan unlock?** Each classmate's fastest clean plan, for that order alone. Their other attempts stay between them and the trainers. Nothing stops a cook from then copying a faster plan, but the trainer can see which came first.
 - **Should a cook see the faults before handing in?** Yes, as they type, since the point is practice. So most attempts will be clean, and the app doesn't suit an exam.
+- **May two people have the same name?** Yes, and anyone can change theirs, even to a classmate's or a trainer's. Only the People screen shows addresses, so two cooks called Sam look alike in the results, and a note could be written to the wrong one. The alternatives are to refuse a name that's taken, or to show trainers the address too.
+- **Does it matter that a cook could guess how many drafts there are?** It's taken not to. Each draft makes the list of orders a microsecond or so slower, which a cook could measure. That says nothing of what's in one.
 
 ## Who may see and do what
 - **A visitor** can sign in or join, and sees nothing else.
@@ -32,6 +34,7 @@
 ## Other rules that a user would notice
 - Times are whole minutes. An item cooks for 1 to 120 and can wait for 0 to 120, and a plan starts it from minute 0 to 240. Waiting for exactly the limit is allowed.
 - An order has 1 to 6 stations, each with room for 1 to 12 items, and 1 to 12 items. No two of its stations, and no two of its items, have the same name.
+- While a start is blank or out of range, its field is marked and the plan can't be handed in. The timeline and the verdict go by the last start that fit.
 - A plan needn't be clean to be handed in, but the same plan isn't taken twice from one cook.
 - After 50 attempts at an order, a cook can only hand in a clean plan that beats their best.
 - Of two clean plans that are equally fast, the earlier counts as a cook's fastest. Cooks with equal times share a rank, and whoever handed that plan in first is listed first.

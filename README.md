@@ -60,9 +60,10 @@ These are about calls that return, and take Stet's store at its word.
 - That cooks are refused the trainers' calls, and that no other route gives away a draft, a classmate's attempts or a note. Each scene is played with the secret and without it, and every route's replies are compared.
 - Who is listed in the trainers' tables, and their totals and stars. Each cook's count and best time there come from a proved function, but what it's given is only tested.
 - Everything that the page draws, including where the bars and marks fall on the axis.
+- That unsaved notes, edits and plans outlast an interruption, and that a trainer's are erased at sign-out.
 - Stale screens, lost replies, people acting at once, crashes and restarts.
 
-Nothing checks what could be learned from how long a reply takes.
+Nothing checks what could be learned from how long a reply takes. NOTES.md has the one such leak that's known.
 
 ## Stet's parts
 It uses the starter's look, data_table, tabs, menus, dialog, toasts, relative_time, avatar, icons, undo, and sortable's drag helper. These were left:
