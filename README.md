@@ -42,7 +42,7 @@ These are about calls that return, and take Stet's store at its word.
   - drafts, notes to others, or the app's own plan;
   - classmates' attempts, or the best possible time, at an order where they have no clean plan;
   - any of a classmate's attempts but their fastest clean one, even after that.
-- The proof trusts the server to say who is calling. It doesn't cover the calls for accounts or for trainers, or a new call until it's added there. A test fails if cooks can make a call that isn't on its list.
+- The proof trusts the server to say who is calling. It doesn't cover the calls for accounts or for trainers, or a new call until it's added there. The access test fails if cooks are given a call that it doesn't list.
 - Only two functions in src/access.stet, and the store's rules, can look inside a saved attempt or note. They're only used for a user's own rows, for a trainer, and for the class's plans.
 
 **Saved data** (src/state.stet). No mutation can break these, and each is also checked on every save:
