@@ -49,7 +49,7 @@ test "the timeline marks an overfull station and food that waits too long, until
 }
 
 // The minutes at which each match begins and ends, measured against the axis.
-fn drawn(tab: BrowserTab, selector: Str) -> List<(Int, Int)> {
+pub fn drawn(tab: BrowserTab, selector: Str) -> List<(Int, Int)> {
   axis = tab.bounding_box(css(".axis .lane"))
   minutes = F64(tab.count(css(".tick")) * (tab.texts(css(".tick span"))[1].to_int() else 0))
   (left, per_minute) = (axis.x, axis.width / minutes)

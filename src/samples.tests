@@ -1,0 +1,11 @@
+// The sample orders, for the scenes that use them.
+import ./account { signed_in }
+import ./orders { Order }
+
+// Loads all four samples, and returns the one with this title.
+pub fn sample(title: Str) -> Order {
+  chef = signed_in("admin")
+  chef.send(Server.samples.load())
+  listed = chef.send(Server.orders.list())
+  copy (listed.first_where(it => it.order.title == title) else panic("no such sample")).order
+}
