@@ -2,9 +2,10 @@ import test_tabs { css }
 import server/scenarios { TestClient, wait }
 import ./account { joined, signed_in }
 import ./attempts { all_at_once, clean_in_14, clean_in_16, try_plans }
-import ./authoring { Details, open_order, table_four }
+import ./authoring { Details, move_to, open_order, table_four }
 import ./main { play }
 import ./people { invited }
+import ./samples { sample, try_sample }
 
 with scenarios, test_tabs
 
@@ -96,5 +97,18 @@ test "the class's table and the rail count clean plans, and leave out drafts, tr
       == ["Clean in 14 min", "Clean in 14 min"]
     tab.click("Not clean yet")
     expect tab.is_visible("cy's attempts")
+  })
+}
+
+test "closing an order leaves it, and its results, on the Class screen" {
+  play(() => {
+    (chef, order) = (signed_in("admin"), sample("Steak frites for one"))
+    try_sample(joined("Ann"), order, [0, 3, 6])
+    move_to(chef, order.id, :closed)
+
+    tab = chef.open_tab("/class")
+    expect tab.texts(css("thead th"))[2..]
+      == ["Steak frites for one", "Sunday brunch", "Friday night four-top", "Chef's table for six"]
+    expect tab.texts(css("tbody tr")) == ["Ann 1 of 4 Clean in 9 min Not tried Not tried Not tried"]
   })
 }

@@ -1,5 +1,9 @@
 // The sample orders, for the scenes that use them.
+import calls { Seen }
+import server/scenarios { TestClient }
+import ../share/schedule { Plan }
 import ./account { signed_in }
+import ./attempts
 import ./orders { Order }
 
 // Loads all four samples, and returns the one with this title.
@@ -8,4 +12,8 @@ pub fn sample(title: Str) -> Order {
   chef.send(Server.samples.load())
   listed = chef.send(Server.orders.list())
   copy (listed.first_where(it => it.order.title == title) else panic("no such sample")).order
+}
+
+pub fn try_sample(cook: TestClient, order: Order, plan: Plan) {
+  _ = cook.send(Server.attempts.hand_in(order.id, Seen.of(order.ticket), plan))
 }
