@@ -4,6 +4,7 @@ part proofs/walks
 
 import calls
 import server/backend { Staff, User }
+import server/members { Members }
 import server/private_rows { Private }
 import ../share/schedule { Plan }
 import ../share/ticket { Ticket }
@@ -13,6 +14,13 @@ import ./scoring
 import ./state { Attempt, AttemptKey, Note, Order, State }
 
 pub fn is_trainer(user: User) -> Bool { user.role >= Role.trainer.rank() }
+
+// ## Addresses
+
+// An account's `name` is its email address. It's none if there's no such account.
+pub fn email_for_trainer(accounts: Members, _staff: Staff, cook_id: Str) -> Text? {
+  accounts.get(cook_id)?.name
+}
 
 // ## Orders
 

@@ -29,10 +29,10 @@ test "a trainer sees each cook's fastest clean plan, and then each of their atte
     tab.click("Table 4")
     expect tab.texts(css(".stats dd")) == ["2 of 4", "6", "14 min", "14 min"]
     expect tab.texts(css("tbody tr")) == [
-      "ann Clean in 14 min 3 15 minutes ago",
-      "bo Clean in 16 min 1 5 minutes ago",
-      "cy Not clean yet 2 15 minutes ago",
-      "di Not tried 0",
+      "ann ann@example.com Clean in 14 min 3 15 minutes ago",
+      "bo bo@example.com Clean in 16 min 1 5 minutes ago",
+      "cy cy@example.com Not clean yet 2 15 minutes ago",
+      "di di@example.com Not tried 0",
     ]
     expect tab.count(css("[aria-label='Best possible']")) == 1
 

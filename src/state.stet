@@ -45,7 +45,7 @@ pub data Note { text: Remark, trainer_id: Text }
 pub type AttemptKey = (Text, Text, Int)
 
 pub type State {
-  // By user id. Show these to others, and not email addresses.
+  // By user id. Cooks know each other by these, since only trainers see email addresses.
   pub names: store.Table<Text, UserName> = store.Table(),
   pub orders: store.Table<Text, Order> = store.Table(),  // by id, which puts the oldest first
   pub notes: store.Table<AttemptKey, Private<Note>> = store.Table(),

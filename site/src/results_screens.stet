@@ -5,6 +5,7 @@ import widgets/relative_time { RelativeTime }
 import ../../share/schedule { Schedule }
 import ../../src/orders
 import ../../src/progress { OrderProgress, Standing }
+import ./address { Address }
 import ./note_views { NoteForm }
 import ./order_frame { OrderFrame }
 import ./plan_review { AttemptBrowser, PlanReview }
@@ -30,9 +31,10 @@ view ResultsScreen(id: Text) at "/orders/{id}/results" in OrderFrame {
   <data_table.Table table={@table} label="Results" empty="No cooks have joined yet.">
     view cell(standing, field) {
       match field {
-        "name" => <a class="row-link" href="/orders/{id}/results/{standing.cook_id}">
-          {standing.name}
-        </a>
+        "name" => <div>
+          <a class="row-link" href="/orders/{id}/results/{standing.cook_id}">{standing.name}</a>
+          <Address email={standing.email}/>
+        </div>
         "best_minutes" => <ResultBadge
           attempts={standing.attempts}
           best_minutes={standing.best_minutes}
@@ -73,7 +75,7 @@ view CookScreen(id: Text, cook_id: Text) at "/orders/{id}/results/{cook_id}" in 
     <a class="button ghost icon" href="/orders/{id}/results" aria-label="All cooks">
       <Icon name={icons.arrow_left}/>
     </a>
-    <h2>"{@cook.name}'s attempts"</h2>
+    <div><h2>"{@cook.name}'s attempts"</h2><Address email={@cook.email}/></div>
   </div>
   if @cook.history.attempts.is_empty() {
     <p class="empty">"{@cook.name} hasn't handed in a plan for this order."</p>

@@ -1,0 +1,94 @@
+// Trainers tell two cooks of one name apart by their email addresses.
+import calls { Edit }
+import test_tabs { BrowserTab, css }
+import server/scenarios { TestClient }
+import ./account { UserName, joined, signed_in }
+import ./main { play }
+import ./orders { Order }
+import ./people { id_of }
+import ./samples { sample, try_sample }
+import ./attempts
+import ./progress
+
+with scenarios, test_tabs
+
+// A cook whose address is `mailbox` at example.com.
+pub fn joined_as(name: UserName, mailbox: Str) -> TestClient {
+  cook = joined(mailbox)
+  _ = cook.send(Server.account.rename(Edit.of(cook.send(Server.account.my_name()), name)))
+  cook
+}
+
+data TwoSams { chef: TestClient, order: Order, sam_z: TestClient, sam_a: TestClient }
+
+// sam.z joins first, and has a clean plan. sam.a's isn't clean.
+fn two_sams() -> TwoSams {
+  order = sample("Steak frites for one")
+  (sam_z, sam_a) = (joined_as("Sam", "sam.z"), joined_as("Sam", "sam.a"))
+  try_sample(sam_z, order, [0, 4, 6])
+  try_sample(sam_a, order, [0, 0, 0])
+  TwoSams { chef: signed_in("admin"), order, sam_z, sam_a }
+}
+
+// The first two cells of each row.
+fn rows(tab: BrowserTab) -> List<Text> {
+  tab.texts(css("tbody tr > :nth-child(-n+2)")).chunks(2).map(cells => cells.join(" | "))
+}
+
+test "an order's results have each Sam's address, and a note goes to the one who was opened" {
+  play(() => {
+    TwoSams { chef, order, sam_z, sam_a } = two_sams()
+    tab = chef.open_tab("/orders/{order.id}/results")
+    expect rows(tab)
+      == ["Sam sam.z@example.com | Clean in 9 min", "Sam sam.a@example.com | Not clean yet"]
+
+    tab.click(test_tabs.in_row("sam.a@example.com", "Sam"))
+    expect tab.texts(css("h2, .address")) == ["Sam's attempts", "sam.a@example.com"]
+    tab.type("Note on this attempt", "Count back from the ribeye.")
+    tab.click("Save note")
+
+    attempts: Text = "/orders/{order.id}/attempts"
+    expect sam_a.open_tab(attempts).texts(css(".note")) == ["Admin Count back from the ribeye."]
+    expect sam_z.send(Server.attempts.mine(order.id)).attempts.map(it => it.note) == [none]
+  })
+}
+
+test "a Sam who is disabled or promoted leaves the Class screen, and keeps their address in the results" {
+  play(() => {
+    TwoSams { chef, order, .. } = two_sams()
+    id = id_of(chef, "sam.z")
+    chef.send(each(Server.people.set_disabled(id, true), Server.people.set_role(id, :trainer)))
+    expect rows(chef.open_tab("/class")) == ["Sam | 0 of 4"]
+
+    tab = chef.open_tab("/orders/{order.id}/results")
+    expect rows(tab)
+      == ["Sam sam.z@example.com | Clean in 9 min", "Sam sam.a@example.com | Not clean yet"]
+    tab.click(test_tabs.in_row("sam.z@example.com", "Sam"))
+    expect tab.texts(css("h2, .address")) == ["Sam's attempts", "sam.z@example.com"]
+  })
+}
+
+test "a cook who has made an attempt can't be removed, so their results always have an address" {
+  play(() => {
+    TwoSams { chef, order, .. } = two_sams()
+    id = id_of(chef, "sam.z")
+    chef.send(Server.people.set_disabled(id, each(false, true)))
+    expect chef.send(Server.people.invite("Sam", "sam.z@example.com", :cook)) fails _
+    expect chef.send(Server.people.withdraw(id)) fails _
+    expect chef.send(Server.progress.of_cook(order.id, id)).email == "sam.z@example.com"
+    expect chef.send(Server.progress.of_cook(order.id, "nobody")) fails e and e.kind is :not_found
+  })
+}
+
+test "sorted by name in either direction, equal names go by address" {
+  play(() => {
+    TwoSams { chef, order, .. } = two_sams()
+    (_, _, _) = (joined_as("Sam", "Sam.M"), joined_as("Zed", "abe"), joined_as("Abe", "zed"))
+    tab = chef.open_tab("/orders/{order.id}/results")
+    sams: List<Text> = ["sam.a@example.com", "Sam.M@example.com", "sam.z@example.com"]
+    tab.click("Cook")
+    expect tab.texts(css(".address")) == ["zed@example.com"] + sams + ["abe@example.com"]
+    tab.click("Cook")
+    expect tab.texts(css(".address")) == ["abe@example.com"] + sams + ["zed@example.com"]
+  })
+}
