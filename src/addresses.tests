@@ -1,6 +1,6 @@
 // Trainers tell two cooks of one name apart by their email addresses.
 import calls { Edit }
-import test_tabs { BrowserTab, css }
+import test_tabs { BrowserTab, becomes_true, css }
 import server/scenarios { TestClient }
 import ./account { UserName, joined, signed_in }
 import ./main { play }
@@ -35,6 +35,10 @@ fn rows(tab: BrowserTab) -> List<Text> {
   tab.texts(css("tbody tr > :nth-child(-n+2)")).chunks(2).map(cells => cells.join(" | "))
 }
 
+fn mailboxes(tab: BrowserTab) -> List<Text> {
+  tab.texts(css(".address")).map(address => address.replace("@example.com", ""))
+}
+
 test "an order's results have each Sam's address, and a note goes to the one who was opened" {
   play(() => {
     TwoSams { chef, order, sam_z, sam_a } = two_sams()
@@ -53,12 +57,28 @@ test "an order's results have each Sam's address, and a note goes to the one who
   })
 }
 
+test "the Class screen has each Sam's address, and finds a cook by address or by name" {
+  play(() => {
+    tab = two_sams().chef.open_tab("/class")
+    expect rows(tab) == ["Sam sam.a@example.com | 0 of 4", "Sam sam.z@example.com | 1 of 4"]
+    tab.type("Find a cook", "sam.z")
+    expect becomes_true(2s, () => rows(tab) == ["Sam sam.z@example.com | 1 of 4"])
+    tab.click("Best possible Clean in 9 min")
+    expect tab.texts(css("h2, .address")) == ["Sam's attempts", "sam.z@example.com"]
+
+    _ = joined_as("Odile", "chef.o")
+    tab.visit("/class")
+    tab.type("Find a cook", "odile")
+    expect becomes_true(2s, () => rows(tab) == ["Odile chef.o@example.com | 0 of 4"])
+  })
+}
+
 test "a Sam who is disabled or promoted leaves the Class screen, and keeps their address in the results" {
   play(() => {
     TwoSams { chef, order, .. } = two_sams()
     id = id_of(chef, "sam.z")
     chef.send(each(Server.people.set_disabled(id, true), Server.people.set_role(id, :trainer)))
-    expect rows(chef.open_tab("/class")) == ["Sam | 0 of 4"]
+    expect rows(chef.open_tab("/class")) == ["Sam sam.a@example.com | 0 of 4"]
 
     tab = chef.open_tab("/orders/{order.id}/results")
     expect rows(tab)
@@ -84,11 +104,24 @@ test "sorted by name in either direction, equal names go by address" {
   play(() => {
     TwoSams { chef, order, .. } = two_sams()
     (_, _, _) = (joined_as("Sam", "Sam.M"), joined_as("Zed", "abe"), joined_as("Abe", "zed"))
-    tab = chef.open_tab("/orders/{order.id}/results")
-    sams: List<Text> = ["sam.a@example.com", "Sam.M@example.com", "sam.z@example.com"]
+    tab = chef.open_tab(each<Text>("/class", "/orders/{order.id}/results"))
+    sams: List<Text> = ["sam.a", "Sam.M", "sam.z"]
+    if tab.address() != "/class" { tab.click("Cook") }  // The class starts out sorted by name.
+    expect mailboxes(tab) == ["zed"] + sams + ["abe"]
     tab.click("Cook")
-    expect tab.texts(css(".address")) == ["zed@example.com"] + sams + ["abe@example.com"]
+    expect mailboxes(tab) == ["abe"] + sams + ["zed"]
+  })
+}
+
+test "sorted by clean plans, the class's ties go by who joined first, or by name and address if that's added" {
+  play(() => {
+    chef = two_sams().chef
+    (_, _) = (joined_as("Zed", "abe"), joined_as("Sam", "sam"))
+    (_, tab) = (joined_as("Sam", "bo"), chef.open_tab("/class"))
+    tab.click("Clean")
+    expect mailboxes(tab) == ["sam.a", "abe", "sam", "bo", "sam.z"]
+    tab.key_down("shift")
     tab.click("Cook")
-    expect tab.texts(css(".address")) == ["abe@example.com"] + sams + ["zed@example.com"]
+    expect mailboxes(tab) == ["bo", "sam.a", "sam", "abe", "sam.z"]
   })
 }

@@ -109,7 +109,7 @@ export query of_cook(staff: Staff, order_id: Text, cook_id: Text) -> CookProgres
 
 // `standings` has one for each of the class's `cooks`, in the same order.
 pub data OrderColumn { id: Text, title: Text, best_possible: Int, standings: List<Standing> }
-pub data Cook { id: Text, name: Text, clean_orders: Int }
+pub data Cook { id: Text, name: Text, email: Text, clean_orders: Int }
 
 pub Cook is fields.Fields
 
@@ -131,6 +131,7 @@ export query of_class(staff: Staff) -> ClassProgress {
   cooks = List.filled_by(cook_ids.size, i => Cook {
     id: cook_ids[i],
     name: account.name_of(db, cook_ids[i]),
+    email: email_of(accounts, staff, cook_ids[i]),
     clean_orders: orders.count(order => order.standings[i].best_minutes is not none),
   })
 

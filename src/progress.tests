@@ -1,6 +1,7 @@
 import test_tabs { css }
 import server/scenarios { TestClient, wait }
 import ./account { joined, signed_in }
+import ./addresses { joined_as }
 import ./attempts { all_at_once, clean_in_14, clean_in_16, try_plans }
 import ./authoring { Details, move_to, open_order, table_four }
 import ./main { play }
@@ -88,10 +89,10 @@ test "the class's table and the rail count clean plans, and leave out drafts, tr
     tab.click("Class")
     expect tab.texts(css("thead th")) == ["Cook", "Clean", "Table 4", "Table 9"]
     expect tab.texts(css("tbody tr")) == [
-      "ann 1 of 2 Clean in 14 min Not tried",
-      "bo 2 of 2 Clean in 16 min Clean in 14 min",
-      "cy 0 of 2 Not clean yet Not tried",
-      "di 0 of 2 Not tried Not tried",
+      "ann ann@example.com 1 of 2 Clean in 14 min Not tried",
+      "bo bo@example.com 2 of 2 Clean in 16 min Clean in 14 min",
+      "cy cy@example.com 0 of 2 Not clean yet Not tried",
+      "di di@example.com 0 of 2 Not tried Not tried",
     ]
     expect tab.texts(css(".badge:has([aria-label='Best possible'])"))
       == ["Clean in 14 min", "Clean in 14 min"]
@@ -103,12 +104,13 @@ test "the class's table and the rail count clean plans, and leave out drafts, tr
 test "closing an order leaves it, and its results, on the Class screen" {
   play(() => {
     (chef, order) = (signed_in("admin"), sample("Steak frites for one"))
-    try_sample(joined("Ann"), order, [0, 3, 6])
+    try_sample(joined_as("Ann", "ann"), order, [0, 3, 6])
     move_to(chef, order.id, :closed)
 
     tab = chef.open_tab("/class")
     expect tab.texts(css("thead th"))[2..]
       == ["Steak frites for one", "Sunday brunch", "Friday night four-top", "Chef's table for six"]
-    expect tab.texts(css("tbody tr")) == ["Ann 1 of 4 Clean in 9 min Not tried Not tried Not tried"]
+    expect tab.texts(css("tbody tr"))
+      == ["Ann ann@example.com 1 of 4 Clean in 9 min Not tried Not tried Not tried"]
   })
 }

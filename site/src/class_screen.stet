@@ -1,22 +1,33 @@
 // A trainer's view of the whole class, with a row for each cook and a column for each order.
+import unicode
 import extra/data_table
 import ../../src/progress { ClassProgress, Cook, OrderColumn }
+import ./address { Address }
 import ./layout { Shell }
 import ./result_badge { ResultBadge }
 
 fn columns_for(class: ClassProgress) -> List<data_table.Column> {
-  [data_table.column("name", "Cook"), data_table.column("clean_orders", "Clean")]
+  [data_table.column("name", "Cook", also_shows: ["email"]), data_table.column("clean_orders", "Clean")]
     + class.orders.map(order => data_table.column(order.id, order.title, has_data: false))
+}
+
+// The table leaves rows that tie as it's given them. So if it sorts by name, they go by address.
+fn rows_for(class: ClassProgress, query: data_table.Query) -> List<Cook> {
+  if not query.orders("name").any(sort => sort.field == "name") { return class.cooks }
+  class.cooks.sorted_by(cook => unicode.name_key(cook.email))
 }
 
 view ClassScreen() at "/class" in Shell {
   live class = await Server.progress.of_class()
+  var query = data_table.Query {}
   live table = data_table.table(
-    @class.cooks,
+    rows_for(@class, @query),
     cook => cook.id,
     columns_for(@class),
+    @query,
     default_sort: "name",
     is_paged: false,
+    on.query: @query = value,
   )
 
   <title>"Class"</title>
@@ -35,7 +46,7 @@ view ClassScreen() at "/class" in Shell {
   >
     view cell(cook, field) {
       match field {
-        "name" => "{cook.name}"
+        "name" => <div>{cook.name}<Address email={cook.email}/></div>
         "clean_orders" => "{cook.clean_orders} of {@class.orders.size}"
         else => if @class.orders.first_where(it => it.id == field) is some(order) {
           <Result cook={cook} order={order}/>
