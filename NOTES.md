@@ -46,7 +46,7 @@ One server is one class. Anyone who can reach it may join as a cook, unless invi
 - An attempt has at most one note, which any trainer can rewrite, or remove by saving it blank.
 - Names may repeat, and anyone may change theirs. So trainers see every cook's address with their name: in an order's Results, on the Class screen, and at the head of that cook's attempts. Class plans show only names.
 - In a table that's sorted by name, in either direction, equal names go by address from A to Z, whatever its case. "Find a cook" matches an address as well as a name.
-- A long address wraps, and is never cut short. It doesn't stretch a phone's screen or crowd out the results.
+- A long address wraps, so it doesn't stretch a phone's screen or crowd out the results. A table shows its first three lines. All of it is at the head of the cook's attempts, and under the pointer on the Class screen.
 - The Class screen has every order that isn't a draft, so closing one loses no results.
 - A cook who has been disabled or promoted leaves the Class screen, but stays in the results, with their address, and in the class plans of the orders that they tried.
 - A new order, or a copy, is saved as a draft. The sample orders are open at once.

@@ -13,6 +13,10 @@
 main { overflow-wrap: anywhere }
 main table { overflow-wrap: normal }
 
+/* A long address wraps in a table too, but stops at three lines, or one row could fill the window. */
+.address { display: block; font-weight: 400; white-space: normal; overflow-wrap: anywhere }
+table .address { display: -webkit-box; -webkit-box-orient: vertical; -webkit-line-clamp: 3; overflow: hidden }
+
 /* Keeps whatever has the focus clear of the header, and of a phone's nav. */
 main :is(a, button, input, select, textarea) { scroll-margin-block: 4.5rem }
 

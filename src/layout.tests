@@ -9,7 +9,7 @@ import ./main { play }
 import ./notes
 import ./orders
 import ./people { invited }
-import ./samples
+import ./samples { sample, try_sample }
 
 with scenarios, test_tabs
 
@@ -42,7 +42,11 @@ test "a field that's reached by the keyboard isn't under any of the bars that st
 
 fn longest(length: Int, last: Int) -> Text { "{"W".repeat(length - 1)}{last}" }
 
-test "every screen fits the window, with every name and note as long as it can be" {
+// Together these make an address of 254 bytes, which is the most that's accepted.
+fn longest_mailbox(last: Int) -> Text { longest(64, last).lower_ascii() }
+const longest_domain = "{"w".repeat(63)}.{"w".repeat(63)}.{"w".repeat(53)}.example"
+
+test "every screen fits the window, with every name, address and note as long as it can be" {
   set_time_limit(5m)
   width = each(1280, 800, 390)
   var ticket = table_four().ticket
@@ -50,10 +54,12 @@ test "every screen fits the window, with every name and note as long as it can b
   for i, edit item in ticket.items { item.name = longest(40, i) }
 
   play(() => {
-    (chef, (ann, ann_id), (_, bo_id)) = (signed_in("admin"), invited("ann"), invited("bo"))
+    chef = signed_in("admin")
+    (ann, ann_id) = invited(longest_mailbox(1), domain: longest_domain)
+    (bo, bo_id) = invited(longest_mailbox(2), domain: longest_domain)
     _ = chef.send(Server.account.rename(Edit.of("Admin", longest(100, 0))))
-    _ = ann.send(Server.account.rename(Edit.of("ann", longest(100, 1))))
-    _ = signed_in("bo").send(Server.account.rename(Edit.of("bo", longest(100, 2))))
+    _ = ann.send(Server.account.rename(Edit.of(longest_mailbox(1), longest(100, 1))))
+    _ = bo.send(Server.account.rename(Edit.of(longest_mailbox(2), longest(100, 2))))
     id = open_order(chef, Details { title: longest(60, 0), brief: longest(500, 0), ticket })
     for plan in [clean_in_14, all_at_once] {
       _ = ann.send(Server.attempts.hand_in(id, Seen.of(ticket), plan))
@@ -84,5 +90,38 @@ test "every screen fits the window, with every name and note as long as it can b
         expect not tab.overflows_horizontally(css("html"))
       }
     }
+  })
+}
+
+test "the longest address takes no width from the results, and at most three lines of a table" {
+  set_time_limit(5m)
+  width = each(1280, 800, 390)
+  address: Text = "{longest_mailbox(1)}@{longest_domain}"
+  expect address.size == 254
+
+  play(() => {
+    (chef, order) = (signed_in("admin"), sample("Steak frites for one"))
+    try_sample(joined("ann"), order, [0, 4, 6])
+    results: Text = "/orders/{order.id}/results"
+    tabs = [chef.open_tab(results), chef.open_tab("/class")]
+    for tab in tabs { tab.resize(width, 800) }
+    before = tabs.map(tab => tab.bounding_box(css("tbody .badge")))
+
+    (sam, sam_id) = invited(longest_mailbox(1), domain: longest_domain)
+    _ = sam.send(Server.account.rename(Edit.of(longest_mailbox(1), "Sam")))
+    try_sample(sam, order, [0, 4, 6])
+    for i, tab in tabs {
+      tab.reload()
+      expect tab.bounding_boxes(css("tbody .badge")).map(box => box.x) == [before[i].x, before[i].x]
+      [short, long] = tab.bounding_boxes(css(".address")) else panic("there are two cooks")
+      expect short.height < long.height < 60.0  // A line is about 18 pixels high.
+      expect tab.attribute(css(".address", text: address), "title") == address
+    }
+
+    // Over the cook's attempts, none of it is left out.
+    tab = chef.open_tab("{results}/{sam_id}")
+    tab.resize(width, 800)
+    expect tab.texts(css(".address")) == [address]
+    expect not tab.overflows_horizontally(css("html, .address"))
   })
 }

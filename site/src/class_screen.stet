@@ -46,7 +46,10 @@ view ClassScreen() at "/class" in Shell {
   >
     view cell(cook, field) {
       match field {
-        "name" => <div>{cook.name}<Address email={cook.email}/></div>
+        "name" => {
+          "{cook.name}"
+          <Address email={cook.email}/>
+        }
         "clean_orders" => "{cook.clean_orders} of {@class.orders.size}"
         else => if @class.orders.first_where(it => it.id == field) is some(order) {
           <Result cook={cook} order={order}/>

@@ -31,10 +31,10 @@ view ResultsScreen(id: Text) at "/orders/{id}/results" in OrderFrame {
   <data_table.Table table={@table} label="Results" empty="No cooks have joined yet.">
     view cell(standing, field) {
       match field {
-        "name" => <div>
+        "name" => {
           <a class="row-link" href="/orders/{id}/results/{standing.cook_id}">{standing.name}</a>
           <Address email={standing.email}/>
-        </div>
+        }
         "best_minutes" => <ResultBadge
           attempts={standing.attempts}
           best_minutes={standing.best_minutes}
@@ -75,7 +75,7 @@ view CookScreen(id: Text, cook_id: Text) at "/orders/{id}/results/{cook_id}" in 
     <a class="button ghost icon" href="/orders/{id}/results" aria-label="All cooks">
       <Icon name={icons.arrow_left}/>
     </a>
-    <div><h2>"{@cook.name}'s attempts"</h2><Address email={@cook.email}/></div>
+    <div class="whose"><h2>"{@cook.name}'s attempts"</h2><Address email={@cook.email}/></div>
   </div>
   if @cook.history.attempts.is_empty() {
     <p class="empty">"{@cook.name} hasn't handed in a plan for this order."</p>
