@@ -1,7 +1,7 @@
 import server/access_test { Customer }
-import server/scenarios { anonymous }
+import server/scenarios { TestClient, anonymous }
 import server/two_worlds
-import ./account { joined, signed_in }
+import ./account { joined, renamed, signed_in }
 import ./attempts { all_at_once, clean_in_14, clean_in_16, handing_in, try_plans }
 import ./authoring { move_to, open_order, table_four }
 import ./main { play }
@@ -35,6 +35,26 @@ test "only a trainer can tell what a cook's email address is" with scenarios {
       () => admin.post_call(Server.people.invite("Ann", "amy@example.com", :cook)),
     )
     try_plans(bo, open_order(admin), [clean_in_14])
+  })
+}
+
+// Sam doesn't join, since the outsiders would repeat that call, with the code from Sam's mailbox.
+fn invited_sam(mailbox: Str) -> TestClient { renamed(invited(mailbox).0, "Sam") }
+
+test "a cook can't tell the address of a classmate whose plan they can see" with scenarios {
+  set_time_limit(5m)
+
+  // They'd repeat Sam's sign-in too, with the right password. The test above covers that route.
+  two_worlds.run(play, except: ["POST /_calls/account/sign_in"], worlds => {
+    (chef, bo, (cy, _)) = (signed_in("admin"), joined("bo"), invited("cy"))
+    id = open_order(chef)
+    _ = worlds.secretly_either(
+      owner: chef,
+      outsiders: [bo, cy, anonymous()],
+      () => invited_sam("sam.a").post_call(handing_in(id, clean_in_14)),
+      () => invited_sam("sam.z").post_call(handing_in(id, clean_in_14)),
+    )
+    try_plans(bo, id, [clean_in_16])
   })
 }
 

@@ -34,6 +34,11 @@ pub fn signed_in(name: Str, domain: Str = "example.com") -> TestClient {
   as_user(name).with_login(anonymous().post_call(signing_in))
 }
 
+pub fn renamed(user: TestClient, name: UserName) -> TestClient {
+  _ = user.send(Server.account.rename(Edit.of(user.send(Server.account.my_name()), name)))
+  user
+}
+
 pub fn join_by_form(tab: BrowserTab, name: Str) {
   if not anyone_may_join {
     _ = invited(name)

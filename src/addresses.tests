@@ -1,11 +1,11 @@
 // Trainers tell two cooks of one name apart by their email addresses.
-import calls { Edit }
-import test_tabs { BrowserTab, becomes_true, css }
+import test_tabs { BrowserTab, becomes_true, css, wait }
 import server/scenarios { TestClient }
-import ./account { UserName, joined, signed_in }
+import ./account { UserName, joined, renamed, signed_in }
 import ./main { play }
+import ./notes { first_note }
 import ./orders { Order }
-import ./people { id_of }
+import ./people { id_of, invited }
 import ./samples { sample, try_sample }
 import ./attempts
 import ./progress
@@ -13,11 +13,7 @@ import ./progress
 with scenarios, test_tabs
 
 // A cook whose address is `mailbox` at example.com.
-pub fn joined_as(name: UserName, mailbox: Str) -> TestClient {
-  cook = joined(mailbox)
-  _ = cook.send(Server.account.rename(Edit.of(cook.send(Server.account.my_name()), name)))
-  cook
-}
+pub fn joined_as(name: UserName, mailbox: Str) -> TestClient { renamed(joined(mailbox), name) }
 
 data TwoSams { chef: TestClient, order: Order, sam_z: TestClient, sam_a: TestClient }
 
@@ -123,5 +119,46 @@ test "sorted by clean plans, the class's ties go by who joined first, or by name
     tab.key_down("shift")
     tab.click("Cook")
     expect mailboxes(tab) == ["bo", "sam.a", "sam", "abe", "sam.z"]
+  })
+}
+
+// ## Cooks see no addresses
+
+test "class plans list both Sams by name, and a cook's browser is sent nobody else's address" {
+  play(() => {
+    TwoSams { chef, order, sam_a, .. } = two_sams()
+    _ = chef.send(first_note(order.id, id_of(chef, "sam.a"), "Count back from the ribeye."))
+    try_sample(sam_a, order, [0, 3, 6])
+    tab = sam_a.open_tab("/")
+    tab.click(order.title)
+    tab.click("Class plans")
+    expect tab.texts(css(".choices li")) == ["1 Sam 9 min", "1 Sam (you) 9 min"]
+
+    // Nor does it help to ask for the trainers' screens.
+    home: Text = "/orders/{order.id}"
+    other_id = id_of(chef, "sam.z")
+    screens: [Text] = [
+      "{home}/attempts",
+      "{home}/results",
+      "{home}/results/{other_id}",
+      "/class",
+      "/people",
+    ]
+    for screen in screens { tab.visit(screen) }
+    received = tab.received_text()
+    expect received.contains(other_id) and received.contains("Count back from the ribeye.")
+    expect not received.contains("sam.z") and not received.contains("admin@example.com")
+  })
+}
+
+test "a trainer who is made a cook is sent no more addresses, even in a tab that was left open" {
+  play(() => {
+    (chef, (sous, sous_id), _) = (signed_in("admin"), invited("sous", :trainer), joined("ann"))
+    tab = sous.open_tab("/class")
+    expect tab.received_text().contains("ann@example.com")
+    chef.send(Server.people.set_role(sous_id, :cook))
+    _ = joined("bo")
+    wait(1m)
+    expect not tab.received_text().contains("bo@example.com")
   })
 }
