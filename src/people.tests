@@ -10,7 +10,8 @@ import ./roles { Role }
 pub fn invited(name: Str, role: Role = :cook, domain: Str = "example.com") -> (TestClient, Text) {
   (admin, since) = (signed_in("admin"), checkpoint())
   admin.send(Server.people.invite(name, "{name}@{domain}", role))
-  anonymous().send(Server.reset.set_password(mailed_code(name, since, domain: domain), "a-password"))
+  anonymous()
+    .send(Server.reset.set_password(mailed_code(name, since, domain: domain), "a-password"))
   (signed_in(name, domain: domain), id_of(admin, name, domain: domain))
 }
 

@@ -7,8 +7,10 @@ import ./layout { Shell }
 import ./result_badge { ResultBadge }
 
 fn columns_for(class: ClassProgress) -> List<data_table.Column> {
-  [data_table.column("name", "Cook", also_shows: ["email"]), data_table.column("clean_orders", "Clean")]
-    + class.orders.map(order => data_table.column(order.id, order.title, has_data: false))
+  [
+    data_table.column("name", "Cook", also_shows: ["email"]),
+    data_table.column("clean_orders", "Clean"),
+  ] + class.orders.map(order => data_table.column(order.id, order.title, has_data: false))
 }
 
 // The table leaves rows that tie as it's given them. So if it sorts by name, they go by address.
