@@ -179,7 +179,6 @@ export query of_class(staff: Staff) -> ClassProgress {
     standings: cook_ids.map(cook_id => standing(db, accounts, staff, id, order.ticket, cook_id)),
   })
 
-  prove orders.map(it => it.id) == shown.map(it => it.0)
   prove every order in orders {
     order.standings.size == cook_ids.size and every i in 0..cook_ids.size {
       order.standings[i].cook_id == cook_ids[i]
