@@ -3,9 +3,9 @@
 Trainee line cooks choose when to start each part of a table's order, and see what would sit cooling or crowd the grill.
 
 - **A cook** types each start or drags its bar, and the timeline marks overfull stations and food that waits too long. They can walk through the plan a minute at a time, and hand it in. A clean plan unlocks their classmates' plans for that order.
-- **A trainer** writes orders, and is shown as they type whether one can be done, and how fast. They see each cook's attempts and fastest clean plan, and can leave a note on an attempt.
+- **A trainer** writes orders, and is shown as they type whether one can be done, and how fast. They see each cook's attempts and fastest clean plan, and can leave a note on an attempt. Each cook's email address is under their name, to tell two Sams apart.
 
-NOTES.md has the rules, and the questions that the brief left open.
+NOTES.md has the rules.
 
 ## Starting it
 
@@ -37,6 +37,10 @@ These are about calls that return, and take Stet's store at its word.
 - Saving a note changes the note on that attempt, and on no other. That its text is what the trainer typed is only tested.
 - The class's plans go to a trainer, or to a cook who has handed in a clean plan for that order, and to nobody else. They're each cook's fastest clean plan and nothing more, fastest first and then earliest, and equal times share a rank. The names beside them are only tested.
 
+**What trainers are sent** (src/progress.stet)
+- In an order's results, on the Class screen and with one cook's attempts, the address is that of the cook whose results come with it. In both tables, the count of attempts and the best time are that cook's true ones. Drawing them side by side is only tested.
+- The Class screen is sent every order that isn't a draft, and no other.
+
 **Secrets** (src/privacy.stet)
 - When a cook lists or opens orders, looks at their attempts or the class's plans, hands in a plan, or reads or changes their name, the reply or refusal doesn't depend on:
   - drafts, notes to others, or the app's own plan;
@@ -55,11 +59,12 @@ These are about calls that return, and take Stet's store at its word.
 ## What's checked as it runs
 - That a saved order has a clean plan.
 - That only a trainer sets someone else's name.
+- That each cook in a trainer's table has an account, and so an address.
 
 ## What's only tested
-- That cooks are refused the trainers' calls, and that no other route gives away a draft, a classmate's attempts or a note. Each scene is played with the secret and without it, and every route's replies are compared.
-- Who is listed in the trainers' tables, and their totals and stars. Each cook's count and best time there come from a proved function, but what it's given is only tested.
-- Everything that the page draws, including where the bars and marks fall on the axis.
+- That cooks are refused the trainers' calls, and that no other route gives away a draft, a classmate's attempts, a note or anyone else's email address. Each scene is played with the secret and without it, and every route's replies are compared.
+- Who is listed in the trainers' tables, under what name and in what order, the search, and the totals and stars.
+- Everything that the page draws, including where the bars and marks fall on the axis, and that the longest address fits. That every fault is both marked and listed is compared with a plain count, for 30 plans.
 - That unsaved notes, edits and plans outlast an interruption, and that a trainer's are erased at sign-out.
 - Stale screens, lost replies, people acting at once, crashes and restarts.
 
@@ -74,6 +79,8 @@ It uses the starter's look, data_table, tabs, menus, dialog, toasts, relative_ti
 
 ## Putting it online
 Stet's pages are experimental.
+
+**Switch on invitations first.** One server is one class, and anyone who can reach it may join. A stranger who solves an order would see the names of the cooks who have, and dozens of made-up accounts could slow the Class screen until they're disabled. So set `anyone_may_join` to `false` in share/joining.stet, before you build the release. Trainers then invite each cook on the People screen, which needs the mail settings below. Those who have already joined keep their accounts.
 
 For a hosting service, run `stet release --verify --target x86_64-linux-gnu` and then `stet deploy docker`, which adds a Dockerfile and out/backup. Ship everything in out/, and give it these settings. `stet doc DEPLOY BACKUPS` has the rest.
 - HOST=0.0.0.0 serves other machines, and PORT is 8080 by default. HOSTS lists the names that people call it by, separated by commas, such as notes.example.com or a router's nas.lan or nas.fritz.box. The server refuses any other, apart from an address or a local name such as localhost.
