@@ -11,27 +11,41 @@ One server is one class. Anyone who can reach it may join as a cook, unless invi
 - **An admin** is a trainer who also gives out roles.
 
 ## Rules that must always hold
-1. An order is served when its last item finishes.
-2. A plan is clean only if no station is ever overfull and no item waits beyond its limit. Any such plan is clean.
+1. An order is served when its last item is done. An item is done when it has cooked and rested.
+2. A plan is clean only if no station is ever overfull, no step starts too early and no item waits beyond its limit. Any such plan is clean.
 3. A cook sees classmates' plans for an order only after handing in a clean one for it themselves. Until then they can't even tell whether anyone has tried. After that they see only each classmate's fastest clean plan, for that order alone.
 4. A cook's fastest clean plan is clean, and none of their clean attempts is faster.
 5. Only a cook hands in a plan, only in their own name, and only while the order is open. It has a start for every item.
 6. An attempt is never changed or removed.
-7. Once a plan has been handed in, the order's stations and items never change, and the order stays where cooks can see it.
+7. Once a plan has been handed in, the order's stations and items never change, nor their rests and next steps, and the order stays where cooks can see it.
 8. Only a trainer changes an order or writes a note.
 9. Every saved order has a clean plan, so nobody is set one that can't be done.
 10. Cooks never see a draft, or a note that was written to someone else.
 11. A cook's attempts at an order are numbered from 1, without a gap.
 12. A note is on an attempt that exists, and belongs to that attempt's cook.
 13. Some clean plan takes an order's best possible time, and none is faster. No order is refused as impossible if it has a clean plan.
-14. Every fault in a plan is both marked on the timeline and listed under it, even a wait that's one minute too long. A clean plan has nothing marked or listed as a fault.
+14. Every fault in a plan is both marked on the timeline and listed under it, even a wait that's one minute too long, or a step that's one minute early. A clean plan has nothing marked or listed as a fault.
 15. The address that a trainer sees is that of the cook whose results are beside it.
 16. No cook or visitor is ever sent anyone else's address.
+17. In a clean plan, no step starts until everything that goes into it is cooked and rested.
+18. Every item reaches the pass, by itself or through its next steps. Steps never go in a circle.
+19. An order without steps or rests is judged and solved as if neither existed, and is never too tangled to check.
+20. An order that's too tangled is never called impossible or given a time, and the same order always gets the same answer.
+21. A refusal of an order that has no clean plan begins "No plan can be clean", and gives no false reason.
 
 ## Other rules that a user would notice
-- Times are whole minutes. An item cooks for 1 to 120 and can wait for 0 to 120, and a plan starts it from minute 0 to 240. Waiting for exactly the limit is allowed.
+- Times are whole minutes. An item cooks for 1 to 120, rests for 0 to 120 and can wait for 0 to 120, and a plan starts it from minute 0 to 240. Waiting for exactly the limit is allowed.
 - The clock starts at minute 0, when the order comes in, so a plan that stands idle for three minutes is three minutes slower.
-- Finished food waits on the pass and takes no room, so a station that's emptied at minute 5 can be filled again at minute 5.
+- Food that's resting or waiting takes no room, so a station that's emptied at minute 5 can be filled again at minute 5.
+- An item rests straight after cooking, and its wait counts from the end of its rest. It waits on the pass until the order is served, or else until its next step starts, and then it never reaches the pass.
+- An item goes into the pass or one other item, and several may go into one. A step may start in the minute that they're all done. Moving one start moves no other.
+- The verdict counts overfull stations, then steps that start too early, each once, and then items that wait too long. The list has a line for each item that a step starts ahead of, and the step's one mark runs until the last of them is done.
+- An item whose next step started too early has no wait, and the walkthrough stops showing it once it's done.
+- A timeline names each item's next step and that step's station, and what goes into it. The steps of one dish share a letter. An order without steps says nothing about them.
+- Renaming an item keeps its links, and removing one sends whatever went into it to the pass. If someone else's edit removes the item that a trainer has just chosen, the form isn't saved until they choose again.
+- An order that needs a start after minute 240 can't be done. A refusal only names a station if the order has no steps or rests.
+- An order with steps or rests may be refused as too tangled to check, and then can't be saved. That must happen to under one in a hundred orders of 12 items, spread over three or more stations, with times up to 30 minutes.
+- The editor answers within two seconds, and neither checking an order nor saving it holds up anyone else.
 - An order has 1 to 6 stations, each with room for 1 to 12 items, and 1 to 12 items. No two of its stations, and no two of its items, have the same name.
 - Cooks see their faults as they plan, before they hand in.
 - While a start is blank or out of range, its field is marked and the plan can't be handed in. The timeline and the verdict go by the last start that fit.
@@ -41,13 +55,13 @@ One server is one class. Anyone who can reach it may join as a cook, unless invi
 - A cook is told an order's best possible time once they have a clean plan. Only trainers see the app's own plan for it.
 - Closing an order unlocks nothing, and a closed order can be opened again.
 - A plan in progress starts with everything at minute 0. It's kept on the device, and nobody else sees it. Any change to it can be undone, until the page is reloaded or another browser tab changes it.
-- An order or a note that a trainer hasn't saved is put back in its form when they return, unless they pressed Cancel.
+- An order or a note that a trainer hasn't saved is put back in its form when they return, unless they pressed Cancel. That includes an order that was typed before items had rests and next steps.
 - Plans in progress and unsaved typing are erased from a device when their owner signs out or someone else signs in, and may be once the session has expired.
 - An attempt has at most one note, which any trainer can rewrite, or remove by saving it blank.
 - Names may repeat, and anyone may change theirs. So trainers see every cook's address with their name: in an order's Results, on the Class screen, and at the head of that cook's attempts. Class plans show only names.
 - In a table that's sorted by name, in either direction, equal names go by address from A to Z, whatever its case. "Find a cook" matches an address as well as a name.
 - A long address wraps, so it doesn't stretch a phone's screen or crowd out the results. A table shows its first three lines. All of it is at the head of the cook's attempts, and under the pointer on the Class screen.
-- The Class screen has every order that isn't a draft, so closing one loses no results.
+- The Class screen has every order that isn't a draft, so closing one loses no results. It shows every title and result in full, and scrolls sideways if it has to.
 - A cook who has been disabled or promoted leaves the Class screen, but stays in the results, with their address, and in the class plans of the orders that they tried.
 - A new order, or a copy, is saved as a draft. The sample orders are open at once.
 - It doesn't matter that a cook could guess how many drafts there are, from how long the list of orders takes.
