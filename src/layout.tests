@@ -125,3 +125,26 @@ test "the longest address takes no width from the results, and at most three lin
     expect not tab.overflows_horizontally(css("html, .address"))
   })
 }
+
+test "with twelve orders, the Class screen cuts off no title and no result" {
+  set_time_limit(5m)
+  width = each(1280, 800, 390)
+
+  // Its best time has three digits, and earns a star.
+  var ticket = table_four().ticket
+  ticket.items[1].cooks_for = 120
+
+  play(() => {
+    (chef, ann) = (signed_in("admin"), joined("ann"))
+    for i in 0..12 {
+      title: Text = if i % 2 == 0 { "Steak frites for one, table {i}" } else { longest(60, i % 10) }
+      id = open_order(chef, Details { title, brief: "", ticket })
+      _ = ann.send(Server.attempts.hand_in(id, Seen.of(ticket), [114, 0, 106]))
+    }
+
+    tab = chef.open_tab("/class")
+    tab.resize(width, 800)
+    expect tab.texts(css(".badge:has(svg)")) == List.filled(12, "Clean in 120 min")
+    expect not tab.overflows_horizontally(css("html, td, th, th :not(.sr-only)"))
+  })
+}

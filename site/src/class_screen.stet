@@ -6,11 +6,13 @@ import ./address { Address }
 import ./layout { Shell }
 import ./result_badge { ResultBadge }
 
+// Left to itself, the table narrows its columns until they cut off what's in them. An order's has
+// room for the longest result with its star, and its title wraps.
 fn columns_for(class: ClassProgress) -> List<data_table.Column> {
   [
     data_table.column("name", "Cook", also_shows: ["email"]),
-    data_table.column("clean_orders", "Clean"),
-  ] + class.orders.map(order => data_table.column(order.id, order.title, has_data: false))
+    data_table.column("clean_orders", "Clean", width: 100),
+  ] + class.orders.map(order => data_table.column(order.id, order.title, width: 170, has_data: false))
 }
 
 // The table leaves rows that tie as it's given them. So if it sorts by name, they go by address.
@@ -43,7 +45,7 @@ view ClassScreen() at "/class" in Shell {
   <data_table.Table
     table={@table}
     label="Class"
-    class="pin-first"
+    class="pin-first class-results"
     empty="No cooks have joined yet."
   >
     view cell(cook, field) {
