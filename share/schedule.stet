@@ -13,13 +13,16 @@ pub type Plan = List<Start>
 // An item, and when it's started.
 pub data Dish { item: Item, start: Start }
 
-pub fn Dish.done(self) -> Int { @start + @item.cooks_for }
+pub fn Dish.cooked(self) -> Int { @start + @item.cooks_for }
+pub fn Dish.done(self) -> Int { @cooked() + @item.rests }
 
-// A dish leaves its station as soon as it's done, so the next can go on in that same minute.
+pub fn Dish.goes_into(self, step: Dish) -> Bool { @item.goes_into == step.item.id }
+
+// A dish leaves its station as soon as it's cooked, so the next can go on in that same minute.
 pub fn Dish.is_on(self, station: Station, minute: Int) -> Bool {
   claim result == (@item.station_id == station.id and @start <= minute < @start + @item.cooks_for)
 
-  @item.station_id == station.id and @start <= minute and minute < @done()
+  @item.station_id == station.id and @start <= minute and minute < @cooked()
 }
 
 pub type Schedule {
@@ -27,9 +30,14 @@ pub type Schedule {
   pub readonly dishes: List<Dish>,
   pub readonly served: Int,
 }
-  // An order is served when its last item finishes.
+  // An order is served when its last item is done.
   claim every dish in @dishes { dish.done() <= @served }
   claim any dish in @dishes { dish.done() == @served }
+  // An item goes into the pass, or into just one dish.
+  claim @dishes.all_distinct(dish => dish.item.id)
+  claim every dish in @dishes {
+    dish.item.goes_into is none or any step in @dishes { dish.goes_into(step) }
+  }
 
 pub fn Schedule.new(ticket: Ticket, plan: [Start]) -> Schedule {
   require plan.size == ticket.items.size
@@ -39,8 +47,8 @@ pub fn Schedule.new(ticket: Ticket, plan: [Start]) -> Schedule {
   }
 
   // This doesn't go through `done`, so that a slip there can't hide.
-  claim every i in 0..plan.size { plan[i] + ticket.items[i].cooks_for <= result.served }
-  claim any i in 0..plan.size { plan[i] + ticket.items[i].cooks_for == result.served }
+  claim every i, item in ticket.items { plan[i] + item.cooks_for + item.rests <= result.served }
+  claim any i, item in ticket.items { plan[i] + item.cooks_for + item.rests == result.served }
 
   dishes = List.filled_by(plan.size, i => Dish { item: ticket.items[i], start: plan[i] })
   served = dishes.map(dish => dish.done()).max() else panic("a ticket has an item")
@@ -65,14 +73,47 @@ pub fn Schedule.is_overfull(self, station: Station, minute: Int) -> Bool {
   @load(station, minute) > station.room
 }
 
-// How long a dish sits on the pass.
-pub fn Schedule.wait(self, dish: Dish) -> Int { @served - dish.done() }
+// It's none for a dish that goes to the pass.
+pub fn Schedule.next_step(self, dish: Dish) -> Dish? {
+  if dish.item.goes_into is none { return none }
+  @dishes.first_where(step => dish.goes_into(step))
+}
+
+// What goes into `step`, and isn't done when that starts.
+pub fn Schedule.unready_for(self, step: Dish) -> List<Dish> {
+  claim result == @dishes.filter(
+    dish => dish.item.goes_into == step.item.id
+      and step.start < dish.start + dish.item.cooks_for + dish.item.rests
+  )
+
+  @dishes.filter(dish => dish.goes_into(step) and step.start < dish.done())
+}
+
+pub fn Schedule.early_steps(self) -> List<Dish> {
+  @dishes.filter(step => not @unready_for(step).is_empty())
+}
+
+// A dish waits until its next step starts, or else on the pass until the order is served.
+pub fn Schedule.wait_ends(self, dish: Dish) -> Int {
+  if @next_step(dish) is some(step) { step.start } else { @served }
+}
+
+// It's negative if the dish's next step starts too early.
+pub fn Schedule.wait(self, dish: Dish) -> Int { @wait_ends(dish) - dish.done() }
 
 pub fn Schedule.waits_too_long(self, dish: Dish) -> Bool { @wait(dish) > dish.item.can_wait }
 
+// It's served, or its next step starts, within its limit.
+pub spec fn Schedule.is_hot(self, dish: Dish) -> Bool {
+  limit = dish.start + dish.item.cooks_for + dish.item.rests + dish.item.can_wait
+  match dish.item.goes_into {
+    none => @served <= limit
+    some(next_id) => every step in @dishes { step.item.id != next_id or step.start <= limit }
+  }
+}
+
 pub fn Schedule.late_dishes(self) -> List<Dish> {
-  claim result
-    == @dishes.filter(dish => @served > dish.start + dish.item.cooks_for + dish.item.can_wait)
+  claim result == @dishes.filter(dish => not @is_hot(dish))
 
   @dishes.filter(dish => @waits_too_long(dish))
 }
@@ -104,13 +145,17 @@ pub fn Schedule.is_clean(self) -> Bool {
     }
   }
 
-  spec is_all_hot = every dish in @dishes {
-    @served <= dish.start + dish.item.cooks_for + dish.item.can_wait
+  spec is_in_order = every dish in @dishes {
+    every step in @dishes {
+      if dish.item.goes_into == step.item.id {
+        dish.start + dish.item.cooks_for + dish.item.rests <= step.start
+      }
+    }
   }
 
-  claim result == (is_never_overfull and is_all_hot)
+  claim result == (is_never_overfull and is_in_order and every dish in @dishes { @is_hot(dish) })
 
-  @overfull_stations().is_empty() and @late_dishes().is_empty()
+  @overfull_stations().is_empty() and @early_steps().is_empty() and @late_dishes().is_empty()
 }
 
 // The minute at which a clean plan is served. It's none for any other plan.
@@ -124,16 +169,40 @@ pub fn clean_time(ticket: Ticket, plan: [Start]) -> Int? {
   if schedule.is_clean() { schedule.served } else { none }
 }
 
-// What would hurt a kitchen, worded without the rule. In a clean plan, no dish sits beyond its
-// limit while any other is still cooking.
+// The rule as it was before there were steps and rests. Orders and attempts that were saved then
+// rely on this.
+pub proof fn plain_orders_are_judged_as_before(ticket: Ticket, plan: [Start]) {
+  require plan.size == ticket.items.size
+  require every item in ticket.items { item.rests == 0 and item.goes_into is none }
+
+  spec judged = Schedule(ticket, plan)
+  claim every dish in judged.dishes { dish.start + dish.item.cooks_for <= judged.served }
+  claim any dish in judged.dishes { dish.start + dish.item.cooks_for == judged.served }
+  claim judged.is_clean()
+    == (judged.overfull_stations().is_empty() and every dish in judged.dishes {
+      judged.served <= dish.start + dish.item.cooks_for + dish.item.can_wait
+    })
+}
+
+// What would hurt a kitchen, worded without the rule. In a clean plan, no dish sits on the pass
+// beyond its limit while any other is still cooking or resting.
 pub proof fn nothing_goes_cold(schedule: Schedule) {
   claim if schedule.is_clean() {
     every a in schedule.dishes {
       every b in schedule.dishes {
-        b.start + b.item.cooks_for <= a.start + a.item.cooks_for + a.item.can_wait
+        a.item.goes_into is not none
+          or b.start + b.item.cooks_for + b.item.rests
+            <= a.start + a.item.cooks_for + a.item.rests + a.item.can_wait
       }
     }
   }
+}
+
+// Nothing is roasted before it's seared.
+pub proof fn steps_keep_their_order(ticket: Ticket, plan: [Start], first: Int, second: Int) {
+  require clean_time(ticket, plan) is not none, 0 <= first < plan.size, 0 <= second < plan.size
+  require ticket.items[first].goes_into == ticket.items[second].id
+  claim plan[first] + ticket.items[first].cooks_for + ticket.items[first].rests <= plan[second]
 }
 
 // And two dishes never need the same one-item station at once.

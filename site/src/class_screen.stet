@@ -12,7 +12,10 @@ fn columns_for(class: ClassProgress) -> List<data_table.Column> {
   [
     data_table.column("name", "Cook", also_shows: ["email"]),
     data_table.column("clean_orders", "Clean", width: 100),
-  ] + class.orders.map(order => data_table.column(order.id, order.title, width: 170, has_data: false))
+  ]
+    + class.orders.map(
+      order => data_table.column(order.id, order.title, width: 170, has_data: false)
+    )
 }
 
 // The table leaves rows that tie as it's given them. So if it sorts by name, they go by address.

@@ -60,7 +60,8 @@ pub fn overfull(schedule: Schedule, station: Station) -> List<Stretch> {
 // The marks and the verdict agree: a plan is clean just when nothing is marked or listed.
 pub proof fn marks_match_verdict(schedule: Schedule) {
   spec has_no_marks = every station in schedule.stations { overfull(schedule, station).is_empty() }
-  claim schedule.is_clean() == (has_no_marks and schedule.late_dishes().is_empty())
+  claim schedule.is_clean()
+    == (has_no_marks and schedule.early_steps().is_empty() and schedule.late_dishes().is_empty())
 
   // The verdict counts just the stations that have a mark.
   claim every station in schedule.stations {
