@@ -56,16 +56,16 @@ test "an order's results have each Sam's address, and a note goes to the one who
 test "the Class screen has each Sam's address, and finds a cook by address or by name" {
   play(() => {
     tab = two_sams().chef.open_tab("/class")
-    expect rows(tab) == ["Sam sam.a@example.com | 0 of 4", "Sam sam.z@example.com | 1 of 4"]
+    expect rows(tab) == ["Sam sam.a@example.com | 0 of 5", "Sam sam.z@example.com | 1 of 5"]
     tab.type("Find a cook", "sam.z")
-    expect becomes_true(2s, () => rows(tab) == ["Sam sam.z@example.com | 1 of 4"])
+    expect becomes_true(2s, () => rows(tab) == ["Sam sam.z@example.com | 1 of 5"])
     tab.click("Best possible Clean in 9 min")
     expect tab.texts(css("h2, .address")) == ["Sam's attempts", "sam.z@example.com"]
 
     _ = joined_as("Odile", "chef.o")
     tab.visit("/class")
     tab.type("Find a cook", "odile")
-    expect becomes_true(2s, () => rows(tab) == ["Odile chef.o@example.com | 0 of 4"])
+    expect becomes_true(2s, () => rows(tab) == ["Odile chef.o@example.com | 0 of 5"])
   })
 }
 
@@ -74,7 +74,7 @@ test "a Sam who is disabled or promoted leaves the Class screen, and keeps their
     TwoSams { chef, order, .. } = two_sams()
     id = id_of(chef, "sam.z")
     chef.send(each(Server.people.set_disabled(id, true), Server.people.set_role(id, :trainer)))
-    expect rows(chef.open_tab("/class")) == ["Sam sam.a@example.com | 0 of 4"]
+    expect rows(chef.open_tab("/class")) == ["Sam sam.a@example.com | 0 of 5"]
 
     tab = chef.open_tab("/orders/{order.id}/results")
     expect rows(tab)

@@ -2,11 +2,12 @@
 import calls { Edit, Seen }
 import server/backend { Staff, Tx }
 import ../share/schedule { Plan }
-import ../share/ticket { Station, Ticket }
+import ../share/ticket { Station, Ticket, has_steps_or_rests }
 import ./access
 import ./orders { Order, Status }
 import ./solver
 import ./state { Remark, State, Title }
+import ./step_solver
 
 // The parts of an order that its form edits.
 pub data Details { title: Title, brief: Remark, ticket: Ticket }
@@ -15,12 +16,25 @@ fn Details.new(saved: state.Order) -> Details {
   Details { title: saved.title, brief: saved.brief, ticket: saved.ticket }
 }
 
-pub type Solution = fastest(Plan) | impossible(reason: Text)
+pub type Solution = fastest(Plan) | impossible(reason: Text) | too_tangled(reason: Text)
 
 // The editor asks this as the trainer types.
 export query solve(_: Staff, ticket: Ticket) -> Solution { solution_for(ticket) }
 
 fn solution_for(ticket: Ticket) -> Solution {
+  if not has_steps_or_rests(ticket.items) { return plain_solution_for(ticket) }
+  match step_solver.solve(ticket) {
+    :fastest(plan) => :fastest(plan)
+    :needs_later_start =>
+      :impossible("No plan can be clean, because an item would have to start after minute 240.")
+    :no_clean_plan => :impossible(
+      "No plan can be clean, because the items can't all take their turns at the stations, keep to their waiting limits and start by minute 240."
+    )
+    :too_tangled => :too_tangled("This order is too tangled to check. Simplify it.")
+  }
+}
+
+fn plain_solution_for(ticket: Ticket) -> Solution {
   :fastest(solver.fastest_plan(ticket) catch bottleneck {
     name = bottleneck.station.name
     return :impossible(
@@ -29,16 +43,19 @@ fn solution_for(ticket: Ticket) -> Solution {
   })
 }
 
-// Refuses an order that no cook could get right.
+// Refuses an order that no cook could get right, or that's too tangled to tell.
 pub fn solved(details: Details, status: Status) -> state.Order {
-  claim succeeds == any plan: Plan { schedule.clean_time(details.ticket, plan) is not none }
+  claim if not has_steps_or_rests(details.ticket.items) {
+    succeeds == any plan: Plan { schedule.clean_time(details.ticket, plan) is not none }
+  }
+
   claim if succeeds { result.ticket == details.ticket and result.is_unbeaten() }
   claim if succeeds { result.status == status }
 
   Details { title, brief, ticket } = details
   match solution_for(ticket) {
     :fastest(model_plan) => state.Order { title, brief, ticket, status, model_plan }
-    :impossible(reason) => fail calls.invalid(reason)
+    :impossible(reason) | :too_tangled(reason) => fail calls.invalid(reason)
   }
 }
 

@@ -1,8 +1,10 @@
 import server/scenarios { TestClient }
-import ../share/ticket { steak_night }
+import ../share/ticket { duck_for_two, steak_night }
 import ./account { joined, signed_in }
 import ./main { play }
 import ./samples
+import ./step_solver { banquet, brisket, tangle }
+import ./leaderboard
 
 with scenarios
 
@@ -110,5 +112,47 @@ test "a new order starts from the last one's stations" {
     chef.send(Server.samples.load())
     _ = open_order(chef)
     expect chef.send(Server.authoring.usual_stations()) == steak_night().stations
+  })
+}
+
+// ## Steps and rests
+
+pub fn titled(ticket: Ticket) -> Details { Details { ..table_four(), ticket } }
+
+test "the fifth and last sample is the duck, which takes 20 minutes" {
+  play(() => {
+    chef = signed_in("admin")
+    chef.send(Server.samples.load())
+    [_, _, _, _, last] = chef.send(Server.orders.list()) else panic("there are five samples")
+    expect last.order.title == "Duck and linguine for two"
+
+    // The two differ only in their ids.
+    var items = duck_for_two().items
+    for edit item in items {
+      (item.id, item.goes_into) = (50 - item.id, item.goes_into.map(id => 50 - id))
+    }
+
+    expect last.order.ticket == Ticket { ..duck_for_two(), items }
+    expect chef.send(Server.leaderboard.of_order(last.order.id))?.best_possible == 20
+  })
+}
+
+test "an order with steps is refused with a true reason, or as too tangled" {
+  (ticket, message) = each(
+    (brisket(1), "No plan can be clean, because an item would have to start after minute 240."),
+    (
+      banquet(8),
+      "No plan can be clean, because the items can't all take their turns at the stations, keep to their waiting limits and start by minute 240.",
+    ),
+    (tangle(), "This order is too tangled to check. Simplify it."),
+  )
+  set_time_limit(2m)
+  play(() => {
+    chef = signed_in("admin")
+    id = open_order(chef)
+    expect chef.send(Server.authoring.create(titled(ticket))) fails e and e.message == message
+    expect chef.send(Server.authoring.update(id, Edit.of(table_four(), titled(ticket)))) fails e
+      and e.message == message
+    expect chef.send(Server.orders.list()).map(it => it.order.ticket) == [steak_night()]
   })
 }

@@ -38,9 +38,9 @@ test "a trainer loads the samples, and they're only added once" with scenarios, 
   play(() => {
     chef = signed_in("admin")
     tab = chef.open_tab("/")
-    tab.click("Load four sample orders")
-    expect tab.count(css(".ticket")) == 4
+    tab.click("Load five sample orders")
+    expect tab.count(css(".ticket")) == 5
     chef.send(Server.samples.load())
-    expect joined("ann").send(Server.orders.list()).size == 4
+    expect joined("ann").send(Server.orders.list()).size == 5
   })
 }

@@ -108,9 +108,14 @@ test "closing an order leaves it, and its results, on the Class screen" {
     move_to(chef, order.id, :closed)
 
     tab = chef.open_tab("/class")
-    expect tab.texts(css("thead th"))[2..]
-      == ["Steak frites for one", "Sunday brunch", "Friday night four-top", "Chef's table for six"]
+    expect tab.texts(css("thead th"))[2..] == [
+      "Steak frites for one",
+      "Sunday brunch",
+      "Friday night four-top",
+      "Chef's table for six",
+      "Duck and linguine for two",
+    ]
     expect tab.texts(css("tbody tr"))
-      == ["Ann ann@example.com 1 of 4 Clean in 9 min Not tried Not tried Not tried"]
+      == ["Ann ann@example.com 1 of 5 Clean in 9 min Not tried Not tried Not tried Not tried"]
   })
 }

@@ -31,7 +31,9 @@ fn ticket_of(stations: [(Name, Room)], lines: [Line]) -> Ticket {
   }
 }
 
-fn samples() -> List<Details> { [steak_frites(), brunch(), friday_grill(), chefs_table()] }
+fn samples() -> List<Details> {
+  [steak_frites(), brunch(), friday_grill(), chefs_table(), duck_and_linguine()]
+}
 
 fn steak_frites() -> Details {
   Details {
@@ -86,5 +88,28 @@ fn chefs_table() -> Details {
         ("Croquettes", 3, 5, 4), ("Zucchini flowers", 3, 3, 1),
       ],
     ),
+  }
+}
+
+fn duck_and_linguine() -> Details {
+  var ticket = ticket_of(
+    [("Sauté", 1), ("Oven", 1), ("Pot", 1)],
+    [
+      ("Sear duck", 0, 6, 2), ("Roast duck", 1, 8, 2), ("Figs", 1, 6, 2),
+      ("Linguine", 2, 9, 1), ("Clam sauce", 0, 5, 4), ("Toss", 0, 2, 1), ("Greens", 0, 3, 3),
+    ],
+  )
+
+  // An item's id is its position.
+  (sear, roast, linguine, sauce, toss) = (0, 1, 3, 4, 5)
+  ticket.items[sear].goes_into = roast
+  ticket.items[roast].rests = 5
+  ticket.items[linguine].goes_into = toss
+  ticket.items[sauce].goes_into = toss
+
+  Details {
+    title: "Duck and linguine for two",
+    brief: "Sear, roast, rest. The oven is free while the duck rests, so make use of it.",
+    ticket,
   }
 }

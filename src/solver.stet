@@ -1,5 +1,5 @@
-// Finds the fastest clean plan for a ticket. This stays on the server, so that it isn't in a cook's
-// browser to do their work for them.
+// Finds the fastest clean plan for a ticket that has no steps or rests, and step_solver.stet does
+// the others. They stay on the server, so that they aren't in a cook's browser to do their work.
 //
 // It works backward from the moment that the order is served. A station with room for three has
 // three spots, and an item waits for as long as the items after it on its spot take to cook.
@@ -20,6 +20,7 @@ data Job { position: Size, station_id: Int, cooks_for: CookMinutes, can_wait: Wa
 data Slot { job: Job, lead: Int }
 
 pub fn fastest_plan(ticket: Ticket) -> Plan {
+  proved require is_plain(ticket)
   claim if succeeds { schedule.clean_time(ticket, result) is not none }
 
   // If any plan is clean, it finds one, and none is faster.

@@ -144,6 +144,16 @@ test "it agrees with the other solver where there are no steps or rests" (
 
 // ## How often it gives up
 
+// Twelve long items crowd one oven, and one of them rests.
+pub fn tangle() -> Ticket {
+  with_steps(
+    [("Oven", 4)],
+    List.filled_by(12, i => ("Item {i}", 0, 40 + 2 * i, Int(i == 0), 120, none)),
+  )
+}
+
+test "an order that's too hard to settle is too tangled" { expect solve(tangle()) is :too_tangled }
+
 // Twelve items with times of up to 30 minutes. Short times with long waits make the most work.
 fn random_order(edit rng: Rng, station_count: Int) -> Ticket {
   stations: List<(Name, Int)> =

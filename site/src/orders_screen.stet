@@ -59,7 +59,7 @@ view NoOrders(is_trainer: Bool) {
     <Icon name={icons.receipt_text}/>
     <p>"No orders yet."</p>
     if is_trainer {
-      <button on.click={await Server.samples.load()}>"Load four sample orders"</button>
+      <button on.click={await Server.samples.load()}>"Load five sample orders"</button>
     } else {
       <p>"They'll appear here as soon as your trainer opens one."</p>
     }

@@ -28,7 +28,7 @@ view FastestPlan(ticket: Ticket) {
   (solved_ticket, answer) = @shown.value else return
 
   match answer {
-    :impossible(reason) => <p class="alert danger" role="status">{reason}</p>
+    :impossible(reason) | :too_tangled(reason) => <p class="alert danger" role="status">{reason}</p>
     :fastest(plan) => {
       fastest = Schedule(solved_ticket, plan)
       <h2 role="status">"The fastest clean plan takes {fastest.served} min"</h2>

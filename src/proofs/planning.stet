@@ -2,6 +2,10 @@
 // of the ticket's items.
 part of solver
 
+spec fn is_plain(ticket: Ticket) -> Bool {
+  every item in ticket.items { item.rests == 0 and item.goes_into is none }
+}
+
 // No item is late, or waits too long.
 spec fn are_leads(leads: [Int], ticket: Ticket) -> Bool {
   leads.size == ticket.items.size and every i, item in ticket.items {
