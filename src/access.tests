@@ -1,9 +1,10 @@
 import server/access_test { Customer }
 import server/scenarios { TestClient, anonymous }
 import server/two_worlds
+import ../share/ticket { duck_for_two }
 import ./account { joined, renamed, signed_in }
 import ./attempts { all_at_once, clean_in_14, clean_in_16, handing_in, try_plans }
-import ./authoring { move_to, open_order, table_four }
+import ./authoring { move_to, open_order, table_four, titled }
 import ./main { play }
 import ./notes { first_note }
 import ./people { id_of, invited }
@@ -83,6 +84,8 @@ fn set_up_users(name: Str) -> Customer {
     (invited("clerk-{name}", :trainer), invited("left-{name}", :trainer))
   move_to(admin, open_order(admin), :closed)
   _ = admin.send(Server.authoring.solve(table_four().ticket))
+  _ = admin.send(Server.authoring.solve(duck_for_two()))
+  _ = admin.send(Server.authoring.create(titled(duck_for_two())))
   order_id = open_order(admin)
   try_plans(user, order_id, [clean_in_14])
   _ = admin.send(first_note(order_id, id_of(admin, name), "Well done, {name}"))

@@ -1,12 +1,14 @@
 // How trainers write orders, and open, close and delete them.
 import calls { Edit, Seen }
-import server/backend { Staff, Tx }
+import cores
+import error
+import server/backend { After, Request, Staff, Tx }
 import ../share/schedule { Plan }
 import ../share/ticket { Station, Ticket, has_steps_or_rests }
 import ./access
 import ./orders { Order, Status }
 import ./solver
-import ./state { Remark, State, Title }
+import ./state { Remark, State, Title, database }
 import ./step_solver
 
 // The parts of an order that its form edits.
@@ -19,7 +21,9 @@ fn Details.new(saved: state.Order) -> Details {
 pub type Solution = fastest(Plan) | impossible(reason: Text) | too_tangled(reason: Text)
 
 // The editor asks this as the trainer types.
-export query solve(_: Staff, ticket: Ticket) -> Solution { solution_for(ticket) }
+export query solve(_: Staff, ticket: Ticket) -> Solution {
+  cores.compute(() => solution_for(ticket)) else fail error.unavailable(code: "busy")
+}
 
 fn solution_for(ticket: Ticket) -> Solution {
   if not has_steps_or_rests(ticket.items) { return plain_solution_for(ticket) }
@@ -59,6 +63,16 @@ pub fn solved(details: Details, status: Status) -> state.Order {
   }
 }
 
+// An order that has been solved, and not yet saved.
+type Checked { order: state.Order }
+  claim @order.is_unbeaten() and @order.status is :draft
+
+// This runs on a helper thread and before the transaction, so that nobody else waits for it.
+fn checked(details: Details) -> Checked {
+  cores.compute(() => Checked { order: solved(details, :draft) })
+    else fail error.unavailable(code: "busy")
+}
+
 export query details_of(staff: Staff, db: State, id: Text) -> Details {
   Details(access.order_for_trainer(db, staff, id))
 }
@@ -87,24 +101,55 @@ spec fn keeps_statuses(before: State, after: State) -> Bool {
 }
 
 // Saves a draft, and returns its id.
-export mutation create(_: Staff, edit db: State, edit tx: Tx, details: Details) -> Text {
-  claim if succeeds { keeps_statuses(old db, db) }
-
-  id = tx.new_id()
-  db.orders.insert(id, solved(details, :draft))
-  id
+export mutation create(_: Staff, details: Details) -> After<Creation, Text> {
+  After(Creation { checked: checked(details) })
 }
 
-export mutation update(staff: Staff, edit db: State, id: Text, change: Edit<Details>) -> Details {
-  claim if succeeds { keeps_statuses(old db, db) }
+data Creation { checked: Checked }
 
+Creation is backend.Change {
+  fn save(self, _: Staff, edit db: State, edit tx: Tx) -> Text {
+    claim if succeeds { keeps_statuses(old db, db) }
+
+    id = tx.new_id()
+    db.orders.insert(id, @checked.order)
+    id
+  }
+}
+
+export mutation update(
+  staff: Staff,
+  request: Request,
+  id: Text,
+  change: Edit<Details>,
+) -> After<Revision, Details> {
+  details = database.read(request, db => revised(db, staff, id, change))
+  After(Revision { id, change, checked: checked(details) })
+}
+
+data Revision { id: Text, change: Edit<Details>, checked: Checked }
+
+Revision is backend.Change {
+  fn save(self, staff: Staff, edit db: State, edit _tx: Tx) -> Details {
+    claim if succeeds { keeps_statuses(old db, db) }
+
+    // The order may have been edited or attempted while it was being solved.
+    details = revised(db, staff, @id, @change)
+    if details != Details(@checked.order) { panic("an edit gives what was typed") }
+    status = access.order_for_trainer(db, staff, @id).status
+    db.orders.put(@id, state.Order { ..@checked.order, status })
+    details
+  }
+}
+
+// What the trainer has made of an order, if they may still make that change.
+fn revised(db: State, staff: Staff, id: Str, change: Edit<Details>) -> Details {
   saved = access.order_for_trainer(db, staff, id)
   details = change.over(Details(saved))
   if details.ticket != saved.ticket {
     check_unattempted(db, id, "its stations and items can't change. Make a copy to change them.")
   }
 
-  db.orders.put(id, solved(details, saved.status))
   details
 }
 

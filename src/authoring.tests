@@ -1,3 +1,4 @@
+import tasks
 import server/scenarios { TestClient }
 import ../share/ticket { duck_for_two, steak_night }
 import ./account { joined, signed_in }
@@ -84,6 +85,29 @@ test "an order that has changed isn't overwritten, closed or deleted from a scre
     expect chef.send(Server.authoring.delete(stale)) fails e and e.code == "changed_elsewhere"
     chef.send(Server.authoring.delete(seen_order(chef, id)))
     expect chef.send(Server.orders.list()).is_empty()
+  })
+}
+
+test "of two edits at once just one is saved, and neither reopens an order that's closed meanwhile" {
+  play(() => {
+    simulate(only: [], () => {
+      chef = signed_in("admin")
+      id = open_order(chef)
+      (seen, edits) = (seen_order(chef, id), [with_chicken_waiting(8), with_chicken_waiting(9)])
+      worked = tasks.map_index(3, i => {
+        reply = if i < 2 {
+          chef.post_call(Server.authoring.update(id, Edit.of(table_four(), edits[i])))
+        } else {
+          chef.post_call(Server.authoring.set_status(seen, :closed))
+        }
+
+        reply.status() == 200
+      })
+
+      saved = chef.send(Server.orders.one(id))
+      expect worked[0] != worked[1] and saved.ticket == edits[Int(worked[1])].ticket
+      expect (saved.status is :closed) == worked[2]
+    })
   })
 }
 

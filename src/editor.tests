@@ -1,4 +1,5 @@
 // The order form, as a trainer uses it.
+import test_server { NetworkMode }
 import test_tabs { BrowserTab, becomes_true, css }
 import server/scenarios
 import ./account { joined, signed_in }
@@ -81,6 +82,28 @@ test "if a cook hands in a plan during an edit, the ticket goes back and the tit
     tab.click("Save")
     saved = chef.send(Server.authoring.details_of(id))
     expect saved.title == "Table 5" and saved.ticket == table_four().ticket
+  })
+}
+
+test "an order is saved once, and so is an edit to it, whatever the network does" {
+  set_time_limit(2m)
+  trouble = each(NetworkMode.lost_request(1), :lost_reply(1), :repeat(5s))
+  play(() => {
+    chef = signed_in("admin")
+    tab = chef.open_tab("/new-order")
+    tab.type("Title", "Fish supper")
+    enter_item(tab, 1, "Cod", "Fryer", 7, 2)
+    tab.set_network(trouble)
+    tab.click("Save as a draft")
+    expect becomes_true(20s, () => tab.texts(css("h1")) == ["Fish supper Draft"])
+
+    tab.click("Edit")
+    tab.type("Title", "Cod supper")
+    tab.set_network(trouble)
+    tab.click("Save")
+    expect becomes_true(20s, () => tab.texts(css("h1")) == ["Cod supper Draft"])
+    scenarios.wait(10s)
+    expect chef.send(Server.orders.list()).map(it => it.order.title) == ["Cod supper"]
   })
 }
 

@@ -1,10 +1,14 @@
 #!/usr/bin/env python3
-"""Has the built server solve full tickets that crowd one station, which is the search's hardest case."""
-import json, os, random, subprocess, time, urllib.request, uuid
+"""Has the built server solve full tickets that crowd one station, which is the search's hardest case.
+
+It also checks that an order that's too tangled holds up nobody else.
+"""
+import json, os, random, subprocess, time, urllib.error, urllib.request, uuid
+from concurrent.futures import ThreadPoolExecutor
 
 URL = os.environ["URL"]
 ADMIN = {"email": "admin@example.com", "password": "a-long-password"}
-SLOWEST_ALLOWED = 3.0  # seconds. The editor solves a ticket at each keystroke.
+SLOWEST_ALLOWED = 2.0  # seconds. The editor solves a ticket at each keystroke.
 
 browser = urllib.request.build_opener(urllib.request.HTTPCookieProcessor(), urllib.request.ProxyHandler({}))
 
@@ -38,10 +42,50 @@ def with_roast(ticket):
     return ticket
 
 
-def seconds_to_solve(ticket):
+def with_steps(ticket, links):
+    ticket["items"][0]["rests"] = 1
+    for i in range(links):
+        ticket["items"][i]["goes_into"] = random.randint(i + 1, 11)
+    return ticket
+
+
+def seconds_to_call(name, arguments):
     began = time.monotonic()
-    call("authoring/solve", {"ticket": ticket})
+    call(name, arguments)
     return time.monotonic() - began
+
+
+def seconds_to_solve(ticket):
+    return seconds_to_call("authoring/solve", {"ticket": ticket})
+
+
+def order(ticket):
+    return {"details": {"title": "Table 4", "brief": "", "ticket": ticket}}
+
+
+def refusal(name, arguments):
+    try:
+        return call(name, arguments)
+    except urllib.error.HTTPError as refused:
+        return refused.read()
+
+
+def check_nobody_waits():
+    """Saves easy orders while eight tangled ones are being checked or saved, which is two for each core."""
+    tangle = with_steps(full_ticket(4, 1, 1), links=0)
+    for i, item in enumerate(tangle["items"]):
+        item["cooks_for"] = 40 + 2 * i
+    alone = seconds_to_solve(tangle)
+    calls = [("authoring/solve", {"ticket": tangle}), ("authoring/create", order(tangle))] * 4
+    easy = json.loads(call("authoring/create", order(full_ticket(12, 1, 20))))
+    with ThreadPoolExecutor(len(calls)) as pool:
+        replies = [pool.submit(refusal, *it) for it in calls]
+        waits = []
+        while not all(reply.done() for reply in replies):
+            waits.append(seconds_to_call("authoring/duplicate", {"id": easy}))
+    assert all(b"This order is too tangled to check. Simplify it." in reply.result() for reply in replies)
+    print(f"a tangle took {alone:.3f} s, and {len(waits)} saves beside eight took up to {max(waits):.3f} s")
+    assert len(waits) > len(calls)  # If they queued behind the tangles, there'd be fewer.
 
 
 settings = {"ADMIN_EMAIL": ADMIN["email"], "ADMIN_PASSWORD": ADMIN["password"]}
@@ -53,9 +97,13 @@ try:
     spreads = [(1, 20), (20, 30), (40, 60), (1, 120), (100, 120)]
     tickets = [full_ticket(room, *spread) for room in range(1, 13) for spread in spreads]
     tickets += [with_roast(full_ticket(room, 1, 20)) for room in range(1, 13)]
+    tickets += [
+        with_steps(full_ticket(room, *spread), links) for room in range(1, 13) for spread in spreads for links in (0, 3, 11)
+    ]
     slowest = max(seconds_to_solve(ticket) for ticket in tickets)
     print(f"the slowest ticket took {slowest:.3f} s")
     assert slowest < SLOWEST_ALLOWED
+    check_nobody_waits()
 finally:
     server.terminate()
     server.wait()
