@@ -10,7 +10,7 @@ import ../share/ticket { CookMinutes, Room, Station, Ticket }
 import ./gaps { Event, Gaps, longest_plan, minute_zero, serving }
 
 // It goes by a count and not by the clock, so that an order always gets the same answer.
-pub const max_tries = 50_000
+pub const max_tries = 25_000
 
 // With `needs_later_start`, no amount of room at the stations would help.
 pub type Outcome = fastest(Plan) | needs_later_start | no_clean_plan | too_tangled
