@@ -3,7 +3,7 @@
 /* The build works out the page's colors from this one. `stet doc PAGE-PARTS.look` has the other settings, and the classes. */
 @palette { color: #1f5c4d; gray: warm }
 
-:root { --font-heading: "Iowan Old Style", Charter, Georgia, serif; --cold: #2f6fd6 }
+:root { --font-heading: "Iowan Old Style", Charter, Georgia, serif; --cold: #2f6fd6; --early: #a23bc4 }
 
 .brand { font-family: var(--font-heading) }
 .account { display: flex; align-items: center; gap: .5rem; color: inherit; text-decoration: none }

@@ -7,6 +7,7 @@ import ./account { joined, signed_in }
 import ./attempts { all_at_once, clean_in_14, clean_in_16, plans_of, try_plans }
 import ./authoring { Details, move_to, open_order, table_four, with_chicken_waiting }
 import ./main { play }
+import ./samples { duck_sample }
 
 with scenarios, test_tabs
 
@@ -107,6 +108,20 @@ test "a bar is dragged by whole minutes, no earlier than 0, and each drag is one
     expect starts(tab) == ["0", "0", "0"] and tab.is_disabled("Undo")
     tab.click("Redo")
     expect starts(tab) == ["8", "0", "0"]
+  })
+}
+
+test "dragging a step moves no other, and leaves its rest on the axis" {
+  play(() => {
+    tab = joined("ann").open_tab("/orders/{duck_sample().id}")
+    roast = css(".lane .cooking[aria-label^=Roast]")
+    per_minute = tab.bounding_box(roast).width / 8.0
+    tab.point_at(roast, 5.0, 5.0)
+    tab.pointer_down()
+    tab.point_at(roast, 5.0 + 15.0 * per_minute, 5.0)
+    expect drawn(tab, ".lane .resting") == [(19, 24)] and tab.count(css(".tick")) == 12
+    tab.pointer_up()
+    expect tab.value("Start Roast duck") == "11" and tab.value("Start Sear duck") == "0"
   })
 }
 

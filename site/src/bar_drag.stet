@@ -35,7 +35,7 @@ pub helper bar_drag(on.move: ItemStart) {
     @grip = Grip {
       item_id: dish.item.id,
       start: dish.start,
-      latest: min(scale.minutes - dish.item.cooks_for, last_start),
+      latest: min(scale.minutes - dish.item.takes(), last_start),
       pointer_x: pointer.client_x,
       pixels_a_minute: pointer.width / F64(dish.item.cooks_for),
       scale,

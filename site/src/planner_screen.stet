@@ -41,7 +41,12 @@ view PlannerScreen(id: Text) at "/orders/{id}" in OrderFrame {
   }
 
   <p class="hint muted">
-    "Drag a bar, or type its start. A plan is clean if no station is ever overfull, and nothing waits beyond its limit for the last item."
+    "Drag a bar, or type its start. "
+    if @order.ticket.items.any(item => item.goes_into is not none) {
+      "A plan is clean if no station is ever overfull, no step starts before what goes into it is done, and nothing waits beyond its limit."
+    } else {
+      "A plan is clean if no station is ever overfull, and nothing waits beyond its limit for the last item."
+    }
     if @order.status is :closed { " This order is closed, so it's just for practice." }
   </p>
 

@@ -1,10 +1,11 @@
 // How many minutes a timeline shows, and where each of them is.
 import ../../share/schedule { Schedule }
+import ../../share/ticket { route }
 
 pub data Scale { minutes: Int, tick: Int }
 
-// This leaves room for the busiest station's work, so that the scale seldom changes while a plan is
-// being made.
+// This leaves room for the busiest station's work and the longest dish's steps, so that the scale
+// seldom changes while a plan is being made.
 pub fn Scale.fitting(schedule: Schedule) -> Scale {
   var needed = schedule.served
   for station in schedule.stations {
@@ -13,6 +14,12 @@ pub fn Scale.fitting(schedule: Schedule) -> Scale {
       .map(dish => Int(dish.item.cooks_for))
     busy_for = max(times.max() else 0, times.sum().ceil_div(station.room))
     needed = max(needed, busy_for + busy_for / 6)
+  }
+
+  items = schedule.dishes.map(dish => dish.item)
+  for item in items {
+    takes = route(items, item).sum(step => step.takes())
+    needed = max(needed, takes + takes / 6)
   }
 
   tick = tick_for(needed)

@@ -48,11 +48,18 @@
 .lane > .waiting, .lane > .too-long { inset-block: calc(50% - .5rem) }
 .waiting { background: repeating-linear-gradient(135deg, var(--warning-mark) 0 2px, var(--warning-soft) 2px 6px) }
 .too-long { background: var(--cold); color: white; font-weight: 700; line-height: 1 }
+.lane > .resting { inset-block: calc(50% - .65rem); line-height: 1 }
+.resting { border: 2px dotted var(--primary-text); border-radius: .3rem; background: var(--card); color: var(--primary-text) }
+
+/* This goes under a step's bar, which can still be read and dragged. A step's lane always has room for it. */
+.lane > .too-early { inset-block: calc(50% + .8rem) auto; height: .8rem; pointer-events: none }
+.too-early { background: var(--early); color: white; font-weight: 700; line-height: 1 }
+.step .lane { min-height: 3.3rem }
 
 /* A figure that doesn't fit is left out. The list of faults has it too. */
-.load, .cooking, .too-long { container-type: inline-size }
-@container (width < 2.3rem) { .cooking span { display: none } }
-@container (width < 1.1rem) { .load span, .too-long span { display: none } }
+.load, .cooking, .resting, .too-long, .too-early { container-type: inline-size }
+@container (width < 2.3rem) { .cooking span, .resting span { display: none } }
+@container (width < 1.1rem) { .load span, .too-long span, .too-early span { display: none } }
 
 .legend { display: flex; flex-wrap: wrap; gap: .25rem 1.25rem; margin: 0; padding: .75rem 0 0; border-top: 1px solid var(--border); list-style: none }
 .legend li { display: flex; align-items: center; gap: .4rem; margin: 0; color: var(--muted-foreground); font-size: .75rem }

@@ -1,7 +1,7 @@
 // Draws a schedule. Each station in use has a line that shows how full it is, and then one for each
 // dish.
 import ../../share/schedule { Dish, Schedule }
-import ../../share/ticket { Station }
+import ../../share/ticket { Station, has_steps_or_rests }
 import ./scale { Scale }
 import ./stretches
 
@@ -21,7 +21,7 @@ pub view Timeline(
         <LoadLine schedule={schedule} station={station} scale={scale}/>
         for index, dish in schedule.dishes key dish.item.id {
           if dish.item.station_id != station.id { continue }
-          <div class="line dish">
+          <div class="line dish" class.step={schedule.dishes.any(it => it.goes_into(dish))}>
             <div class="label">
               <b>{dish.item.name}</b>
               <small>"{dish.item.cooks_for} min, can wait {dish.item.can_wait}"</small>
@@ -31,25 +31,27 @@ pub view Timeline(
               for stretch in stretches.overfull(schedule, station) key stretch.from {
                 <Span class="crowding" scale={scale} from={stretch.from} to={stretch.to}/>
               }
+              <Resting dish={dish} scale={scale}/>
               <Waiting schedule={schedule} dish={dish} scale={scale}/>
               <Span
                 class="cooking"
                 scale={scale}
                 from={dish.start}
-                to={dish.done()}
+                to={dish.cooked()}
                 role="img"
-                aria-label="{dish.item.name} cooks from minute {dish.start} to {dish.done()}"
+                aria-label="{dish.item.name} cooks from minute {dish.start} to {dish.cooked()}"
                 on.pointerdown={on.press((index, event))}
               >
-                <span>"{dish.start}–{dish.done()}"</span>
+                <span>"{dish.start}–{dish.cooked()}"</span>
               </Span>
+              <TooEarly schedule={schedule} step={dish} scale={scale}/>
               <Span class="served" scale={scale} from={schedule.served} to={scale.minutes}/>
             </div>
           </div>
         }
       </div>
     }
-    <Legend/>
+    <Legend has_steps={has_steps_or_rests(schedule.dishes.map(dish => dish.item))}/>
   </div>
 }
 
@@ -94,20 +96,52 @@ view LoadLine(schedule: Schedule, station: Station, scale: Scale) {
   </div>
 }
 
-// A dish's time on the pass, with any that's beyond its limit marked.
+view Resting(dish: Dish, scale: Scale) {
+  if dish.item.rests > 0 {
+    <Span
+      class="resting"
+      scale={scale}
+      from={dish.cooked()}
+      to={dish.done()}
+      role="img"
+      aria-label="{dish.item.name} rests from minute {dish.cooked()} to {dish.done()}"
+    >
+      <span>"rest"</span>
+    </Span>
+  }
+}
+
+// The minutes from a step's start until everything that goes into it is done.
+view TooEarly(schedule: Schedule, step: Dish, scale: Scale) {
+  ready = schedule.unready_for(step).map(dish => dish.done()).max() else return
+
+  <Span
+    class="too-early"
+    scale={scale}
+    from={step.start}
+    to={ready}
+    role="img"
+    aria-label="{step.item.name} starts {ready - step.start} min too early"
+  >
+    <span>"−{ready - step.start}"</span>
+  </Span>
+}
+
+// A dish's wait on the pass or for its next step, with any that's beyond its limit marked.
 view Waiting(schedule: Schedule, dish: Dish, scale: Scale) {
   live limit = dish.done() + dish.item.can_wait
+  live ends = schedule.wait_ends(dish)
 
   if schedule.wait(dish) > 0 {
-    <Span class="waiting" scale={scale} from={dish.done()} to={min(@limit, schedule.served)}/>
+    <Span class="waiting" scale={scale} from={dish.done()} to={min(@limit, @ends)}/>
   }
   if schedule.waits_too_long(dish) {
-    excess = schedule.served - @limit
+    excess = @ends - @limit
     <Span
       class="too-long"
       scale={scale}
       from={@limit}
-      to={schedule.served}
+      to={@ends}
       role="img"
       aria-label="{dish.item.name} waits {excess} min too long"
     >
@@ -116,10 +150,16 @@ view Waiting(schedule: Schedule, dish: Dish, scale: Scale) {
   }
 }
 
-view Legend() {
+view Legend(has_steps: Bool) {
   <ul class="legend" aria-hidden="true">
     <li><i class="cooking"></i>"Cooking"</li>
-    <li><i class="waiting"></i>"Waiting on the pass"</li>
+    if has_steps {
+      <li><i class="resting"></i>"Resting"</li>
+      <li><i class="waiting"></i>"Waiting"</li>
+      <li><i class="too-early"></i>"Starts too early"</li>
+    } else {
+      <li><i class="waiting"></i>"Waiting on the pass"</li>
+    }
     <li><i class="too-long"></i>"Waiting too long"</li>
     <li><i class="overfull"></i>"Station overfull"</li>
   </ul>

@@ -8,3 +8,4 @@
 .faults :global(svg) { flex: none; margin-top: .15rem }
 .hot { color: var(--destructive) }
 .cold { color: var(--cold) }
+.early { color: var(--early) }

@@ -7,9 +7,14 @@ import ./stretches
 pub fn summary(schedule: Schedule) -> Text {
   if schedule.is_clean() { return "Clean in {schedule.served} min" }
   (overfull, late) = (schedule.overfull_stations().size, schedule.late_dishes().size)
+  early = schedule.early_steps().size
   var parts = List<Text>()
   if overfull > 0 {
     parts.push("{overfull.with_noun("station", "stations")} overfull")
+  }
+
+  if early > 0 {
+    parts.push("{early.with_noun("step starts", "steps start")} too early")
   }
 
   if late > 0 {
@@ -40,10 +45,23 @@ pub view Faults(schedule: Schedule) {
         </li>
       }
     }
+    for step in schedule.early_steps() key step.item.id {
+      for dish in schedule.unready_for(step) key dish.item.id {
+        <li>
+          <Icon name={icons.fast_forward} class="early"/>
+          "{step.item.name}: starts at minute {step.start}, before {dish.item.name} is done at {dish.done()}."
+        </li>
+      }
+    }
     for dish in schedule.late_dishes() key dish.item.id {
+      place: Text = if schedule.next_step(dish) is some(step) {
+        "waiting for {step.item.name}"
+      } else {
+        "on the pass"
+      }
       <li>
         <Icon name={icons.snowflake} class="cold"/>
-        "{dish.item.name}: {schedule.wait(dish)} min on the pass, with a limit of {dish.item.can_wait}."
+        "{dish.item.name}: {schedule.wait(dish)} min {place}, with a limit of {dish.item.can_wait}."
       </li>
     }
     if @first_start > 0 {
