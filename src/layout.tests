@@ -5,11 +5,12 @@ import server/scenarios { TestClient }
 import ./account { joined, signed_in }
 import ./attempts { all_at_once, clean_in_14 }
 import ./authoring { Details, open_order, table_four }
+import ./faults { enter_starts }
 import ./main { play }
 import ./notes
 import ./orders
 import ./people { invited }
-import ./samples { sample, try_sample }
+import ./samples { duck_sample, sample, try_sample }
 
 with scenarios, test_tabs
 
@@ -146,5 +147,18 @@ test "with twelve orders, the Class screen cuts off no title and no result" {
     tab.resize(width, 800)
     expect tab.texts(css(".badge:has(svg)")) == List.filled(12, "Clean in 120 min")
     expect not tab.overflows_horizontally(css("html, td, th, th :not(.sr-only)"))
+  })
+}
+
+test "the longest verdict leaves the timeline where it was, so it can't move a bar that's held" {
+  set_time_limit(3m)
+  width = each(1280, 1000, 720, 390)
+  play(() => {
+    order = duck_sample()
+    tab = joined("ann").open_tab("/orders/{order.id}")
+    tab.resize(width, 800)
+    height = tab.bounding_box(css(".toolbar")).height
+    enter_starts(tab, order.ticket, [0, 6, 14, 9, 10, 18, 15])
+    expect tab.is_visible("Clean in 20 min") and tab.bounding_box(css(".toolbar")).height == height
   })
 }

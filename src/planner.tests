@@ -6,6 +6,7 @@ import ../share/ticket { Item }
 import ./account { joined, signed_in }
 import ./attempts { all_at_once, clean_in_14, clean_in_16, plans_of, try_plans }
 import ./authoring { Details, move_to, open_order, table_four, with_chicken_waiting }
+import ./faults { enter_starts }
 import ./main { play }
 import ./samples { duck_sample }
 
@@ -72,6 +73,23 @@ test "each bar and mark is drawn at its minutes on the axis" {
     expect drawn(tab, ".lane .too-long") == [(7, 11)]
     expect drawn(tab, ".lane .overfull, .crowding") == [(5, 9), (5, 9), (5, 9)]
     expect drawn(tab, ".served").all(it => it.0 == 11)
+  })
+}
+
+test "each line says how long its item rests and where it goes, and a dish's steps share a letter" {
+  width = each(1280, 390)
+  play(() => {
+    tab = joined("ann").open_tab("/orders/{duck_sample().id}")
+    tab.resize(width, 800)
+    expect tab.texts(css(".dish .label")) == [
+      "A Sear duck 6 min, can wait 2 goes into Roast duck (Oven)",
+      "B Clam sauce 5 min, can wait 4 goes into Toss (Sauté)",
+      "B Toss 2 min, can wait 1 after Linguine (Pot), Clam sauce (Sauté) goes to the pass",
+      "Greens 3 min, can wait 3 goes to the pass",
+      "A Roast duck 8 min, rests 5, can wait 2 after Sear duck (Sauté) goes to the pass",
+      "Figs 6 min, can wait 2 goes to the pass",
+      "B Linguine 9 min, can wait 1 goes into Toss (Sauté)",
+    ]
   })
 }
 
@@ -247,6 +265,50 @@ test "the walk-through shows the stations and the pass at each minute, and plays
     wait(10s)
     expect tab.texts(css(".call")) == ["Minute 12 All plates up!"] and tab.is_visible("Play")
     expect tab.texts(css(".pass .cold")) == ["Fries waited 6 of 1"]
+  })
+}
+
+test "the walk-through calls rests and next steps, and keeps that food off the stations and the pass" {
+  play(() => {
+    order = duck_sample()
+    tab = joined("ann").open_tab("/orders/{order.id}")
+    enter_starts(tab, order.ticket, [0, 6, 14, 9, 10, 18, 15])
+    calls = [6, 14, 15, 18, 19, 20].flat_map(minute => {
+      tab.type("Minute", "{minute}")
+      tab.texts(css(".call"))
+    })
+
+    expect calls == [
+      "Minute 6 Sear duck is ready for Roast duck. Fire Roast duck.",
+      "Minute 14 Roast duck off to rest. Fire Figs.",
+      "Minute 15 Clam sauce is ready for Toss. Fire Greens.",
+      "Minute 18 Linguine is ready for Toss. Greens to the pass. Fire Toss.",
+      "Minute 19 Roast duck to the pass.",
+      "Minute 20 All plates up!",
+    ]
+    expect tab.texts(css(".aside li, .pass li")) == [
+      "Roast duck waited 1 of 2",
+      "Figs waited 0 of 2",
+      "Toss waited 0 of 1",
+      "Greens waited 2 of 3",
+    ]
+
+    tab.type("Minute", "16")
+    expect tab.texts(css(".place")) == [
+      "Sauté 1/1 Greens 2 to go",
+      "Oven 1/1 Figs 4 to go",
+      "Pot 1/1 Linguine 2 to go",
+      "Resting Roast duck 3 to go",
+      "Between steps Clam sauce waited 1 of 4",
+      "The pass",
+    ]
+
+    tab.type("Minute", "13")
+    expect tab.texts(css(".place"))[1..4]
+      == ["Oven 1/1 Roast duck 1 to go", "Pot 1/1 Linguine 5 to go", "Resting"]
+    tab.type("Start Clam sauce", "6")
+    tab.type("Minute", "16")
+    expect tab.texts(css(".aside .cold")) == ["Clam sauce waited 5 of 4"]
   })
 }
 

@@ -9,3 +9,10 @@ form input { scroll-margin-top: 9rem }
 
 /* Each part has a line of its own, so that a change of verdict doesn't move a bar that's held. */
 @media (width < 60rem) { .buttons { width: 100% } }
+
+/* With steps, a verdict can have three parts, which take two lines on a phone. */
+@media (width < 76rem) { .with-steps .buttons { width: 100% } }
+@media (width < 44rem) {
+  .with-steps .toolbar > :global(.verdict) { min-height: 3rem }
+  .with-steps input { scroll-margin-top: 10.5rem }
+}

@@ -19,6 +19,7 @@ view PlannerScreen(id: Text) at "/orders/{id}" in OrderFrame {
   live order = await Server.orders.one(id)
   live is_trainer = await Server.account.is_trainer()
   live may_hand_in = @order.status is :open and not @is_trainer
+  live has_steps = @order.ticket.items.any(item => item.goes_into is not none)
   live decision = calls.deciding_on(@order.ticket)
   live plan = working_plan(@order)
   live drag = bar_drag(on.move: @plan.move(value))
@@ -42,7 +43,7 @@ view PlannerScreen(id: Text) at "/orders/{id}" in OrderFrame {
 
   <p class="hint muted">
     "Drag a bar, or type its start. "
-    if @order.ticket.items.any(item => item.goes_into is not none) {
+    if @has_steps {
       "A plan is clean if no station is ever overfull, no step starts before what goes into it is done, and nothing waits beyond its limit."
     } else {
       "A plan is clean if no station is ever overfull, and nothing waits beyond its limit for the last item."
@@ -51,7 +52,7 @@ view PlannerScreen(id: Text) at "/orders/{id}" in OrderFrame {
   </p>
 
   // The working plan is stored already, so the fields needn't be.
-  <form data-never-store="" on.submit={hand_in()}>
+  <form class.with-steps={@has_steps} data-never-store="" on.submit={hand_in()}>
     <div class="toolbar">
       <Verdict schedule={@planned}/>
       <div class="buttons">

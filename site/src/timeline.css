@@ -7,11 +7,14 @@
   print-color-adjust: exact;
 }
 
-.line { display: grid; grid-template-columns: 10.5rem 4.75rem 1fr; align-items: center }
+.line { display: grid; grid-template-columns: var(--label-width, 10.5rem) 4.75rem 1fr; align-items: center }
+.with-steps { --label-width: 13.5rem }
 .station { border-top: 1px solid var(--border) }
 .label { display: grid; padding-block: .2rem; padding-inline-end: .5rem; line-height: 1.25 }
 .label b { font-weight: 500 }
 .label small { color: var(--muted-foreground); font-size: .75rem }
+.label .next { color: var(--foreground) }
+.label .badge { padding-block: 0 }
 .start { padding-right: .75rem; text-align: center }
 
 /* Time runs from left to right in any language. */
@@ -70,6 +73,7 @@
   .line { grid-template-columns: 1fr 4.75rem }
   .lane { grid-column: span 2; min-height: 2.1rem }
   .label { display: flex; flex-wrap: wrap; align-items: baseline; column-gap: .5rem }
+  .with-steps .dish small + small { flex-basis: 100% }
   .start { padding: 0; text-align: end }
   .timeline:not(.movable) .start::before { content: "Start "; color: var(--muted-foreground); font-size: .75rem }
   .axis > :not(.lane) { display: none }

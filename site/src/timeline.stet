@@ -1,7 +1,7 @@
 // Draws a schedule. Each station in use has a line that shows how full it is, and then one for each
 // dish.
 import ../../share/schedule { Dish, Schedule }
-import ../../share/ticket { Station, has_steps_or_rests }
+import ../../share/ticket { Item, Station, has_steps_or_rests, route }
 import ./scale { Scale }
 import ./stretches
 
@@ -14,7 +14,9 @@ pub view Timeline(
   on.press: (Int, PointerEvent),
   start_cell: view(Int) = view(index) { {schedule.dishes[index].start} },
 ) {
-  <div class="timeline" class.movable={is_movable} style.--ticks="{scale.minutes / scale.tick}">
+  live has_steps = has_steps_or_rests(schedule.dishes.map(dish => dish.item))
+
+  <div class="timeline" class.movable={is_movable} class.with-steps={@has_steps} style.--ticks="{scale.minutes / scale.tick}">
     <Axis scale={scale} served={schedule.served}/>
     for station in schedule.stations_in_use() {
       <div class="station" role="group" aria-label={station.name}>
@@ -22,10 +24,7 @@ pub view Timeline(
         for index, dish in schedule.dishes key dish.item.id {
           if dish.item.station_id != station.id { continue }
           <div class="line dish" class.step={schedule.dishes.any(it => it.goes_into(dish))}>
-            <div class="label">
-              <b>{dish.item.name}</b>
-              <small>"{dish.item.cooks_for} min, can wait {dish.item.can_wait}"</small>
-            </div>
+            <DishLabel schedule={schedule} dish={dish}/>
             <div class="start">start_cell(index)</div>
             <div class="lane">
               for stretch in stretches.overfull(schedule, station) key stretch.from {
@@ -51,7 +50,7 @@ pub view Timeline(
         }
       </div>
     }
-    <Legend has_steps={has_steps_or_rests(schedule.dishes.map(dish => dish.item))}/>
+    <Legend has_steps={@has_steps}/>
   </div>
 }
 
@@ -94,6 +93,48 @@ view LoadLine(schedule: Schedule, station: Station, scale: Scale) {
       <Span class="served" scale={scale} from={schedule.served} to={scale.minutes}/>
     </div>
   </div>
+}
+
+// Says what a line is for, and where its dish comes from and goes.
+view DishLabel(schedule: Schedule, dish: Dish) {
+  live items = schedule.dishes.map(it => it.item)
+  live sources = @items.filter(it => it.goes_into == dish.item.id)
+
+  <div class="label">
+    <b>
+      if dish_number(@items, dish.item) is some(number) {
+        letter = Char(u8(Int('A') + number))
+        <span class="badge hue-{number + 1}" role="img" aria-label="Dish {letter}">"{letter}"</span>
+        " "
+      }
+      {dish.item.name}
+    </b>
+    <small>
+      "{dish.item.cooks_for} min, "
+      if dish.item.rests > 0 { "rests {dish.item.rests}, " }
+      "can wait {dish.item.can_wait}"
+    </small>
+    if not @sources.is_empty() {
+      <small>"after {@sources.map(it => with_station(schedule, it)).join(", ")}"</small>
+    }
+    if schedule.next_step(dish) is some(step) {
+      <small class="next">"goes into {with_station(schedule, step.item)}"</small>
+    } else if has_steps_or_rests(@items) {
+      <small class="next">"goes to the pass"</small>
+    }
+  </div>
+}
+
+// Numbers the dishes that have several steps, of which there are at most six. It's none for an item
+// that stands alone.
+fn dish_number(items: [Item], item: Item) -> Int? {
+  last_steps = items.filter(last => last.goes_into is none and items.any(it => it.goes_into == last.id))
+  last_steps.find(try route(items, item).last())
+}
+
+fn with_station(schedule: Schedule, item: Item) -> Text {
+  station = schedule.stations.first_where(it => it.id == item.station_id) else panic("an item has a station")
+  "{item.name} ({station.name})"
 }
 
 view Resting(dish: Dish, scale: Scale) {
