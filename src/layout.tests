@@ -30,7 +30,7 @@ test "a field that's reached by the keyboard isn't under any of the bars that st
     tab.resize(width, 500)
     tab.focus(if is_planner { "Start Rack of lamb" } else { "Item 7 name" })
     for key in ["tab", "shift+tab"] {
-      for _ in 0..if is_planner { 11 } else { 28 } {
+      for _ in 0..if is_planner { 11 } else { 40 } {
         tab.press(key)
         field = tab.bounding_box(css(":focus"))
         for bar in tab.bounding_boxes(css(".shell > header, nav, .toolbar")) {
@@ -53,6 +53,9 @@ test "every screen fits the window, with every name, address and note as long as
   var ticket = table_four().ticket
   for i, edit station in ticket.stations { station.name = longest(40, i) }
   for i, edit item in ticket.items { item.name = longest(40, i) }
+
+  // The plans stay as clean.
+  if each(false, true) { ticket.items[2].goes_into = ticket.items[0].id }
 
   play(() => {
     chef = signed_in("admin")

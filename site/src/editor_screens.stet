@@ -40,7 +40,7 @@ view NewOrderScreen() at "/new-order" in Shell {
       </button>
     </footer>
   </form>
-  <TicketPreview ticket={@draft.ticket.value()}/>
+  <TicketPreview draft={@draft.ticket}/>
 }
 
 view EditOrderScreen(id: Text) at "/orders/{id}/edit" in Shell {
@@ -80,7 +80,7 @@ view EditOrderScreen(id: Text) at "/orders/{id}/edit" in Shell {
       </button>
     </footer>
   </form>
-  <TicketPreview ticket={@draft.ticket.value()}/>
+  <TicketPreview draft={@draft.ticket}/>
 }
 
 view OrderFields(edit draft: Draft<Details>, is_attempted: Bool) {

@@ -14,6 +14,14 @@ pub fn add_item(edit ticket: Draft<Ticket>, id: Int) {
   item.station_id.set(station_id)
 }
 
+// Whatever went into it goes to the pass.
+fn remove_item(edit ticket: Draft<Ticket>, index: Int) {
+  id = ticket.items.remove(index).id.value()
+  for edit item in ticket.items {
+    if item.goes_into.value() == id { item.goes_into.set(none) }
+  }
+}
+
 pub view TicketFields(edit ticket: Draft<Ticket>, is_fixed: Bool) {
   <div class="parts">
     <fieldset class="card" disabled={is_fixed}>
@@ -45,15 +53,18 @@ pub view TicketFields(edit ticket: Draft<Ticket>, is_fixed: Bool) {
         <span>"Name"</span>
         <span>"Station"</span>
         <span>"Cooks (min)"</span>
+        <span>"Rests (min)"</span>
         <span>"Can wait (min)"</span>
+        <span>"Goes into"</span>
       </div>
       for i, item in @ticket.items {
         <ItemRow
           item={edit @ticket.items[i]}
           number={i + 1}
           stations={@ticket.stations}
+          items={@ticket.items}
           is_needed={@ticket.items.size == 1}
-          on.remove={_ = @ticket.items.remove(i)}
+          on.remove={remove_item(edit @ticket, i)}
         />
       }
       <button
@@ -81,6 +92,7 @@ view ItemRow(
   edit item: Draft<Item>,
   number: Int,
   stations: Draft<List<Station>>,
+  items: Draft<List<Item>>,
   is_needed: Bool,
   on.remove,
 ) {
@@ -102,12 +114,32 @@ view ItemRow(
       />
     </div>
     <div>
+      <input aria-label="Item {number} resting minutes" type="number" value={edit @item.rests} required/>
+    </div>
+    <div>
       <input
         aria-label="Item {number} waiting minutes"
         type="number"
         value={edit @item.can_wait}
         required
       />
+    </div>
+    <div class="next">
+      <span aria-hidden="true">"Goes into"</span>
+      <select aria-label="Item {number} goes into" value={edit @item.goes_into}>
+        <option value="">"The pass"</option>
+
+        // Someone else's edit can take away the item that was chosen here.
+        if @item.goes_into.value() is some(id) and not items.any(it => it.id.value() == id) {
+          <option value={id}>"A removed item"</option>
+        }
+        for i, other in items {
+          if i + 1 == number { continue }
+          <option value={other.id.text()}>
+            if other.name.text().is_blank() { "Item {i + 1}" } else { "{other.name.text()}" }
+          </option>
+        }
+      </select>
     </div>
     <RemoveButton aria-label="Remove item {number}" disabled={is_needed} on.click={on.remove()}/>
   </div>

@@ -1,16 +1,19 @@
 // Shows a trainer whether the order that they're writing can be done, and how fast.
 import calls
+import editing { Draft }
 import ../../share/schedule { Schedule }
-import ../../share/ticket { Ticket }
+import ../../share/ticket { Ticket, has_circle }
 import ../../src/authoring
 import ./scale { Scale }
 import ./timeline { Timeline }
 
-// `ticket` is none while the form has a gap or a mistake in it.
-pub view TicketPreview(ticket: Ticket?) {
+// A draft has no value while the form has a gap or a mistake in it.
+pub view TicketPreview(draft: Draft<Ticket>) {
   <section class="stack" aria-label="Preview">
-    if ticket is some(complete) {
+    if draft.value() is some(complete) {
       <FastestPlan ticket={complete}/>
+    } else if draft.items.value() is some(items) and has_circle(items) {
+      <p class="alert danger" role="status">"Steps can't go in a circle."</p>
     } else {
       <p class="empty">
         "Fill in every station and item, and the fastest clean plan will appear here."

@@ -14,7 +14,7 @@ h2, h3, p { margin: 0 }
 .place .on { background: var(--primary); color: var(--primary-foreground) }
 .place .free { border: 1px dashed var(--input); background: none }
 .crowded { background: var(--destructive-soft); color: var(--destructive); box-shadow: inset 0 0 0 2px var(--destructive) }
-.aside { flex-basis: max(40%, 16rem); border: 2px dotted var(--input); background: none }
+.aside { flex-basis: 100%; border: 2px dotted var(--input); background: none }
 .aside li { background: var(--secondary) }
 .pass { flex-basis: 100%; background: var(--warning-soft) }
 .aside ul, .pass ul { display: flex; flex-wrap: wrap }
