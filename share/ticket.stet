@@ -17,7 +17,8 @@ pub type WaitMinutes = Int where 0 <= it <= 120, "Enter 0 to 120 minutes."
 pub data Station { key id: Int, name: Name, room: Room }
 
 // An item cooks and then rests, and `can_wait` is how long it may sit after that. `goes_into` is
-// the id of its next step, or none for the pass.
+// the id of its next step, or none for the pass. A new field would strand trainers' unsaved orders,
+// unless site/src/old_drafts.stet adds it to them.
 pub data Item {
   key id: Int,
   name: Name,

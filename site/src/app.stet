@@ -8,6 +8,7 @@ import ./attempts_screen
 import ./class_screen
 import ./editor_screens
 import ./leaderboard_screen
+import ./old_drafts
 import ./orders_screen
 import ./people_screen
 import ./planner_screen
