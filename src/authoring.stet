@@ -39,6 +39,8 @@ fn solution_for(ticket: Ticket) -> Solution {
 }
 
 fn plain_solution_for(ticket: Ticket) -> Solution {
+  proved require not has_steps_or_rests(ticket.items)
+
   :fastest(solver.fastest_plan(ticket) catch bottleneck {
     name = bottleneck.station.name
     return :impossible(

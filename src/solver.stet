@@ -54,6 +54,7 @@ pub fn fastest_plan(ticket: Ticket) -> Plan {
 
 // Sets the leads of one station's items.
 fn plan_station(ticket: Ticket, station: Station, edit leads: List<Int>) {
+  proved require is_plain(ticket)
   proved require ticket.stations.has(station), are_leads(leads, ticket), is_unbeaten(leads, ticket)
   claim if fails {
     every plan: Plan { schedule.clean_time(ticket, plan) is none }

@@ -114,7 +114,12 @@ view ItemRow(
       />
     </div>
     <div>
-      <input aria-label="Item {number} resting minutes" type="number" value={edit @item.rests} required/>
+      <input
+        aria-label="Item {number} resting minutes"
+        type="number"
+        value={edit @item.rests}
+        required
+      />
     </div>
     <div>
       <input

@@ -16,7 +16,12 @@ pub view Timeline(
 ) {
   live has_steps = has_steps_or_rests(schedule.dishes.map(dish => dish.item))
 
-  <div class="timeline" class.movable={is_movable} class.with-steps={@has_steps} style.--ticks="{scale.minutes / scale.tick}">
+  <div
+    class="timeline"
+    class.movable={is_movable}
+    class.with-steps={@has_steps}
+    style.--ticks="{scale.minutes / scale.tick}"
+  >
     <Axis scale={scale} served={schedule.served}/>
     for station in schedule.stations_in_use() {
       <div class="station" role="group" aria-label={station.name}>
@@ -128,12 +133,14 @@ view DishLabel(schedule: Schedule, dish: Dish) {
 // Numbers the dishes that have several steps, of which there are at most six. It's none for an item
 // that stands alone.
 fn dish_number(items: [Item], item: Item) -> Int? {
-  last_steps = items.filter(last => last.goes_into is none and items.any(it => it.goes_into == last.id))
+  last_steps =
+    items.filter(last => last.goes_into is none and items.any(it => it.goes_into == last.id))
   last_steps.find(try route(items, item).last())
 }
 
 fn with_station(schedule: Schedule, item: Item) -> Text {
-  station = schedule.stations.first_where(it => it.id == item.station_id) else panic("an item has a station")
+  station = schedule.stations.first_where(it => it.id == item.station_id)
+    else panic("an item has a station")
   "{item.name} ({station.name})"
 }
 

@@ -130,7 +130,9 @@ view PassNow(schedule: Schedule, minute: Int) {
     <h3>"The pass"</h3>
     <ul>
       for dish in schedule.dishes key dish.item.id {
-        if dish.item.goes_into is none and dish.done() <= minute { <Waited dish={dish} minute={minute}/> }
+        if dish.item.goes_into is none and dish.done() <= minute {
+          <Waited dish={dish} minute={minute}/>
+        }
       }
     </ul>
   </div>

@@ -121,6 +121,7 @@ proof fn clean_plan_is_packing(
   plan: Plan,
   minutes: Int,
 ) {
+  require is_plain(ticket)
   require ticket.stations.has(station),
     are_jobs_at(jobs, ticket, station),
     schedule.clean_time(ticket, plan) == minutes
@@ -143,7 +144,7 @@ proof fn clean_plan_is_packing(
 }
 
 proof fn clean_plans_are_packings(ticket: Ticket, station: Station, jobs: [Job]) {
-  require ticket.stations.has(station), are_jobs_at(jobs, ticket, station)
+  require is_plain(ticket), ticket.stations.has(station), are_jobs_at(jobs, ticket, station)
   claim every plan: Plan {
     if schedule.clean_time(ticket, plan) is some(minutes) {
       0 <= minutes <= 360 and any slots: List<Slot> {
@@ -159,7 +160,8 @@ proof fn clean_plans_are_packings(ticket: Ticket, station: Station, jobs: [Job])
 
 // And the other way round.
 proof fn leads_make_clean_plan(ticket: Ticket, leads: [Int], served: Int, plan: Plan) {
-  require are_leads(leads, ticket),
+  require is_plain(ticket),
+    are_leads(leads, ticket),
     every station in ticket.stations { has_room(ticket, leads, station) }
   require 0 <= served <= 240,
     plan.size == leads.size,
