@@ -47,6 +47,8 @@ pub data Ticket { stations: List<Station>, items: List<Item> }
     not has_circle(items), "Steps can't go in a circle."
 
 pub fn has_steps_or_rests(items: [Item]) -> Bool {
+  claim (not result) == every item in items { item.rests == 0 and item.goes_into is none }
+
   items.any(item => item.rests > 0 or item.goes_into is not none)
 }
 

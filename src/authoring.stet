@@ -26,6 +26,20 @@ export query solve(_: Staff, ticket: Ticket) -> Solution {
 }
 
 fn solution_for(ticket: Ticket) -> Solution {
+  claim if result is :too_tangled(_) { has_steps_or_rests(ticket.items) }
+  claim if result is :fastest(plan) { schedule.clean_time(ticket, plan) is not none }
+
+  // An order that can be done is never called impossible, or given a time that can be beaten.
+  claim every other: Plan {
+    if schedule.clean_time(ticket, other) is some(minutes) {
+      match result {
+        :fastest(plan) => schedule.clean_time(ticket, plan) is some(own) and own <= minutes
+        :impossible(_) => false
+        :too_tangled(_) => true
+      }
+    }
+  }
+
   if not has_steps_or_rests(ticket.items) { return plain_solution_for(ticket) }
   match step_solver.solve(ticket) {
     :fastest(plan) => :fastest(plan)

@@ -5,10 +5,12 @@
 // at the plan that starts everything as close to serving as those allow. If that overfills a
 // station, it picks two of the items there, and tries both that one is off before the other goes
 // on, and that it isn't. That can take too long, so it counts its tries.
+part proofs/timing
+
 import ../share/schedule { Plan, Start, last_start }
-import ../share/ticket { Ticket }
-import ./gaps { Event, Gaps, longest_plan, minute_zero, serving }
-import ./windows { Window, crowd_at, is_overworked, windows_at }
+import ../share/ticket { Item, Room, Station, Ticket }
+import ./gaps { Event, Gaps, Times, event_count, longest_plan, minute_zero, serving }
+import ./windows { Window, crowd_at, fit_in, has_room, is_overworked, windows_at }
 
 // It goes by a count and not by the clock, so that an order always gets the same answer.
 pub const max_tries = 25_000
@@ -17,6 +19,23 @@ pub const max_tries = 25_000
 pub type Outcome = fastest(Plan) | needs_later_start | no_clean_plan | too_tangled
 
 pub fn solve(ticket: Ticket, tries: Size = max_tries) -> Outcome {
+  claim if result is :fastest(plan) { schedule.clean_time(ticket, plan) is not none }
+
+  // If any plan is clean, it finds one, and none is faster, unless it says that it gave up.
+  claim every other: Plan {
+    if schedule.clean_time(ticket, other) is some(minutes) {
+      result is :too_tangled
+        or (result is :fastest(plan)
+          and schedule.clean_time(ticket, plan) is some(own)
+          and own <= minutes)
+    }
+  }
+
+  claim if result is :needs_later_start {
+    every plan: Plan { not is_timely(ticket, plan) }
+  }
+
+  proof plans_have_times(ticket)
   gaps = gaps_for(ticket) else return :needs_later_start
   var search = Search { tries_left: tries }
   if not search.explore(ticket, gaps) { return :too_tangled }
@@ -25,9 +44,17 @@ pub fn solve(ticket: Ticket, tries: Size = max_tries) -> Outcome {
 
 // What the steps and the limits ask for, whatever room there is. It's none if they can't be kept.
 fn gaps_for(ticket: Ticket) -> Gaps? {
+  claim every times: Times {
+    if keeps_limits(ticket, times) { result is some(gaps) and gaps.allow(times) }
+  }
+
   var gaps = Gaps()
   for position, item in ticket.items {
-    next: Event = ticket.items.find_where(it => it.id == item.goes_into) else serving
+    invariant every times: Times {
+      if keeps_limits(ticket, times) { gaps.allow(times) }
+    }
+
+    next = end_of_wait(ticket, item)
     is_possible = gaps.put_at_least(minute_zero, position, 0)
       and gaps.put_at_most(minute_zero, position, last_start)
       and gaps.put_at_least(position, next, item.takes())
@@ -38,15 +65,31 @@ fn gaps_for(ticket: Ticket) -> Gaps? {
   gaps
 }
 
+// An item waits until its next step starts, or else until the order is served.
+fn end_of_wait(ticket: Ticket, item: Item) -> Event {
+  ticket.items.find_where(it => it.id == item.goes_into) else serving
+}
+
 type Search { tries_left: Size, best: Plan? = none, best_time: Int = longest_plan + 1 }
 
 // Looks for a better plan among those that `gaps` allows. Returns false if it runs out of tries.
 fn Search.explore(edit self, ticket: Ticket, given: Gaps) -> Bool {
+  proved require @is_sound(ticket)
   decreases @tries_left
-  claim @tries_left <= old @tries_left
+  claim @is_sound(ticket) and @best_time <= old @best_time and @tries_left <= old @tries_left
+  claim every times: Times {
+    if result and is_clean(ticket, times) and given.allow(times) { @best_time <= times[serving] }
+  }
 
   var gaps = copy given
   while @tries_left > 0 {
+    invariant @is_sound(ticket) and @best_time <= old @best_time and @tries_left <= old @tries_left
+    invariant every times: Times {
+      if is_clean(ticket, times) and given.allow(times) {
+        gaps.allow(times) or @best_time <= times[serving]
+      }
+    }
+
     @tries_left -= 1
     if not gaps.put_at_most(minute_zero, serving, @best_time - 1) { return true }
     choice = match next_move(ticket, gaps) {
@@ -72,9 +115,15 @@ fn Search.explore(edit self, ticket: Ticket, given: Gaps) -> Bool {
 }
 
 fn Search.keep(edit self, ticket: Ticket, gaps: Gaps) {
+  claim @is_sound(ticket) and @tries_left == old @tries_left
+  claim @best_time == gaps.least(minute_zero, serving) and @best_time < old @best_time
+
   time = gaps.least(minute_zero, serving)
   plan = List.filled_by(ticket.items.size, position => Start(time - gaps.least(position, serving)))
-  if schedule.clean_time(ticket, plan) != time { panic("the search only keeps clean plans") }
+  if schedule.clean_time(ticket, plan) != time or time >= @best_time {
+    panic("the search only keeps a clean plan that beats the last")
+  }
+
   (@best, @best_time) = (some(plan), time)
 }
 
@@ -87,6 +136,10 @@ data Choice { first: Window, second: Window, freedom: Int }
 type Move = keep | turn_back | choose(Choice)
 
 fn next_move(ticket: Ticket, gaps: Gaps) -> Move {
+  claim every times: Times {
+    if is_clean(ticket, times) and gaps.allow(times) { result is not :turn_back }
+  }
+
   var tightest: Choice? = none
   for station in ticket.stations {
     here = windows_at(ticket, gaps, station)
@@ -94,7 +147,7 @@ fn next_move(ticket: Ticket, gaps: Gaps) -> Move {
     for window in here {
       crowd = crowd_at(here, window.near)
       if crowd.size <= station.room { continue }
-      choice = way_out(gaps, crowd[..station.room + 1]) else return :turn_back
+      choice = way_out(gaps, crowd, station.room) else return :turn_back
       if tightest is some(other) and other.freedom <= choice.freedom { continue }
       tightest = choice
     }
@@ -103,9 +156,17 @@ fn next_move(ticket: Ticket, gaps: Gaps) -> Move {
   :choose(tightest else return :keep)
 }
 
-// A crowd is one more than its station has room for, so one of them has to be off before another
-// goes on. This picks the two with the most time to spare, and is none if no two have time.
-fn way_out(gaps: Gaps, crowd: [Window]) -> Choice? {
+// Of any one more than a station has room for, one has to be off before another goes on. This picks
+// the two with the most time to spare, and is none if no two have time.
+fn way_out(gaps: Gaps, all_on: [Window], room: Room) -> Choice? {
+  require all_on.size > room
+  claim every times: Times {
+    if gaps.allow(times) and fit_in(all_on, times, room) { result is not none }
+  } by {
+    windows.someone_makes_room(all_on[..room + 1], times, room)
+  }
+
+  crowd = all_on[..room + 1]
   var easiest: (Window, Window)? = none, most_spare = -1, freedom = 0
   for first in crowd {
     for second in crowd {
