@@ -1,7 +1,7 @@
 # Notes
 
 ## Open questions about the spec
-None.
+- Does an order with ten of its 12 items at one station count as "spread over three or more stations"? It's taken not to. If all its times are multiples of five, between one and two in a hundred of those are too tangled. README.md has the figures.
 
 ## Who may see and do what
 One server is one class. Anyone who can reach it may join as a cook, unless invitations are switched on.
@@ -41,7 +41,7 @@ One server is one class. Anyone who can reach it may join as a cook, unless invi
 - An item goes into the pass or one other item, and several may go into one. A step may start in the minute that they're all done. Moving one start moves no other.
 - The verdict counts overfull stations, then steps that start too early, each once, and then items that wait too long. The list has a line for each item that a step starts ahead of, and the step's one mark runs until the last of them is done.
 - An item whose next step started too early has no wait, and the walkthrough stops showing it once it's done.
-- A timeline names each item's next step and that step's station, and what goes into it. The steps of one dish share a letter. An order without steps says nothing about them.
+- A timeline names each item's next step and that step's station, and what goes into it. The steps of one dish share a letter. An order without steps or rests says nothing about them.
 - Renaming an item keeps its links, and removing one sends whatever went into it to the pass. If someone else's edit removes the item that a trainer has just chosen, the form isn't saved until they choose again.
 - An order that needs a start after minute 240 can't be done. A refusal only names a station if the order has no steps or rests.
 - An order with steps or rests may be refused as too tangled to check, and then can't be saved. That must happen to under one in a hundred orders of 12 items, spread over three or more stations, with times up to 30 minutes.

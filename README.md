@@ -2,10 +2,23 @@
 
 Trainee line cooks choose when to start each part of a table's order, and see what would sit cooling or crowd the grill.
 
-- **A cook** types each start or drags its bar, and the timeline marks overfull stations and food that waits too long. They can walk through the plan a minute at a time, and hand it in. A clean plan unlocks their classmates' plans for that order.
-- **A trainer** writes orders, and is shown as they type whether one can be done, and how fast. They see each cook's attempts and fastest clean plan, and can leave a note on an attempt. Each cook's email address is under their name, to tell two Sams apart.
+- **A cook** types each start or drags its bar, and the timeline marks overfull stations, steps that start too early and food that waits too long. They can walk through the plan a minute at a time, and hand it in. A clean plan unlocks their classmates' plans for that order.
+- **A trainer** writes orders, and is shown as they type whether one can be done, and how fast. An item can rest after cooking, and go into another as its next step. They see each cook's attempts and fastest clean plan, and can leave a note on an attempt. Each cook's email address is under their name, to tell two Sams apart.
 
 NOTES.md has the rules.
+
+## When an order is too tangled
+An order with steps or rests gets 25,000 tries of the search (`max_tries` in src/step_solver.stet). If those don't settle it, it's refused as too tangled to check. The limit is a count, so an order always gets the same answer, and using it all up took under 0.3 seconds where this was written. An order without steps or rests has no such limit.
+
+It takes a crowded station to get there. These were random orders of 12 items, with times up to 30 minutes and room for 1 to 4 at each station:
+
+| Items at each station | Too tangled | The same, with all times in fives |
+|-|-|-|
+| At random among three | 0 of 2,000 | 0 of 2,000 |
+| 4, 4 and 4 | 0 of 2,000 | 0 of 2,000 |
+| 8, 2 and 2 | 0 of 2,000 | 1 of 2,000 |
+| 10, 1 and 1 | 0 of 500 | 8 of 500 |
+| All 12 at one | 0 of 500 | 29 of 500 |
 
 ## Starting it
 
@@ -21,11 +34,13 @@ Start reading at share/schedule.stet, which judges a plan for both the page (sit
 These are about calls that return, and take Stet's store at its word.
 
 **Judging a plan** (share/schedule.stet, site/src/stretches.stet)
-- An order is served when its last item finishes. A plan is called clean exactly when no station is overfull in any minute, and no item waits beyond its limit.
-- The stretches that are marked and listed as overfull cover just the minutes when a station is, each with its real count of items. A plan is clean exactly when there's no such stretch and no late item. Drawing and wording them is only tested.
+- An order is served when its last item has cooked and rested. A plan is called clean exactly when no station is overfull in any minute, no step starts before everything that goes into it has cooked and rested, and no item waits beyond its limit, on the pass or for its next step.
+- An order without steps or rests is judged just as it was before they were added.
+- The stretches that are marked and listed as overfull cover just the minutes when a station is, each with its real count of items. A plan is clean exactly when there's no such stretch, no early step and no late item. Drawing and wording them is only tested.
 
-**The best possible time** (src/solver.stet)
-- For any order, the solver finds a clean plan if there is one, and no clean plan is faster. It gives up only on an order that can't be done, and never panics, unless it runs out of stack. How long it takes is only tested.
+**The best possible time** (src/solver.stet, src/step_solver.stet, src/authoring.stet)
+- For any order without steps or rests, the solver finds a clean plan if there is one, and no clean plan is faster. It gives up only on an order that can't be done, and never panics, unless it runs out of stack. How long it takes is only tested.
+- For an order with steps or rests, no clean plan is faster than the time that's given, and one that can be done is never called impossible. If the reason is that an item would have to start after minute 240, then no plan that starts by 240 keeps to the steps and the waiting limits, whatever room there is. This search may give up as too tangled. That it seldom does, and that it doesn't panic, are only tested.
 - Every mutation saves an order with that true best time, and it's the time that's sent with the class's plans. It isn't worked out again for orders that an earlier release saved.
 
 **Opening and closing** (src/authoring.stet)
@@ -57,15 +72,18 @@ These are about calls that return, and take Stet's store at its word.
 - A cook's attempts are numbered from 1 without a gap, and are owned by that cook. A note is on an attempt that exists, and is owned by that attempt's cook. The proofs about attempts and secrets rest on these, so a new release also checks them on all the saved rows, and won't start if one is false.
 
 ## What's checked as it runs
-- That a saved order has a clean plan.
+- That a saved order has a clean plan, and that a plan that's found for an order with steps or rests is clean, in the time that the search expects.
+- That each next step is on the ticket, and that steps don't go in a circle. Finding a circle is only tested.
 - That only a trainer sets someone else's name.
 - That each cook in a trainer's table has an account, and so an address.
 
 ## What's only tested
 - That cooks are refused the trainers' calls, and that no other route gives away a draft, a classmate's attempts, a note or anyone else's email address. Each scene is played with the secret and without it, and every route's replies are compared.
 - Who is listed in the trainers' tables, under what name and in what order, the search, and the totals and stars.
-- Everything that the page draws, including where the bars and marks fall on the axis, and that the longest address fits. That every fault is both marked and listed is compared with a plain count, for 30 plans.
+- Everything that the page draws, including where the bars and marks fall on the axis, and that the longest address fits. That every fault is both marked and listed is compared with a plain count, for 30 plans with steps and 30 without.
 - That unsaved notes, edits and plans outlast an interruption, and that a trainer's are erased at sign-out.
+- That orders left unsaved before there were steps are put back. site/src/old_drafts.stet rewrites what Stet stored for them, in a format that Stet doesn't document, so a new Stet may fail that test.
+- That the editor answers within two seconds, and that checking or saving a tangled order holds up nobody else.
 - Stale screens, lost replies, people acting at once, crashes and restarts.
 
 Nothing checks what could be learned from how long a reply takes. NOTES.md has the one such leak that's known.
@@ -75,12 +93,14 @@ It uses the starter's look, data_table, tabs, menus, dialog, toasts, relative_ti
 - sortable's lists, since a bar moves to a minute and not to a place in a list.
 - data_table for the timeline and the lists of plans beside it, which are a drawing and its picker, and for the order form, whose rows are saved together as one draft.
 - zoomable and panes, since a timeline always fits its width.
-- combobox and range_slider, since a plain select holds six stations, and the one slider has one thumb.
+- combobox and range_slider, since a plain select holds six stations or twelve items, and the one slider has one thumb.
 
 ## Putting it online
 Stet's pages are experimental.
 
 **Switch on invitations first.** One server is one class, and anyone who can reach it may join. A stranger who solves an order would see the names of the cooks who have, and dozens of made-up accounts could slow the Class screen until they're disabled. So set `anyone_may_join` to `false` in share/joining.stet, before you build the release. Trainers then invite each cook on the People screen, which needs the mail settings below. Those who have already joined keep their accounts.
+
+The release that added steps opens older data, but an older release can't open what it has saved, so take a backup before upgrading.
 
 For a hosting service, run `stet release --verify --target x86_64-linux-gnu` and then `stet deploy docker`, which adds a Dockerfile and out/backup. Ship everything in out/, and give it these settings. `stet doc DEPLOY BACKUPS` has the rest.
 - HOST=0.0.0.0 serves other machines, and PORT is 8080 by default. HOSTS lists the names that people call it by, separated by commas, such as notes.example.com or a router's nas.lan or nas.fritz.box. The server refuses any other, apart from an address or a local name such as localhost.
