@@ -40,7 +40,7 @@ These are about calls that return, and take Stet's store at its word.
 
 **The best possible time** (src/solver.stet, src/step_solver.stet, src/authoring.stet)
 - For any order without steps or rests, the solver finds a clean plan if there is one, and no clean plan is faster. It gives up only on an order that can't be done, and never panics, unless it runs out of stack. How long it takes is only tested.
-- For an order with steps or rests, no clean plan is faster than the time that's given, and one that can be done is never called impossible. If the reason is that an item would have to start after minute 240, then no plan that starts by 240 keeps to the steps and the waiting limits, whatever room there is. This search may give up as too tangled. That it seldom does, and that it doesn't panic, are only tested.
+- For an order with steps or rests, no clean plan is faster than the time that's given, and one that can be done is never called impossible. If the reason is that an item would have to start after minute 240, then no plan that starts by 240 keeps to the steps and the waiting limits, whatever room there is. This search may give up as too tangled. That it seldom does, that it doesn't panic, and the wording of each refusal are only tested.
 - Every mutation saves an order with that true best time, and it's the time that's sent with the class's plans. It isn't worked out again for orders that an earlier release saved.
 
 **Opening and closing** (src/authoring.stet)
