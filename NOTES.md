@@ -1,7 +1,7 @@
 # Notes
 
 ## Open questions about the spec
-- Does an order with ten of its 12 items at one station count as "spread over three or more stations"? It's taken not to. If all its times are multiples of five, between one and two in a hundred of those are too tangled. README.md has the figures.
+- Should a cook with no clean plan for an order see its class best? The ticket asks for the line on each card, but it would tell them that a classmate has tried, and how well, which rule 3 forbids. So the line only appears once they have a clean plan of their own.
 
 ## Who may see and do what
 One server is one class. Anyone who can reach it may join as a cook, unless invitations are switched on.
@@ -32,6 +32,8 @@ One server is one class. Anyone who can reach it may join as a cook, unless invi
 19. An order without steps or rests is judged and solved as if neither existed, and is never too tangled to check.
 20. An order that's too tangled is never called impossible or given a time, and the same order always gets the same answer.
 21. A refusal of an order that has no clean plan begins "No plan can be clean", and gives no false reason.
+22. A class best on a card is the time of a clean plan that the named cook handed in for that order, and nobody has handed in a faster clean one.
+23. A cook counts once in a tie, however many plans of that time they've handed in.
 
 ## Other rules that a user would notice
 - Times are whole minutes. An item cooks for 1 to 120, rests for 0 to 120 and can wait for 0 to 120, and a plan starts it from minute 0 to 240. Waiting for exactly the limit is allowed.
@@ -44,7 +46,7 @@ One server is one class. Anyone who can reach it may join as a cook, unless invi
 - A timeline names each item's next step and that step's station, and what goes into it. The steps of one dish share a letter. An order without steps or rests says nothing about them.
 - Renaming an item keeps its links, and removing one sends whatever went into it to the pass. If someone else's edit removes the item that a trainer has just chosen, the form isn't saved until they choose again.
 - An order that needs a start after minute 240 can't be done. A refusal only names a station if the order has no steps or rests.
-- An order with steps or rests may be refused as too tangled to check, and then can't be saved. That must happen to under one in a hundred orders of 12 items, spread over three or more stations, with times up to 30 minutes.
+- An order with steps or rests may be refused as too tangled to check, and then can't be saved. That must happen to under one in a hundred orders of 12 items, spread over three or more stations, with times up to 30 minutes. An order is spread if it uses at least three stations, and none has more than eight of its items.
 - The editor answers within two seconds, and neither checking an order nor saving it holds up anyone else.
 - An order has 1 to 6 stations, each with room for 1 to 12 items, and 1 to 12 items. No two of its stations, and no two of its items, have the same name.
 - Cooks see their faults as they plan, before they hand in.
@@ -53,6 +55,8 @@ One server is one class. Anyone who can reach it may join as a cook, unless invi
 - After 50 attempts at an order, a cook can only hand in a clean plan that beats their best.
 - Of two clean plans that are equally fast, the earlier counts as a cook's fastest. Cooks with equal times share a rank, and whoever handed that plan in first is listed first.
 - A cook is told an order's best possible time once they have a clean plan. Only trainers see the app's own plan for it.
+- Once a cook has a clean plan for an order, open or closed, its card has a line under their result, such as "Class best: 20 min, by Bo". It links to the Class plans, keeps up as plans come in, and wraps inside the card. Trainers' cards have no such line.
+- A class best says "by you" to a cook who has that time, and otherwise gives the present name of whoever handed it in first. It counts the rest who have it, as in "and 1 other" or "and 2 others".
 - Closing an order unlocks nothing, and a closed order can be opened again.
 - A plan in progress starts with everything at minute 0. It's kept on the device, and nobody else sees it. Any change to it can be undone, until the page is reloaded or another browser tab changes it.
 - An order or a note that a trainer hasn't saved is put back in its form when they return, unless they pressed Cancel. That includes an order that was typed before items had rests and next steps.
@@ -61,7 +65,7 @@ One server is one class. Anyone who can reach it may join as a cook, unless invi
 - Names may repeat, and anyone may change theirs. So trainers see every cook's address with their name: in an order's Results, on the Class screen, and at the head of that cook's attempts. Class plans show only names.
 - In a table that's sorted by name, in either direction, equal names go by address from A to Z, whatever its case. "Find a cook" matches an address as well as a name.
 - A long address wraps, so it doesn't stretch a phone's screen or crowd out the results. A table shows its first three lines. All of it is at the head of the cook's attempts, and under the pointer on the Class screen.
-- The Class screen has every order that isn't a draft, so closing one loses no results. It shows every title and result in full, and scrolls sideways if it has to.
-- A cook who has been disabled or promoted leaves the Class screen, but stays in the results, with their address, and in the class plans of the orders that they tried.
+- The Class screen has every order that isn't a draft, so closing one loses no results. It shows every title and result in full, and scrolls sideways if it has to. In a window 1,280 wide, an ordinary address such as annabel.martinez@example.com fits on one line, even with 12 orders.
+- A cook who has been disabled or promoted leaves the Class screen, but stays in the results, with their address, and in the class plans and class bests of the orders that they tried.
 - A new order, or a copy, is saved as a draft. The sample orders are open at once.
 - It doesn't matter that a cook could guess how many drafts there are, from how long the list of orders takes.
