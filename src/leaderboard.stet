@@ -62,3 +62,26 @@ fn ranked(db: State, user: User, class_bests: [ClassBest]) -> List<Entry> {
     plan: best.plan,
   })
 }
+
+// ## The class best on an order's card
+
+// The class's fastest clean time. It names one cook who has it, and counts the `others`.
+pub data Lead { minutes: Int, cook_id: Text, name: Text, is_you: Bool, others: Int }
+
+// Only a cook's card has one. It's locked with the class's plans, since it would tell a cook with
+// no clean plan that someone else has tried.
+pub fn lead(db: State, user: User, order_id: Str) -> Lead? {
+  if access.is_trainer(user) { return none }
+  bests = try access.class_bests(db, user, order_id)
+  first = try bests.min_by(best => (best.minutes, best.handed_in))
+  tied = bests.filter(best => best.minutes == first.minutes)
+  is_you = tied.any(best => best.cook_id == user.id)
+  cook_id = if is_you { user.id } else { first.cook_id }
+  Lead {
+    minutes: first.minutes,
+    cook_id,
+    name: account.name_of(db, cook_id),
+    is_you,
+    others: tied.size - 1,
+  }
+}

@@ -3,6 +3,7 @@ import server/backend { User }
 import ../share/ticket { Ticket }
 import ./access
 import ./facts
+import ./leaderboard { Lead }
 import ./scoring
 import ./state { State }
 
@@ -14,8 +15,8 @@ pub fn shown(id: Str, saved: state.Order) -> Order {
   Order { id, title: saved.title, brief: saved.brief, ticket: saved.ticket, status: saved.status }
 }
 
-// An order, and how the user has done at it.
-pub data Listed { order: Order, attempts: Int, best_minutes: Int?, notes: Int }
+// An order, how the user has done at it, and who leads the class.
+pub data Listed { order: Order, attempts: Int, best_minutes: Int?, notes: Int, lead: Lead? }
 
 export query list(user: User, db: State) -> List<Listed> {
   claim if succeeds and db.is_valid() {
@@ -28,8 +29,8 @@ export query list(user: User, db: State) -> List<Listed> {
 }
 
 pub fn listed(db: State, user: User, id: Str, saved: state.Order) -> Listed {
-  claim result.order.id == id
-  claim if db.is_valid() and db.orders.row(id) == saved {
+  claim if succeeds { result.order.id == id }
+  claim if succeeds and db.is_valid() and db.orders.row(id) == saved {
     facts.is_record(db, id, user.id, result.attempts, result.best_minutes)
   }
 
@@ -40,6 +41,7 @@ pub fn listed(db: State, user: User, id: Str, saved: state.Order) -> Listed {
     attempts: attempts.size,
     best_minutes: best?.minutes,
     notes: access.own_notes(db, user, id).size,
+    lead: leaderboard.lead(db, user, id),
   }
 }
 
