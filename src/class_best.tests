@@ -1,14 +1,16 @@
 // The class's best time, on each order's card.
 import tasks
-import test_tabs
-import server/scenarios { TestClient }
-import ./account { joined, signed_in }
+import test_tabs { BrowserTab, becomes_true, css }
+import server/scenarios { TestClient, kill, start }
+import ../share/schedule { Plan }
+import ./account { joined, renamed, signed_in }
 import ./attempts { all_at_once, clean_in_14, clean_in_16, handing_in, try_plans }
 import ./authoring { move_to, open_order }
 import ./leaderboard
 import ./main { play }
 import ./orders
-import ./people { invited }
+import ./people { id_of, invited }
+import ./samples { duck_sample, try_sample }
 
 with scenarios, test_tabs
 
@@ -77,5 +79,103 @@ test "cooks who tie at once are all counted, and the one named heads the class's
       board = ann.send(Server.leaderboard.of_order(id)) else panic("she has a clean plan")
       expect leads(ann) == [(14, board.entries[0].name, 2)]
     })
+  })
+}
+
+// ## On the card
+
+const duck_in_22: Plan = [0, 8, 16, 11, 12, 20, 17]
+const duck_in_21: Plan = [0, 7, 15, 10, 11, 19, 16]
+const duck_in_20: Plan = [0, 6, 14, 9, 10, 18, 15]
+
+// What each card says below its items.
+fn results(tab: BrowserTab) -> List<Text> { tab.texts(css(".ticket > ul ~ *")) }
+
+// Of the five samples, the duck is last, and its card is the only one that has been tried.
+fn comes_to_say(tab: BrowserTab, own_result: Str, line: Str) -> Bool {
+  expected: List<Text> = List.filled(4, "Not tried") + [Text(own_result), Text(line)]
+  becomes_true(5s, () => results(tab) == expected)
+}
+
+test "a card keeps up with the class best, through ties, a new name, closing and a restart" {
+  set_time_limit(2m)
+  play(() => {
+    (chef, duck) = (signed_in("admin"), duck_sample())
+    (ann, bo, cy) = (joined("Ann"), joined("Bo"), joined("Cy"))
+    (tab, bo_tab, cy_tab) = (ann.open_tab("/"), bo.open_tab("/"), cy.open_tab("/"))
+    in_22: Text = "Clean in 22 min 1 attempt"
+
+    expect results(tab) == List.filled(5, "Not tried")
+    try_sample(ann, duck, duck_in_22)
+    expect comes_to_say(tab, in_22, "Class best: 22 min, by you")
+
+    // This is served at 13, but isn't clean. So it doesn't count, and doesn't unlock Bo's line.
+    try_sample(bo, duck, List.filled(7, 0))
+    expect becomes_true(5s, () => results(bo_tab)[4..] == ["Not clean yet 1 attempt"])
+    expect results(cy_tab) == List.filled(5, "Not tried")
+    test_tabs.wait(5s)
+    expect comes_to_say(tab, in_22, "Class best: 22 min, by you")
+    try_sample(bo, duck, duck_in_21)
+    expect comes_to_say(tab, in_22, "Class best: 21 min, by Bo")
+
+    try_sample(cy, duck, duck_in_20)
+    for i, plan in [duck_in_20, [0, 6, 14, 8, 10, 18, 15]] {
+      try_sample(bo, duck, plan)
+      test_tabs.wait(5s)
+      tied: Text = "Class best: 20 min, by you and 1 other"
+      expect comes_to_say(bo_tab, "Clean in 20 min {3 + i} attempts", tied)
+      expect comes_to_say(cy_tab, "Clean in 20 min 1 attempt", tied)
+      expect comes_to_say(tab, in_22, "Class best: 20 min, by Cy and 1 other")
+    }
+
+    for name in ["Ann", "Cy"] {
+      _ = renamed(cy, name)
+      expect comes_to_say(tab, in_22, "Class best: 20 min, by {name} and 1 other")
+    }
+
+    office = chef.open_tab("/")
+    expect results(office)[4..] == ["3 of 3 clean Best possible 20 min"]
+
+    chef.send(Server.people.set_disabled(id_of(chef, "Cy"), true))
+    move_to(chef, duck.id, :closed)
+    expect becomes_true(5s, () => tab.texts(css("h2, h3"))[5..] == ["Closed", duck.title])
+    expect comes_to_say(tab, in_22, "Class best: 20 min, by Cy and 1 other")
+    kill()
+    start([])
+    tab.reload()
+    expect comes_to_say(tab, in_22, "Class best: 20 min, by Cy and 1 other")
+
+    move_to(chef, duck.id, :open)
+    try_sample(ann, duck, duck_in_20)
+    expect comes_to_say(
+      tab,
+      "Clean in 20 min 2 attempts",
+      "Class best: 20 min, by you and 2 others",
+    )
+  })
+}
+
+test "the line fits its card with the longest name, and a press on it opens the class's plans" {
+  set_time_limit(3m)
+  (width, name) = (each(1280, 390), "W".repeat(100))
+  play(() => {
+    (duck, ann) = (duck_sample(), joined("ann"))
+    try_sample(ann, duck, duck_in_22)
+    try_sample(renamed(joined("cy"), name), duck, duck_in_20)
+    try_sample(joined("bo"), duck, duck_in_20)
+    tab = ann.open_tab("/")
+    tab.resize(width, 800)
+    expect tab.texts(css(".class-best")) == ["Class best: 20 min, by {name} and 1 other"]
+
+    card = tab.bounding_box(css(".ticket:has(.class-best)"))
+    own_result = tab.bounding_box(css(".ticket:has(.class-best) footer"))
+    line = tab.bounding_box(css(".class-best"))
+    expect card.x < line.x and line.x + line.width < card.x + card.width
+    expect own_result.y + own_result.height <= line.y
+      and line.y + line.height < card.y + card.height
+    expect not tab.overflows_horizontally(css("html, .ticket, .class-best"))
+
+    tab.click(css(".class-best"))
+    expect tab.address() == "/orders/{duck.id}/class" and tab.count(css(".choices li")) == 3
   })
 }

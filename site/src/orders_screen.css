@@ -33,3 +33,6 @@
 .ticket li > :last-child { color: var(--muted-foreground); white-space: nowrap }
 .ticket footer { display: flex; align-items: center; justify-content: space-between; gap: .5rem }
 .notes { position: relative; display: flex; align-items: center; gap: .3rem; font-size: .8125rem }
+
+/* It's positioned so that it lies above the title's link, which covers the whole card. */
+.class-best { position: relative; display: block; width: fit-content; margin-top: .5rem; font-size: .8125rem }

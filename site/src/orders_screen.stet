@@ -1,5 +1,6 @@
 // The first screen has every order, drawn as the tickets on a kitchen's rail.
 import icons { Icon }
+import ../../src/leaderboard { Lead }
 import ../../src/orders { Listed, Order, Status }
 import ../../src/progress
 import ../../src/samples
@@ -35,7 +36,7 @@ view OrdersScreen() at "/" in Shell {
       <h2>{heading(status)}</h2>
       <ul class="rail">
         for entry in on_rail key entry.order.id {
-          <OrderCard order={entry.order} shows_results={@is_trainer and status != :draft}>
+          <OrderCard order={entry.order} lead={entry.lead} shows_results={@is_trainer and status != :draft}>
             if @is_trainer {
               <ClassProgress order_id={entry.order.id}/>
             } else {
@@ -66,7 +67,7 @@ view NoOrders(is_trainer: Bool) {
   </div>
 }
 
-view OrderCard(order: Order, shows_results: Bool, children: view()) {
+view OrderCard(order: Order, lead: Lead?, shows_results: Bool, children: view()) {
   <li>
     <div class="ticket">
       <h3>
@@ -80,8 +81,16 @@ view OrderCard(order: Order, shows_results: Bool, children: view()) {
         }
       </ul>
       <footer>children()</footer>
+      if lead is some(best) {
+        <a class="class-best" href="/orders/{order.id}/class">{class_best(best)}</a>
+      }
     </div>
   </li>
+}
+
+fn class_best(lead: Lead) -> Text {
+  line: Text = "Class best: {lead.minutes} min, by {if lead.is_you { "you" } else { lead.name }}"
+  if lead.others == 0 { line } else { "{line} and {lead.others.with_noun("other", "others")}" }
 }
 
 view OwnProgress(entry: Listed) {
