@@ -2,7 +2,7 @@
 import calls { Edit, Seen }
 import test_tabs { css }
 import server/scenarios { TestClient }
-import ./account { joined, signed_in }
+import ./account { joined, renamed, signed_in }
 import ./attempts { all_at_once, clean_in_14 }
 import ./authoring { Details, open_order, table_four }
 import ./faults { enter_starts }
@@ -150,6 +150,21 @@ test "with twelve orders, the Class screen cuts off no title and no result" {
     tab.resize(width, 800)
     expect tab.texts(css(".badge:has(svg)")) == List.filled(12, "Clean in 120 min")
     expect not tab.overflows_horizontally(css("html, td, th, th :not(.sr-only)"))
+  })
+}
+
+test "the Class screen shows an ordinary address on one line, however many orders there are" {
+  set_time_limit(5m)
+  order_count = each(4, 5, 12)
+  play(() => {
+    (chef, _, _) = (signed_in("admin"), joined("ann"), renamed(joined("annabel.martinez"), "Bel"))
+    for _ in 0..order_count { _ = open_order(chef) }
+
+    tab = chef.open_tab("/class")
+    tab.resize(1280, 800)
+    expect tab.texts(css(".address")) == ["ann@example.com", "annabel.martinez@example.com"]
+    expect tab.bounding_boxes(css(".address")).all(box => box.height < 24.0)  // A line is about 18.
+    expect not tab.overflows_horizontally(css("html, td, th, .address"))
   })
 }
 

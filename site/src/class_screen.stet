@@ -9,8 +9,10 @@ import ./result_badge { ResultBadge }
 // Left to itself, the table narrows its columns until they cut off what's in them. An order's has
 // room for the longest result with its star, and its title wraps.
 fn columns_for(class: ClassProgress) -> List<data_table.Column> {
+  // The cook's takes the room that's left, until that's too little for an ordinary address.
+  cook_width: data_table.Width? = if class.orders.size < 5 { none } else { 260 }
   [
-    data_table.column("name", "Cook", also_shows: ["email"]),
+    data_table.column("name", "Cook", width: cook_width, also_shows: ["email"]),
     data_table.column("clean_orders", "Clean", width: 100),
   ]
     + class.orders.map(
