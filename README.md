@@ -20,6 +20,8 @@ It takes a crowded station to get there. These were random orders of 12 items, w
 | 10, 1 and 1 | 0 of 500 | 8 of 500 |
 | All 12 at one | 0 of 500 | 29 of 500 |
 
+The last two rows don't count as spread over three stations, so NOTES.md's limit of one in a hundred isn't for them.
+
 ## Starting it
 
     ADMIN_EMAIL=you@example.com ADMIN_PASSWORD=a-long-password stet run --watch

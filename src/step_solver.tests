@@ -186,3 +186,25 @@ test "under one in a hundred full orders is too tangled" {
 
   expect tangled < 5
 }
+
+// Eight items at one station is the most that still counts as spread over three.
+test "nor is one in a hundred with eight items at one station, even if its times are in fives" {
+  set_time_limit(3m)
+  (at_second, unit) = (each(2, 3), each(1, 5))
+  var rng = random.new(1), tangled = 0
+  for _ in 0..500 {
+    var ticket = random_order(edit rng, 3)
+    var places = List.filled(8, 0) + List.filled(at_second, 1) + List.filled(4 - at_second, 2)
+    rng.shuffle(edit places)
+    for i, edit item in ticket.items {
+      item.station_id = ticket.stations[places[i]].id
+      item.cooks_for = item.cooks_for.ceil_div(unit) * unit
+      item.rests = item.rests.ceil_div(unit) * unit
+      item.can_wait = item.can_wait.ceil_div(unit) * unit
+    }
+
+    if solve(ticket) is :too_tangled { tangled += 1 }
+  }
+
+  expect tangled < 5
+}
