@@ -41,6 +41,19 @@ pub spec fn has_clean_plan(db: State, order_id: Str, cook_id: Str) -> Bool {
   any number: Int { time_at(db, (order_id, cook_id, number)) is not none }
 }
 
+pub spec fn has_time(db: State, order_id: Str, cook_id: Str, minutes: Int) -> Bool {
+  any number: Int { time_at(db, (order_id, cook_id, number)) == minutes }
+}
+
+// Nobody has handed in a clean plan for the order that's faster than `minutes`.
+pub spec fn is_unbeaten(db: State, order_id: Str, minutes: Int) -> Bool {
+  every cook_id: Text {
+    every number: Int {
+      if time_at(db, (order_id, cook_id, number)) is some(time) { minutes <= time }
+    }
+  }
+}
+
 // This attempt is clean, and its cook has none at that order that's faster, or as fast and earlier.
 pub spec fn is_fastest(db: State, key: AttemptKey) -> Bool {
   (order_id, cook_id, number) = key

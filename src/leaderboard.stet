@@ -1,4 +1,6 @@
 // Each cook's fastest clean plan for an order, for those who may see them.
+part proofs/leads
+
 import server/backend { User }
 import ../share/schedule { Plan }
 import ./access { ClassBest }
@@ -68,13 +70,54 @@ fn ranked(db: State, user: User, class_bests: [ClassBest]) -> List<Entry> {
 // The class's fastest clean time. It names one cook who has it, and counts the `others`.
 pub data Lead { minutes: Int, cook_id: Text, name: Text, is_you: Bool, others: Int }
 
+// `cook_ids` has each cook who has handed in a clean plan that takes `minutes`, once.
+spec fn are_tied(cook_ids: [Text], db: State, order_id: Str, minutes: Int) -> Bool {
+  cook_ids.all_distinct(id => id) and every id: Text {
+    cook_ids.has(id) == facts.has_time(db, order_id, id, minutes)
+  }
+}
+
+// Of the cooks whose fastest plan takes `minutes`, none handed it in before this one did.
+spec fn was_first(db: State, order_id: Str, cook_id: Str, minutes: Int) -> Bool {
+  any own: ClassBest {
+    facts.is_class_best(db, order_id, own)
+      and (own.cook_id, own.minutes) == (cook_id, minutes)
+      and every other: ClassBest {
+        if facts.is_class_best(db, order_id, other) and other.minutes == minutes {
+          own.handed_in <= other.handed_in
+        }
+      }
+  }
+}
+
+// All that `shown` has to be, on this user's card for the order.
+pub spec fn is_lead(shown: Lead?, db: State, user: User, order_id: Str) -> Bool {
+  opaque
+  is_unlocked = user.role < Role.trainer.rank() and facts.has_clean_plan(db, order_id, user.id)
+  Lead { minutes, cook_id, name, is_you, others } = shown else return not is_unlocked
+  is_unlocked
+    and facts.has_time(db, order_id, cook_id, minutes)
+    and facts.is_unbeaten(db, order_id, minutes)
+    and name == (db.names.row(cook_id) else "")
+    and is_you == facts.has_time(db, order_id, user.id, minutes)
+    and (if is_you { cook_id == user.id } else { was_first(db, order_id, cook_id, minutes) })
+    and any tied: List<Text> {
+      are_tied(tied, db, order_id, minutes) and tied.size == 1 + others
+    }
+}
+
 // Only a cook's card has one. It's locked with the class's plans, since it would tell a cook with
 // no clean plan that someone else has tried.
 pub fn lead(db: State, user: User, order_id: Str) -> Lead? {
+  claim if succeeds and db.is_valid() { is_lead(result, db, user, order_id) }
+
   if access.is_trainer(user) { return none }
   bests = try access.class_bests(db, user, order_id)
+  proof every_plan_is_covered(db, order_id, bests)
+  proof bests_are_real(db, order_id, bests)
   first = try bests.min_by(best => (best.minutes, best.handed_in))
   tied = bests.filter(best => best.minutes == first.minutes)
+  proof tie_is_whole(db, order_id, bests, first.minutes)
   is_you = tied.any(best => best.cook_id == user.id)
   cook_id = if is_you { user.id } else { first.cook_id }
   Lead {

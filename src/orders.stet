@@ -25,6 +25,11 @@ export query list(user: User, db: State) -> List<Listed> {
     }
   }
 
+  claim succeeds
+    and if db.is_valid() {
+      every it in result { leaderboard.is_lead(it.lead, db, user, it.order.id) }
+    }
+
   access.orders(db, user).map(((id, saved)) => listed(db, user, id, saved))
 }
 
@@ -33,6 +38,8 @@ pub fn listed(db: State, user: User, id: Str, saved: state.Order) -> Listed {
   claim if succeeds and db.is_valid() and db.orders.row(id) == saved {
     facts.is_record(db, id, user.id, result.attempts, result.best_minutes)
   }
+
+  claim if succeeds and db.is_valid() { leaderboard.is_lead(result.lead, db, user, id) }
 
   attempts = access.own_attempts(db, user, id)
   best = scoring.fastest_clean(saved.ticket, attempts)

@@ -36,7 +36,11 @@ view OrdersScreen() at "/" in Shell {
       <h2>{heading(status)}</h2>
       <ul class="rail">
         for entry in on_rail key entry.order.id {
-          <OrderCard order={entry.order} lead={entry.lead} shows_results={@is_trainer and status != :draft}>
+          <OrderCard
+            order={entry.order}
+            lead={entry.lead}
+            shows_results={@is_trainer and status != :draft}
+          >
             if @is_trainer {
               <ClassProgress order_id={entry.order.id}/>
             } else {

@@ -65,6 +65,7 @@ proof fn same_line(a: State, b: State, cook: User, id: Text, in_a: state.Order, 
   }
 
   same_own_rows(a, b, cook, id)
+  same_class(a, b, cook, id)
 }
 
 proof fn same_orders(
