@@ -2,7 +2,7 @@
 
 Trainee line cooks choose when to start each part of a table's order, and see what would sit cooling or crowd the grill.
 
-- **A cook** types each start or drags its bar, and the timeline marks overfull stations, steps that start too early and food that waits too long. They can walk through the plan a minute at a time, and hand it in. A clean plan unlocks their classmates' plans for that order.
+- **A cook** types each start or drags its bar, and the timeline marks overfull stations, steps that start too early and food that waits too long. They can walk through the plan a minute at a time, and hand it in. A clean plan unlocks their classmates' plans for that order, and puts the class's best time on its card.
 - **A trainer** writes orders, and is shown as they type whether one can be done, and how fast. An item can rest after cooking, and go into another as its next step. They see each cook's attempts and fastest clean plan, and can leave a note on an attempt. Each cook's email address is under their name, to tell two Sams apart.
 
 NOTES.md has the rules.
@@ -54,6 +54,11 @@ These are about calls that return, and take Stet's store at its word.
 - Saving a note changes the note on that attempt, and on no other. That its text is what the trainer typed is only tested.
 - The class's plans go to a trainer, or to a cook who has handed in a clean plan for that order, and to nobody else. They're each cook's fastest clean plan and nothing more, fastest first and then earliest, and equal times share a rank. The names beside them are only tested.
 
+**The class best on a card** (src/leaderboard.stet, src/orders.stet)
+- A cook is sent one for just the orders where they have a clean plan, and a trainer for none.
+- It's the time of a clean plan that the named cook handed in for that order, and nobody has handed in a faster clean one. The name is that cook's present one.
+- It's marked as the cook's own exactly when they have that time. Otherwise nobody who has that time handed it in before the cook who's named. Each other cook who has it is counted once. Wording the line is only tested.
+
 **What trainers are sent** (src/progress.stet)
 - In an order's results, on the Class screen and with one cook's attempts, the address is that of the cook whose results come with it. In both tables, the count of attempts and the best time are that cook's true ones. Drawing them side by side is only tested.
 - The Class screen is sent every order that isn't a draft, and no other.
@@ -82,10 +87,11 @@ These are about calls that return, and take Stet's store at its word.
 ## What's only tested
 - That cooks are refused the trainers' calls, and that no other route gives away a draft, a classmate's attempts, a note or anyone else's email address. Each scene is played with the secret and without it, and every route's replies are compared.
 - Who is listed in the trainers' tables, under what name and in what order, the search, and the totals and stars.
-- Everything that the page draws, including where the bars and marks fall on the axis, and that the longest address fits. That every fault is both marked and listed is compared with a plain count, for 30 plans with steps and 30 without.
+- Everything that the page draws, including where the bars and marks fall on the axis, that the longest name and address fit, and that an ordinary address takes one line on the Class screen. That every fault is both marked and listed is compared with a plain count, for 30 plans with steps and 30 without.
 - That unsaved notes, edits and plans outlast an interruption, and that a trainer's are erased at sign-out.
 - That orders left unsaved before there were steps are put back. site/src/old_drafts.stet rewrites what Stet stored for them, in a format that Stet doesn't document, so a new Stet may fail that test.
 - That the editor answers within two seconds, and that checking or saving a tangled order holds up nobody else.
+- That a cook's list of orders takes under a second with 30 cooks, 12 orders and 50 attempts by each at each. A class best isn't saved, so the list judges all those attempts again. That took 0.06 seconds where this was written, or 0.3 with plans as long as they can be, and 0.005 with five attempts each.
 - Stale screens, lost replies, people acting at once, crashes and restarts.
 
 Nothing checks what could be learned from how long a reply takes. NOTES.md has the one such leak that's known.
