@@ -133,7 +133,12 @@ test "a cook can't tell that there's a draft" with scenarios {
 
 test "without a clean plan, a cook can't tell that a classmate has handed one in" with scenarios {
   set_time_limit(5m)
-  two_worlds.run(play, worlds => {
+
+  // While the order is open, the outsiders would repeat Ann's clean plan, and rightly unlock it. So
+  // then they only hand in the plans below.
+  is_closed = each(false, true)
+  skipped: List<Text> = if is_closed { [] } else { ["POST /_calls/attempts/hand_in"] }
+  two_worlds.run(play, except: skipped, worlds => {
     (chef, ann, bo, (cy, _)) = (signed_in("admin"), joined("ann"), joined("bo"), invited("cy"))
     (id, other_id) = (open_order(chef), open_order(chef))
     try_plans(bo, other_id, [clean_in_14])
@@ -143,6 +148,9 @@ test "without a clean plan, a cook can't tell that a classmate has handed one in
       () => ann.post_call(handing_in(id, clean_in_14)),
     )
     try_plans(bo, id, [all_at_once])
+    expect bo.send(handing_in(id, all_at_once)) fails e and e.kind is :invalid
+    expect cy.send(handing_in(id, [8, 10])) fails e and e.kind is :invalid
+    if is_closed { move_to(chef, id, :closed) }
   })
 }
 
