@@ -33,43 +33,48 @@ Open http://127.0.0.1:8081, sign in as that admin, and load the sample orders. C
 Start reading at share/schedule.stet, which judges a plan for both the page (site/) and the server (src/). src/state.stet has the saved data and its rules, and src/access.stet says who may see what. src/facts.stet has the words that claims about saved rows use, and src/proofs/ has the lemmas.
 
 ## What's proved
-These are about calls that return, and take Stet's store at its word.
+These rules are about the answers that the app gives and the data that it saves, and they trust Stet's store. Unless a rule says otherwise, it's only tested that a call isn't wrongly refused, and doesn't crash. How the page draws and words an answer is only tested too.
 
 **Judging a plan** (share/schedule.stet, site/src/stretches.stet)
-- An order is served when its last item has cooked and rested. A plan is called clean exactly when no station is overfull in any minute, no step starts before everything that goes into it has cooked and rested, and no item waits beyond its limit, on the pass or for its next step.
+- An order is served when its last item has cooked and rested.
+- A plan is called clean exactly when no station is overfull in any minute, no step starts before everything that goes into it has cooked and rested, and no item waits beyond its limit, on the pass or for its next step.
 - An order without steps or rests is judged just as it was before they were added.
-- The stretches that are marked and listed as overfull cover just the minutes when a station is, each with its real count of items. A plan is clean exactly when there's no such stretch, no early step and no late item. Drawing and wording them is only tested.
+- The timeline and the list of faults are given just the minutes when a station is overfull, each with its real count of items. They're given no fault of any kind exactly when the plan is clean. That a mark can be seen isn't proved.
 
 **The best possible time** (src/solver.stet, src/step_solver.stet, src/authoring.stet)
-- For any order without steps or rests, the solver finds a clean plan if there is one, and no clean plan is faster. It gives up only on an order that can't be done, and never panics, unless it runs out of stack. How long it takes is only tested.
-- For an order with steps or rests, no clean plan is faster than the time that's given, and one that can be done is never called impossible. If the reason is that an item would have to start after minute 240, then no plan that starts by 240 keeps to the steps and the waiting limits, whatever room there is. This search may give up as too tangled. That it seldom does, that it doesn't panic, and the wording of each refusal are only tested.
-- Every mutation saves an order with that true best time, and it's the time that's sent with the class's plans. It isn't worked out again for orders that an earlier release saved.
+- No clean plan is faster than an order's best possible time, and an order that can be done is never called impossible. That some clean plan takes that time is checked on every save.
+- An order without steps or rests is never too tangled, and solving it can't crash, short of running out of stack. Any other order may be refused as too tangled, even if it can be done. How often that happens, and how long solving takes, are only tested.
+- If an order is refused because an item would have to start after minute 240, then more room at the stations wouldn't help. The wording of each refusal is only tested.
+- Every order is saved with its true best time, and that's the time that's sent with the class's plans. The "Best possible" in a trainer's results, cards and stars is only tested. The time isn't worked out again for orders that an earlier release saved.
 
 **Opening and closing** (src/authoring.stet)
-- A new order or a copy is saved as a draft. Writing, copying or editing an order never opens or closes one, or shows one to cooks. Setting an order's status sets just that order's, to the one that was asked for.
+- A new order or a copy is saved as a draft. Writing, copying or editing an order never opens or closes one, or shows one to cooks. That the order is saved as the trainer typed it is only tested.
+- Opening or closing an order, or taking it back to a draft, gives it the status that was asked for, and changes no other order's.
 
 **Attempts** (src/attempts.stet, src/access.stet, src/leaderboard.stet, src/notes.stet)
-- A plan is saved as it was sent, and only for the ticket that its cook saw. A cook's first clean plan for an open order is always taken, if it's for the ticket as it now stands. The check for repeats and for the limit of 50 turns away just what NOTES.md says.
-- The history that a cook or a trainer is sent has all of that cook's attempts at the order and nobody else's, in order, each with its own note. Their fastest is clean, none is faster, and of two that tie it's the earlier. The count and the best time on a cook's rail are right too.
-- Saving a note changes the note on that attempt, and on no other. That its text is what the trainer typed is only tested.
-- The class's plans go to a trainer, or to a cook who has handed in a clean plan for that order, and to nobody else. They're each cook's fastest clean plan and nothing more, fastest first and then earliest, and equal times share a rank. The names beside them are only tested.
+- A plan is saved as it was sent, and only if the order's stations and items are still those that its cook saw.
+- A cook's first clean plan for an open order is never refused, unless its stations or items have changed meanwhile.
+- A repeated plan is refused, and after 50 attempts so is any but a clean one that beats the cook's best. The check itself is proved. That a hand-in is checked against all the cook's earlier attempts is only tested.
+- A cook's history at an order has all of their attempts and nobody else's, in order, each with its own note. The one that's called their fastest is clean, none is faster, and of two that tie it's the earlier. The count of attempts and the best time on a cook's card are right too.
+- Saving a note changes the note on that attempt, and on no other. That it has the text that the trainer typed, and their name, is only tested.
+- The class's plans go only to a trainer, or to a cook who has handed in a clean plan for that order. They're each cook's fastest clean plan and nothing more, fastest first and then earliest, and equal times share a rank. The names beside them, and which one is marked "(you)", are only tested.
 
 **The class best on a card** (src/leaderboard.stet, src/orders.stet)
-- A cook is sent one for just the orders where they have a clean plan, and a trainer for none.
+- A cook's card has one exactly when they have a clean plan for that order, and a trainer's never does. The list of cards is never refused to someone who is signed in.
 - It's the time of a clean plan that the named cook handed in for that order, and nobody has handed in a faster clean one. The name is that cook's present one.
-- It's marked as the cook's own exactly when they have that time. Otherwise nobody who has that time handed it in before the cook who's named. Each other cook who has it is counted once. Wording the line is only tested.
+- It's marked as the cook's own exactly when they have that time. Otherwise it names whoever handed that time in first. Each other cook who has it is counted once.
 
 **What trainers are sent** (src/progress.stet)
-- In an order's results, on the Class screen and with one cook's attempts, the address is that of the cook whose results come with it. In both tables, the count of attempts and the best time are that cook's true ones. Drawing them side by side is only tested.
+- In an order's results, on the Class screen and with one cook's attempts, the address is that of the cook whose results come with it. In both tables, the count of attempts and the best time are that cook's true ones.
 - The Class screen is sent every order that isn't a draft, and no other.
 
-**Secrets** (src/privacy.stet)
-- When a cook lists or opens orders, looks at their attempts or the class's plans, hands in a plan, or reads or changes their name, the reply or refusal doesn't depend on:
+**Secrets** (src/privacy.stet, src/main.stet)
+- When a cook lists or opens orders, looks at their attempts or the class's plans, hands in a plan, or reads or changes their name, the reply or refusal gives away nothing about:
   - drafts, notes to others, or the app's own plan;
   - classmates' attempts, or the best possible time, at an order where they have no clean plan;
   - any of a classmate's attempts but their fastest clean one, even after that.
-- The proof trusts the server to say who is calling. It doesn't cover the calls for accounts or for trainers, or a new call until it's added there. The access test fails if cooks are given a call that it doesn't list.
-- Only two functions in src/access.stet, and the store's rules, can look inside a saved attempt or note. They're only used for a user's own rows, for a trainer, and for the class's plans.
+- That proof trusts the server to say who is calling. It doesn't cover email addresses, the live updates that keep a screen fresh, the calls for accounts or for trainers, or a new call until it's added there. The access test fails if cooks are given a call that it doesn't list.
+- No code can look inside a saved attempt or note, except to give people their own, to answer a trainer, to work out the class's plans and class bests, or to check a save.
 
 **Saved data** (src/state.stet). No mutation can break these, and each is also checked on every save:
 - Only a trainer changes an order or writes a note.
