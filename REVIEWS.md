@@ -35,3 +35,31 @@ One bug, in the drawing. No wrong verdict or best time, lost data, leak or panic
 - **On the built server:** 1,500 small orders against a brute-force search, with steps, rests and starts near 240. A hunt for the slowest order without steps, which took 0.11 seconds. 500 hand-ins by six cooks, with two kills, against a separate model of best times, locks and class bests. The same plan eight times at once, 70 plans at once across the limit of 50, and malformed plans. Drafts and trainers' calls, as a cook and as a visitor. Joining or inviting over an invitation. A class of 30 with 18,000 attempts, where a list of orders and the Class screen's data each took 0.06 seconds.
 - **On the page:** odd starts, undo, two tabs on one plan, full storage, and two cooks on one device. Unsaved notes and orders while other data changed, two trainers editing one order, the editor offline, and an order taken down in mid-plan. Sorting and searching, random presses, and screenshots at 390 and 1,280 wide.
 - **Not tried:** data or drafts saved by an earlier release, a real mail relay, and what a reply's timing gives away.
+
+## 2027-01-09, a second review, at b496b89
+The code is the same as above, so that bug and those questions stand. This review looked where that one didn't, and found one more bug in the drawing. No wrong verdict or best time, lost data, leak or panic was found.
+
+### Bug: in a high-contrast theme, the timeline has no bars, and a short fault has no mark
+- **Input.** The browser uses forced colors, as it does under a Windows contrast theme. An order has an Oven and a Pan, each with room for 1, and the items below. A cook enters these starts in a window 1,280 wide.
+
+  | Item | Station | Cooks | Can wait | Start |
+  |-|-|-|-|-|
+  | Chicken | Oven | 50 | 10 | 0 |
+  | Greens | Pan | 2 | 1 | 46 |
+
+- **Right answer.** The Greens have a bar from minute 46 to 48, and are marked as waiting too long from 49 to 50. SPEC.md has the app draw the timeline and mark food that waited too long, and rule 14 in NOTES.md says that every fault is both marked and listed, even one of a minute.
+- **What it did.** The Greens' line is blank, with no bar, wait or mark. The Chicken's has only the figures "0–50", and the legend has no swatches. The verdict and the list of faults are right. In the duck sample with everything at 0, the bars, the long waits and the early steps are only floating figures, and an overfull station differs from a full one only by its figures. Both were seen in Chromium's screenshots, with `forced-colors: active` emulated, and not on Windows itself.
+
+### For the owner to decide
+1. **A trainer isn't told when an invitation can't be sent.** The relay refused one address with a 550, and couldn't take josé@example.com since it had no SMTPUTF8. Both invitations were reported as successes, and only the server's log said that it had given up. With invitations switched on, those cooks have no way in.
+2. **A name can imitate someone else's line on the People screen, where roles are given out.** mallory@example.com takes the name "Odile (odile@example.com)", followed by U+202E, which reverses the text after it. The line then reads "Odile (odile@example.com)(moc.elpmaxe@yrollam)", beside "Make admin" and above the real Odile's.
+3. **On a tablet, the Class screen still squeezes the Cook column.** With four orders in a window 820 wide, "ann@example.com" breaks before its last letter, and "Annabel Martinez" is cut to "Annabel Marti…". With five orders at 800 wide, that name and its address each fit on a line. The ticket only asks about 1,280.
+
+### What was tried
+- **Upgrades:** from builds of 788f2fe and cef8eac, with tabs left open. Attempts, notes, class plans, plans in progress and whatever unsaved typing each release kept all carried over.
+- **Mail,** through a small relay on this machine: refused, deferred and hanging addresses among good ones, odd addresses, 30 people joining from one address, and a kill with mail waiting, which went out five minutes later.
+- **Secrets:** a locked cook's live updates were silent when a classmate handed in or a draft was made. Their attempts and class plans took the same time, to 0.01 ms, at an order with 1,000 attempts as at one with none.
+- **The solver:** 20,000 orders of 12 items, each built around a known clean plan, with times up to 120, and each solved again with its rows shuffled. None was called impossible or given a slower time, each pair agreed, and one was too tangled.
+- **The server:** two admins demoting each other at once, and a promotion racing a hand-in, an edit and a delete, 200 times each. A build with invitations on, a second server on one folder, and a linked folder. A damaged journal stops it, and one that's cut short loses its end, as the log warns. With 60 cooks, 155 orders and 36,000 attempts, the Class screen was drawn in 2.5 seconds.
+- **In Chromium, against the built server:** removing rows that have links, an unsaved order whose stations have changed meanwhile, two trainers on one note, typing during a slow save, a session that ends in mid-note, and Back after signing out. Dragging by touch, dark mode, and widths from 320 to 1,220.
+- **Not tried:** `stet deploy docker`, its backup and the second check of `stet release --verify`, whose tools aren't installed here. Nor a relay with TLS or a login, or any browser but Chromium.
