@@ -130,6 +130,22 @@ test "the longest address takes no width from the results, and at most three lin
   })
 }
 
+test "the People screen shows all of the longest name, and under it all of the longest address" {
+  set_time_limit(3m)
+  width = each(1280, 390)
+  (name, address) = (longest(100, 1), "{longest_mailbox(1)}@{longest_domain}")
+  play(() => {
+    _ = renamed(invited(longest_mailbox(1), domain: longest_domain).0, name)
+    tab = signed_in("admin").open_tab("/people")
+    tab.resize(width, 800)
+    expect tab.texts(css(".address")) == ["admin@example.com", address]
+
+    above = tab.bounding_box(css(".list :has(+ .address)", text: name))
+    expect above.y + above.height <= tab.bounding_box(css(".address", text: address)).y
+    expect not tab.overflows_horizontally(css("html, .list *"))
+  })
+}
+
 test "with twelve orders, the Class screen cuts off no title and no result" {
   set_time_limit(5m)
   width = each(1280, 800, 390)

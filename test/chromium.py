@@ -1,0 +1,139 @@
+"""Drives the built server and Chromium, for the scripts that check what's really painted.
+
+A scene can't tell what order letters are drawn in, read a pixel or force the browser's colors.
+"""
+import contextlib, fcntl, json, os, re, shutil, subprocess, time, urllib.request, uuid
+
+URL = os.environ["URL"]
+PASSWORD = "a-long-password"
+
+
+def wait_for(what, attempt):
+    deadline = time.monotonic() + 30
+    while time.monotonic() < deadline:
+        with contextlib.suppress(OSError):
+            if found := attempt():
+                return found
+        time.sleep(0.02)
+    raise SystemExit(f"gave up waiting for {what}")
+
+
+def expect_equal(found, expected, where=""):
+    assert found == expected, f"{where}\n   found: {found!r}\nexpected: {expected!r}"
+
+
+class User:
+    def __init__(self):
+        self.cookies = urllib.request.HTTPCookieProcessor()
+        self.opener = urllib.request.build_opener(self.cookies, urllib.request.ProxyHandler({}))
+
+    def call(self, export, /, **arguments):
+        headers = {"Content-Type": "application/json", "Origin": URL, "Idempotency-Key": str(uuid.uuid4())}
+        request = urllib.request.Request(f"{URL}/_calls/{export}", json.dumps(arguments).encode(), headers)
+        return json.loads(self.opener.open(request, timeout=30).read() or "null")
+
+    def invite(self, name, email):
+        def codes():
+            return re.findall(r"http://\S+#(\w+)", open("log").read())
+
+        cook, sent = User(), len(codes())
+        self.call("people/invite", name=name, email=email, role="cook")
+        cook.call("reset/set_password", code=wait_for("an invitation", lambda: codes()[sent:])[0], password=PASSWORD)
+        cook.call("account/sign_in", email=email, password=PASSWORD)
+        return cook
+
+    def rename(self, name):
+        self.call("account/rename", change={"was": self.call("account/my_name"), "now": name})
+
+    def duck_sample(self):
+        self.call("samples/load")
+        return next(it["order"] for it in self.call("orders/list") if it["order"]["title"].startswith("Duck"))
+
+    def hand_in(self, order, plan):
+        return self.call("attempts/hand_in", order_id=order["id"], seen=order["ticket"], plan=plan)
+
+
+class Chromium:
+    """Talks to the browser over a pair of pipes, which it expects as files 3 and 4."""
+
+    def __init__(self):
+        (its_input, to_it), (from_it, its_output) = os.pipe(), os.pipe()
+
+        def place_pipes():
+            for number, pipe in enumerate([fcntl.fcntl(it, fcntl.F_DUPFD, 5) for it in (its_input, its_output)], 3):
+                os.dup2(pipe, number)
+
+        program = os.environ.get("CHROME_PATH") or shutil.which("chromium") or "google-chrome"
+        flags = ["--headless", "--remote-debugging-pipe", "--user-data-dir=profile", "--force-color-profile=srgb"]
+        flags += ["--disable-background-networking", "--no-proxy-server"]
+        if os.geteuid() == 0:
+            flags.append("--no-sandbox")  # It won't start as root otherwise.
+        self.process = subprocess.Popen([program, *flags], preexec_fn=place_pipes, close_fds=False, stderr=subprocess.DEVNULL)
+        os.close(its_input)
+        os.close(its_output)
+        self.to_it, self.from_it, self.unread, self.last_id = to_it, from_it, b"", 0
+
+    def send(self, method, session=None, **params):
+        self.last_id += 1
+        message = {"id": self.last_id, "method": method, "params": params} | ({"sessionId": session} if session else {})
+        os.write(self.to_it, json.dumps(message).encode() + b"\0")
+        while True:
+            while b"\0" not in self.unread:
+                more = os.read(self.from_it, 1 << 20)
+                assert more, "Chromium has stopped"
+                self.unread += more
+            line, self.unread = self.unread.split(b"\0", 1)
+            reply = json.loads(line)
+            if reply.get("id") == self.last_id:
+                assert "error" not in reply, reply
+                return reply["result"]
+
+
+class Tab:
+    """A window in a browser of the user's own."""
+
+    def __init__(self, chromium, user):
+        self.chromium = chromium
+        context = chromium.send("Target.createBrowserContext")
+        target = chromium.send("Target.createTarget", url="about:blank", **context)
+        self.session = chromium.send("Target.attachToTarget", flatten=True, **target)["sessionId"]
+        for cookie in user.cookies.cookiejar:
+            self.send("Network.setCookie", name=cookie.name, value=cookie.value, url=URL, secure=cookie.secure)
+        self.resize(1280)
+
+    def send(self, method, **params):
+        return self.chromium.send(method, self.session, **params)
+
+    def run(self, function, *arguments):
+        """Calls a JavaScript function in the page."""
+        call = f"({function})(...{json.dumps(arguments)})"
+        reply = self.send("Runtime.evaluate", expression=call, awaitPromise=True, returnByValue=True)
+        assert "exceptionDetails" not in reply, reply
+        return reply["result"].get("value")
+
+    def resize(self, width, height=900):
+        self.send("Emulation.setDeviceMetricsOverride", width=width, height=height, deviceScaleFactor=1, mobile=False)
+
+    def visit(self, path, showing):
+        self.send("Page.navigate", url=URL + path)
+        self.wait_for_text(showing)
+
+    def wait_for_text(self, text):
+        wait_for(repr(text), lambda: self.run("text => document.querySelector('main')?.textContent.includes(text)", text))
+
+
+@contextlib.contextmanager
+def running():
+    """Gives the admin, and a function that opens a tab for a user."""
+    settings = {"ADMIN_EMAIL": "admin@example.com", "ADMIN_PASSWORD": PASSWORD, "SMTP": "log"}
+    with contextlib.ExitStack() as stack:
+        log = stack.enter_context(open("log", "w"))
+        server = stack.enter_context(subprocess.Popen([os.environ["PROGRAM"]], env=os.environ | settings, stdout=log, stderr=log))
+        stack.callback(server.terminate)
+        chromium = Chromium()
+        stack.enter_context(chromium.process)
+        stack.callback(chromium.process.terminate)
+        admin = User()
+        wait_for("the server", lambda: admin.opener.open(f"{URL}/healthz", timeout=5))
+        admin.call("account/sign_in", email=settings["ADMIN_EMAIL"], password=PASSWORD)
+        yield admin, lambda user: Tab(chromium, user)
