@@ -121,6 +121,14 @@ class Tab:
     def wait_for_text(self, text):
         wait_for(repr(text), lambda: self.run("text => document.querySelector('main')?.textContent.includes(text)", text))
 
+    def picture(self, selector):
+        """A PNG of an element, in base 64."""
+        box = self.run("""selector => {
+          const {x, y, width, height} = document.querySelector(selector).getBoundingClientRect()
+          return {x: x + scrollX, y: y + scrollY, width, height, scale: 1}
+        }""", selector)
+        return self.send("Page.captureScreenshot", clip=box)["data"]
+
 
 @contextlib.contextmanager
 def running():
