@@ -34,6 +34,7 @@ One server is one class. Anyone who can reach it may join as a cook, unless invi
 21. A refusal of an order that has no clean plan begins "No plan can be clean", and gives no false reason.
 22. A class best on a card is the time of a clean plan that the named cook handed in for that order, and nobody has handed in a faster clean one.
 23. A cook counts once in a tie, however many plans of that time they've handed in.
+24. The address shown for a person is their own and reads as it's spelled, whatever name they choose. On every screen, nothing in a person's name changes how the text around it reads.
 
 ## Other rules that a user would notice
 - Times are whole minutes. An item cooks for 1 to 120, rests for 0 to 120 and can wait for 0 to 120, and a plan starts it from minute 0 to 240. Waiting for exactly the limit is allowed.
@@ -63,6 +64,8 @@ One server is one class. Anyone who can reach it may join as a cook, unless invi
 - Plans in progress and unsaved typing are erased from a device when their owner signs out or someone else signs in, and may be once the session has expired.
 - An attempt has at most one note, which any trainer can rewrite, or remove by saving it blank.
 - Names may repeat, and anyone may change theirs. So trainers see every cook's address with their name: in an order's Results, on the Class screen, and at the head of that cook's attempts. Class plans show only names.
+- The People screen has each person's whole name, and their whole address on a line of its own under it.
+- No name is refused for its characters, and it's saved as it was typed. It's shown in the direction of its own letters, without Unicode's direction controls, and with a space for each line break.
 - In a table that's sorted by name, in either direction, equal names go by address from A to Z, whatever its case. "Find a cook" matches an address as well as a name.
 - A long address wraps, so it doesn't stretch a phone's screen or crowd out the results. A table shows its first three lines. All of it is at the head of the cook's attempts, and under the pointer on the Class screen.
 - The Class screen has every order that isn't a draft, so closing one loses no results. It shows every title and result in full, and scrolls sideways if it has to. In a window 1,280 wide, an ordinary address such as annabel.martinez@example.com fits on one line, even with 12 orders.

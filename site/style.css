@@ -13,6 +13,10 @@
 main { overflow-wrap: anywhere }
 main table { overflow-wrap: normal }
 
+/* A pile of accents in a name mustn't be drawn over the lines above and below it. */
+:has(> bdi) { overflow: clip; text-overflow: ellipsis }
+.row-link:has(> bdi) { display: block; width: fit-content; max-width: 100% }
+
 /* A long address wraps in a table too, but stops at three lines, or one row could fill the window. */
 .address { display: block; font-weight: 400; white-space: normal; overflow-wrap: anywhere }
 table .address { display: -webkit-box; -webkit-box-orient: vertical; -webkit-line-clamp: 3; overflow: hidden }

@@ -136,9 +136,11 @@ test "the People screen shows all of the longest name, and under it all of the l
   (name, address) = (longest(100, 1), "{longest_mailbox(1)}@{longest_domain}")
   play(() => {
     _ = renamed(invited(longest_mailbox(1), domain: longest_domain).0, name)
+    _ = joined("mallory")
     tab = signed_in("admin").open_tab("/people")
     tab.resize(width, 800)
-    expect tab.texts(css(".address")) == ["admin@example.com", address]
+    expect tab.texts(css(".address")) == ["admin@example.com", address, "mallory@example.com"]
+    expect tab.bounding_boxes(css(".address"))[2].height < 24.0  // A line is about 18.
 
     above = tab.bounding_box(css(".list :has(+ .address)", text: name))
     expect above.y + above.height <= tab.bounding_box(css(".address", text: address)).y

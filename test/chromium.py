@@ -116,10 +116,7 @@ class Tab:
 
     def visit(self, path, showing):
         self.send("Page.navigate", url=URL + path)
-        self.wait_for_text(showing)
-
-    def wait_for_text(self, text):
-        wait_for(repr(text), lambda: self.run("text => document.querySelector('main')?.textContent.includes(text)", text))
+        wait_for(repr(showing), lambda: self.run("it => document.querySelector('main')?.textContent.includes(it)", showing))
 
     def picture(self, selector):
         """A PNG of an element, in base 64."""

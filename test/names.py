@@ -71,13 +71,11 @@ def around_names(line):
 
 
 def check_text_around_names(screens, people):
-    for tab, path in screens:
-        tab.visit(path, showing="")
     for tag, name in odd_names():
         for person in people:
             person.rename(name)
         for tab, path in screens:
-            tab.wait_for_text(tag)
+            tab.visit(path, showing=tag)
             for stored, painted in tab.run(LINES, "body"):
                 expect_equal(around_names(painted), around_names(stored), f"{path}, with the name {name!a}")
 

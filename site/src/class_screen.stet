@@ -4,6 +4,7 @@ import extra/data_table
 import ../../src/progress { ClassProgress, Cook, OrderColumn }
 import ./address { Address }
 import ./layout { Shell }
+import ./names { Name }
 import ./result_badge { ResultBadge }
 
 // Left to itself, the table narrows its columns until they cut off what's in them. An order's has
@@ -56,7 +57,7 @@ view ClassScreen() at "/class" in Shell {
     view cell(cook, field) {
       match field {
         "name" => {
-          "{cook.name}"
+          <div><Name name={cook.name}/></div>
           <Address email={cook.email}/>
         }
         "clean_orders" => "{cook.clean_orders} of {@class.orders.size}"

@@ -6,6 +6,7 @@ import router
 import widgets/dialog
 import widgets/toasts
 import ../../src/account
+import ./names { Name }
 import ./sign_in { SignInAgain }
 
 // Goes around every screen.
@@ -53,7 +54,7 @@ pub view Shell(children: view()) in Layout {
       </nav>
       <div class="row">
         <a class="account" href="/account" aria-label="Your account">
-          <Avatar name={@name}/><span class="wide-only">{@name}</span>
+          <Avatar name={names.plain(@name)}/><span class="wide-only"><Name name={@name}/></span>
         </a>
         // This waits for unfinished saves itself, and holds even if the tab is closed meanwhile.
         <button class="ghost" on.click={Server.sign_out("/")}>"Sign out"</button>

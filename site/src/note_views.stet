@@ -5,11 +5,12 @@ import icons { Icon }
 import widgets/toasts
 import ../../src/attempts { Attempt, Note }
 import ../../src/notes { Remark }
+import ./names { Name }
 
 pub view NoteCard(note: Note) {
   <div class="note">
     <Icon name={icons.message_square_text}/>
-    <p><b>{note.trainer}</b> <span>{note.text}</span></p>
+    <p><b><Name name={note.trainer}/></b> <span>{note.text}</span></p>
   </div>
 }
 
@@ -35,8 +36,8 @@ pub view NoteForm(order_id: Text, cook_id: Text, cook_name: Str, attempt: Attemp
     <div class="row">
       <button class="primary">"Save note"</button>
       <small class="muted">
-        "Only {cook_name} and the trainers can read it."
-        if attempt.note is some(note) { " Written by {note.trainer}." }
+        "Only " <Name name={cook_name}/> " and the trainers can read it."
+        if attempt.note is some(note) { " Written by " <Name name={note.trainer}/> "." }
       </small>
     </div>
   </form>

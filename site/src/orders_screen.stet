@@ -5,6 +5,7 @@ import ../../src/orders { Listed, Order, Status }
 import ../../src/progress
 import ../../src/samples
 import ./layout { Shell }
+import ./names { Name }
 import ./result_badge { ResultBadge }
 import ../../src/account
 
@@ -86,15 +87,16 @@ view OrderCard(order: Order, lead: Lead?, shows_results: Bool, children: view())
       </ul>
       <footer>children()</footer>
       if lead is some(best) {
-        <a class="class-best" href="/orders/{order.id}/class">{class_best(best)}</a>
+        <a class="class-best" href="/orders/{order.id}/class"><ClassBest lead={best}/></a>
       }
     </div>
   </li>
 }
 
-fn class_best(lead: Lead) -> Text {
-  line: Text = "Class best: {lead.minutes} min, by {if lead.is_you { "you" } else { lead.name }}"
-  if lead.others == 0 { line } else { "{line} and {lead.others.with_noun("other", "others")}" }
+view ClassBest(lead: Lead) {
+  "Class best: {lead.minutes} min, by "
+  if lead.is_you { "you" } else { <Name name={lead.name}/> }
+  if lead.others > 0 { " and {lead.others.with_noun("other", "others")}" }
 }
 
 view OwnProgress(entry: Listed) {

@@ -3,7 +3,9 @@
 import ../../src/account
 import ../../src/people { Person }
 import ../../src/roles { Role }
+import ./address { Address }
 import ./layout { Field, Shell }
+import ./names { Name }
 
 view PeopleScreen() at "/people" in Shell {
   live everyone = await Server.people.list()
@@ -42,7 +44,8 @@ view PeopleScreen() at "/people" in Shell {
 view PersonRow(person: Person, is_admin: Bool) {
   <li tabindex="-1">
     <div>
-      "{person.name} ({person.email})"
+      <div><Name name={person.name}/></div>
+      <Address email={person.email}/>
       <small>
         {person.role.name}
         if person.is_invited { ", invited" }
