@@ -154,6 +154,23 @@ pub fn tangle() -> Ticket {
 
 test "an order that's too hard to settle is too tangled" { expect solve(tangle()) is :too_tangled }
 
+// Eight items at the Grill, and two each at the Fryer and the Oven. One of them rests for 5.
+pub fn busy_grill(times: [Int], resting: Int) -> Ticket {
+  with_steps([("Grill", 2), ("Fryer", 2), ("Oven", 2)], List.filled_by(12, i => {
+    ("Item {i}", max(i / 2 - 3, 0), times[i], if i == resting { 5 } else { 0 }, 30, none)
+  }))
+}
+
+pub const even_times: [Int] = [4, 4, 4, 6, 6, 8, 8, 10, 4, 6, 8, 4]
+pub const times_in_fives: [Int] = [5, 5, 5, 10, 10, 10, 10, 10, 5, 10, 10, 5]
+
+test "one rest doesn't tangle an order whose items can't be shared evenly between two spots" {
+  (even, fives) = (busy_grill(even_times, 10), busy_grill(times_in_fives, 10))
+  expect schedule.clean_time(even, [10, 10, 14, 20, 14, 18, 2, 0, 22, 20, 13, 22]) == 26
+  expect schedule.clean_time(fives, [30, 10, 15, 0, 25, 15, 5, 20, 30, 25, 20, 30]) == 35
+  expect best_time(even) == 26 and best_time(fives) == 35
+}
+
 // Twelve items with times of up to 30 minutes. Short times with long waits make the most work.
 fn random_order(edit rng: Rng, station_count: Int) -> Ticket {
   stations: List<(Name, Int)> =

@@ -8,8 +8,9 @@ import ./authoring { open_order, titled }
 import ./faults { enter_starts }
 import ./main { play }
 import ./orders
+import ./progress
 import ./samples { duck_sample }
-import ./step_solver { banquet, brisket, tangle }
+import ./step_solver { banquet, brisket, busy_grill, even_times, tangle, times_in_fives }
 
 with scenarios, test_tabs
 
@@ -150,6 +151,23 @@ test "the editor says when an order is too tangled, and gives it no time" {
     tab.type("Item 1 resting minutes", "1")
     expect tab.texts(css("[aria-label=Preview]"))
       == ["This order is too tangled to check. Simplify it."]
+  })
+}
+
+test "an order with a busy grill keeps its time when an oven item is given a rest, and is saved" {
+  set_time_limit(3m)
+  (times, minutes) = each((even_times, 26), (times_in_fives, 35))
+  var unrested = busy_grill(times, 10)
+  unrested.items[10].rests = 0
+  play(() => {
+    chef = signed_in("admin")
+    (tab, id) = editor_for(chef, unrested)
+    tab.type("Item 11 resting minutes", "5")
+    expect tab.texts(css("[aria-label=Preview] [role=status]"))
+      == ["The fastest clean plan takes {minutes} min"]
+    tab.click("Save")
+    expect chef.send(Server.orders.one(id)).ticket == busy_grill(times, 10)
+    expect chef.send(Server.progress.of_order(id)).best_possible == minutes
   })
 }
 
