@@ -195,32 +195,50 @@ fn random_order(edit rng: Rng, station_count: Int) -> Ticket {
 
 test "under one in a hundred full orders is too tangled" {
   set_time_limit(3m)
-  station_count = each(3, 4, 6)
+  (station_count, unit) = (each(3, 4, 6), each(1, 5))
   var rng = random.new(1), tangled = 0
   for _ in 0..500 {
-    if solve(random_order(edit rng, station_count)) is :too_tangled { tangled += 1 }
+    var ticket = random_order(edit rng, station_count)
+    round_up(edit ticket, unit)
+    if solve(ticket) is :too_tangled { tangled += 1 }
   }
 
   expect tangled < 5
 }
 
+fn round_up(edit ticket: Ticket, unit: Int) {
+  for edit item in ticket.items {
+    item.cooks_for = item.cooks_for.ceil_div(unit) * unit
+    item.rests = item.rests.ceil_div(unit) * unit
+    item.can_wait = item.can_wait.ceil_div(unit) * unit
+  }
+}
+
 // Eight items at one station is the most that still counts as spread over three.
-test "nor is one in a hundred with eight items at one station, even if its times are in fives" {
+test "nor is one in a hundred with four or eight items at a station, even if its times are in fives" {
   set_time_limit(3m)
-  (at_second, unit) = (each(2, 3), each(1, 5))
+  (counts, unit) = (each([8, 2, 2], [8, 3, 1], [4, 4, 4]), each(1, 5))
   var rng = random.new(1), tangled = 0
   for _ in 0..500 {
     var ticket = random_order(edit rng, 3)
-    var places = List.filled(8, 0) + List.filled(at_second, 1) + List.filled(4 - at_second, 2)
+    var places = List.filled(counts[0], 0) + List.filled(counts[1], 1) + List.filled(counts[2], 2)
     rng.shuffle(edit places)
-    for i, edit item in ticket.items {
-      item.station_id = ticket.stations[places[i]].id
-      item.cooks_for = item.cooks_for.ceil_div(unit) * unit
-      item.rests = item.rests.ceil_div(unit) * unit
-      item.can_wait = item.can_wait.ceil_div(unit) * unit
-    }
-
+    for i, edit item in ticket.items { item.station_id = ticket.stations[places[i]].id }
+    round_up(edit ticket, unit)
     if solve(ticket) is :too_tangled { tangled += 1 }
+  }
+
+  expect tangled < 5
+}
+
+// Each kind is counted by itself, so that an easy one can't hide a hard one.
+test "nor is one in a hundred with a busy grill, long waits and only a few cooking times" {
+  set_time_limit(5m)
+  choices = each<List<Int>>([5, 10], [4, 6, 8, 10], [4, 5, 6, 7, 8, 9, 10], [6, 10], [3, 6, 9])
+  var rng = random.new(1), tangled = 0
+  for _ in 0..500 {
+    times = List.filled_by(12, _ => choices[rng.below(choices.size)])
+    if solve(busy_grill(times, rng.below(12))) is :too_tangled { tangled += 1 }
   }
 
   expect tangled < 5
