@@ -33,7 +33,9 @@ view ResultsScreen(id: Text) at "/orders/{id}/results" in OrderFrame {
     view cell(standing, field) {
       match field {
         "name" => {
-          <a class="row-link" href="/orders/{id}/results/{standing.cook_id}"><Name name={standing.name}/></a>
+          <a class="row-link" href="/orders/{id}/results/{standing.cook_id}">
+            <Name name={standing.name}/>
+          </a>
           <Address email={standing.email}/>
         }
         "best_minutes" => <ResultBadge
@@ -76,10 +78,14 @@ view CookScreen(id: Text, cook_id: Text) at "/orders/{id}/results/{cook_id}" in 
     <a class="button ghost icon" href="/orders/{id}/results" aria-label="All cooks">
       <Icon name={icons.arrow_left}/>
     </a>
-    <div class="whose"><h2><Name name={@cook.name}/>"'s attempts"</h2><Address email={@cook.email}/></div>
+    <div class="whose">
+      <h2><Name name={@cook.name}/>"'s attempts"</h2><Address email={@cook.email}/>
+    </div>
   </div>
   if @cook.history.attempts.is_empty() {
-    <p class="empty"><span><Name name={@cook.name}/>" hasn't handed in a plan for this order."</span></p>
+    <p class="empty">
+      <span><Name name={@cook.name}/>" hasn't handed in a plan for this order."</span>
+    </p>
   } else {
     <AttemptBrowser ticket={@order.ticket} history={@cook.history}>
       view detail(attempt) {
