@@ -35,6 +35,7 @@ One server is one class. Anyone who can reach it may join as a cook, unless invi
 22. A class best on a card is the time of a clean plan that the named cook handed in for that order, and nobody has handed in a faster clean one.
 23. A cook counts once in a tie, however many plans of that time they've handed in.
 24. The address shown for a person is their own and reads as it's spelled, whatever name they choose. On every screen, nothing in a person's name changes how the text around it reads.
+25. An order that has a best time keeps it. No change to the solver gives it another, or makes it too tangled.
 
 ## Other rules that a user would notice
 - Times are whole minutes. An item cooks for 1 to 120, rests for 0 to 120 and can wait for 0 to 120, and a plan starts it from minute 0 to 240. Waiting for exactly the limit is allowed.
@@ -47,7 +48,7 @@ One server is one class. Anyone who can reach it may join as a cook, unless invi
 - A timeline names each item's next step and that step's station, and what goes into it. The steps of one dish share a letter. An order without steps or rests says nothing about them.
 - Renaming an item keeps its links, and removing one sends whatever went into it to the pass. If someone else's edit removes the item that a trainer has just chosen, the form isn't saved until they choose again.
 - An order that needs a start after minute 240 can't be done. A refusal only names a station if the order has no steps or rests.
-- An order with steps or rests may be refused as too tangled to check, and then can't be saved. That must happen to under one in a hundred orders of 12 items, spread over three or more stations, with times up to 30 minutes. An order is spread if it uses at least three stations, and none has more than eight of its items.
+- An order with steps or rests may be refused as too tangled to check, and then can't be saved. That must happen to under one in a hundred orders of each kind that README.md names, taking each kind by itself.
 - The editor answers within two seconds, and neither checking an order nor saving it holds up anyone else.
 - An order has 1 to 6 stations, each with room for 1 to 12 items, and 1 to 12 items. No two of its stations, and no two of its items, have the same name.
 - Cooks see their faults as they plan, before they hand in.

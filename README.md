@@ -10,17 +10,30 @@ NOTES.md has the rules.
 ## When an order is too tangled
 An order with steps or rests gets 25,000 tries of the search (`max_tries` in src/step_solver.stet). If those don't settle it, it's refused as too tangled to check. The limit is a count, so an order always gets the same answer, and using it all up took under 0.3 seconds where this was written. An order without steps or rests has no such limit.
 
-It takes a crowded station to get there. These were random orders of 12 items, with times up to 30 minutes and room for 1 to 4 at each station:
+The search first packs each station by itself, for a time that no plan can beat, and stops if it matches that. So it takes a very crowded station to use up the tries.
+
+NOTES.md's limit of one in a hundred is checked for the kinds of order below, each by itself, and isn't promised for any other. The tests draw 500 of each, and these figures are from larger runs.
+
+With eight, two and two items at three stations, room for 2 at each, waits of 30, no steps, and a rest of 5 on any one item:
+
+| Cooking times drawn from | Too tangled |
+|-|-|
+| 5 and 10 | 0 of 20,000 |
+| 4, 6, 8 and 10 | 0 of 20,000 |
+| 4 to 10 | 0 of 20,000 |
+| 6 and 10 | 0 of 20,000 |
+| 3, 6 and 9 | 0 of 20,000 |
+
+With 12 items, random steps and rests, times up to 30 minutes, and room for 1 to 4 at each station:
 
 | Items at each station | Too tangled | The same, with all times in fives |
 |-|-|-|
 | At random among three | 0 of 2,000 | 0 of 2,000 |
 | 4, 4 and 4 | 0 of 2,000 | 0 of 2,000 |
-| 8, 2 and 2 | 0 of 2,000 | 1 of 2,000 |
-| 10, 1 and 1 | 0 of 500 | 8 of 500 |
-| All 12 at one | 0 of 500 | 29 of 500 |
+| 8, 2 and 2 | 0 of 2,000 | 0 of 2,000 |
+| 8, 3 and 1 | 0 of 2,000 | 0 of 2,000 |
 
-The last two rows don't count as spread over three stations, so NOTES.md's limit of one in a hundred isn't for them.
+The tests also check items at random among four stations, and among six. The limit isn't checked for more crowded orders. With 10, 1 and 1 items, none of 2,000 was too tangled, in fives or not. With all 12 at one station, 2 were, and 5 in fives.
 
 ## Starting it
 

@@ -6,9 +6,12 @@
 // Stations don't affect each other, so each is packed by itself.
 part proofs/packing
 part proofs/planning
+part proofs/easing
 
 import ../share/schedule { Plan, Schedule, Start }
 import ../share/ticket { CookMinutes, Room, Station, Ticket, WaitMinutes }
+import ./gaps { Times, serving }
+import ./windows { Window, are_kept }
 
 // No plan can get this station's items out in time.
 pub data Bottleneck { station: Station }
@@ -102,6 +105,29 @@ fn job_at(ticket: Ticket, position: Size) -> Job {
 }
 
 fn Job.longest_lead(self) -> Int { @cooks_for + @can_wait }
+
+// No plan gets a station's items through their windows in less time, and it's none if no plan can.
+// This is for step_solver.stet. It packs them as if each could cook right up until serving, and
+// leaves out any that could be off for longer than a job can wait.
+pub fn least_time(here: [Window], room: Room) -> Int? {
+  require here.all(window => window.near >= 0)
+  claim every times: Times {
+    if are_kept(here, times) and windows.fit_in(here, times, room) {
+      result is some(minutes) and minutes <= times[serving]
+    }
+  }
+
+  queue =
+    here.filter(it => WaitMinutes.of(it.far - it.cooks_for) is not none).sorted_by(it => it.far)
+  jobs = queue.map(window => job_in(window))
+  proof windows_are_packings(here, queue, jobs, room)
+  (try pack(jobs, room)).map(slot => slot.lead).max() else 0
+}
+
+fn job_in(window: Window) -> Job {
+  Window { start, station_id, far, cooks_for, .. } = window
+  Job { position: start, station_id, cooks_for, can_wait: WaitMinutes(far - cooks_for) }
+}
 
 // Returns the quickest packing of one station, or none if there's no packing.
 fn pack(jobs: [Job], room: Room) -> List<Slot>? {

@@ -10,6 +10,7 @@ part proofs/timing
 import ../share/schedule { Plan, Start, last_start }
 import ../share/ticket { Item, Room, Station, Ticket }
 import ./gaps { Event, Gaps, Times, event_count, longest_plan, minute_zero, serving }
+import ./solver
 import ./windows { Window, crowd_at, fit_in, has_room, is_overworked, windows_at }
 
 // It goes by a count and not by the clock, so that an order always gets the same answer.
@@ -36,7 +37,8 @@ pub fn solve(ticket: Ticket, tries: Size = max_tries) -> Outcome {
   }
 
   proof plans_have_times(ticket)
-  gaps = gaps_for(ticket) else return :needs_later_start
+  timely = gaps_for(ticket) else return :needs_later_start
+  gaps = with_least_time(ticket, timely) else return :no_clean_plan
   var search = Search { tries_left: tries }
   if not search.explore(ticket, gaps) { return :too_tangled }
   :fastest(search.best else return :no_clean_plan)
@@ -60,6 +62,27 @@ fn gaps_for(ticket: Ticket) -> Gaps? {
       and gaps.put_at_least(position, next, item.takes())
       and gaps.put_at_most(position, next, item.takes() + item.can_wait)
     if not is_possible { return none }
+  }
+
+  gaps
+}
+
+// Adds that serving has to wait for each station to get through its items, so the search can stop
+// as soon as it matches that. By itself, it would try every order of a busy station's items to
+// learn that they don't share out evenly. It's none if a station can't get through them.
+fn with_least_time(ticket: Ticket, given: Gaps) -> Gaps? {
+  claim every times: Times {
+    if is_clean(ticket, times) and given.allow(times) { result is some(gaps) and gaps.allow(times) }
+  }
+
+  var gaps = copy given
+  for station in ticket.stations {
+    invariant every times: Times {
+      if is_clean(ticket, times) and given.allow(times) { gaps.allow(times) }
+    }
+
+    minutes = try solver.least_time(windows_at(ticket, given, station), station.room)
+    if not gaps.put_at_least(minute_zero, serving, minutes) { return none }
   }
 
   gaps

@@ -243,3 +243,20 @@ test "nor is one in a hundred with a busy grill, long waits and only a few cooki
 
   expect tangled < 5
 }
+
+// This is why an order that had a best time before there was a least time still has it.
+test "knowing the least time never costs a try, or changes the plan that's found" {
+  set_time_limit(3m)
+  var rng = random.new(2), settled = 0
+  for _ in 0..1000 {
+    var ticket = random_order(edit rng, 2 + rng.below(2))
+    round_up(edit ticket, 1 + rng.below(5))
+    var search = Search { tries_left: 500 }
+    if not search.explore(ticket, gaps_for(ticket) else continue) { continue }
+    outcome: Outcome = if search.best is some(plan) { :fastest(plan) } else { :no_clean_plan }
+    expect solve(ticket, tries: 500 - search.tries_left) == outcome
+    settled += 1
+  }
+
+  expect settled > 900
+}
