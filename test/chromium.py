@@ -2,7 +2,8 @@
 
 A scene can't tell what order letters are drawn in, read a pixel or force the browser's colors.
 """
-import contextlib, fcntl, json, os, re, shutil, subprocess, time, urllib.request, uuid
+import base64, contextlib, fcntl, json, os, re, shutil, subprocess, time, urllib.request, uuid
+from collections import namedtuple
 
 URL = os.environ["URL"]
 PASSWORD = "a-long-password"
@@ -49,6 +50,17 @@ class User:
         self.call("samples/load")
         return next(it["order"] for it in self.call("orders/list") if it["order"]["title"].startswith("Duck"))
 
+    def open_order(self, stations, items):
+        """A station is its name and room. An item is as `Step` in share/ticket.tests."""
+        fields = ["name", "station_id", "cooks_for", "rests", "can_wait", "goes_into"]
+        ticket = {
+            "stations": [{"id": i, "name": name, "room": room} for i, (name, room) in enumerate(stations)],
+            "items": [{"id": i, **dict(zip(fields, item))} for i, item in enumerate(items)],
+        }
+        order = self.call("orders/one", id=self.call("authoring/create", details={"title": "Table 4", "brief": "", "ticket": ticket}))
+        self.call("authoring/set_status", seen=order, status="open")
+        return order
+
     def hand_in(self, order, plan):
         return self.call("attempts/hand_in", order_id=order["id"], seen=order["ticket"], plan=plan)
 
@@ -89,6 +101,18 @@ class Chromium:
                 return reply["result"]
 
 
+Box = namedtuple("Box", "left top right bottom")
+
+
+class Picture(namedtuple("Picture", "box pixels")):
+    def rows(self, part):
+        """The red, green and blue of each pixel in a part of the page."""
+        width = self.box.right - self.box.left
+        starts = [4 * ((y - self.box.top) * width + part.left - self.box.left) for y in range(part.top, part.bottom)]
+        lines = [self.pixels[start : start + 4 * (part.right - part.left)] for start in starts]
+        return [list(zip(line[0::4], line[1::4], line[2::4])) for line in lines]
+
+
 class Tab:
     """A window in a browser of the user's own."""
 
@@ -111,20 +135,44 @@ class Tab:
         assert "exceptionDetails" not in reply, reply
         return reply["result"].get("value")
 
-    def resize(self, width, height=900):
+    def resize(self, width, height=2000):
+        """It's tall, so that no timeline is under the bars that stay in the window."""
         self.send("Emulation.setDeviceMetricsOverride", width=width, height=height, deviceScaleFactor=1, mobile=False)
 
     def visit(self, path, showing):
         self.send("Page.navigate", url=URL + path)
         wait_for(repr(showing), lambda: self.run("it => document.querySelector('main')?.textContent.includes(it)", showing))
 
+    def enter_plan(self, order, plan):
+        for item, start in zip(order["ticket"]["items"], plan):
+            self.run("label => document.querySelector(`[aria-label='${label}']`).select()", f"Start {item['name']}")
+            self.send("Input.insertText", text=str(start))
+        self.run("() => { document.activeElement.blur(); return new Promise(requestAnimationFrame) }")
+
+    def set_theme(self, scheme, is_forced):
+        features = {"prefers-color-scheme": scheme, "forced-colors": "active" if is_forced else "none"}
+        self.send("Emulation.setEmulatedMedia", features=[{"name": name, "value": it} for name, it in features.items()])
+
+    def boxes(self, selector):
+        """Where each match is, to the nearest pixel."""
+        edges = self.run("""selector => [...document.querySelectorAll(selector)].map(it => {
+          const {left, top, right, bottom} = it.getBoundingClientRect()
+          return [left + scrollX, top + scrollY, right + scrollX, bottom + scrollY].map(Math.round)
+        })""", selector)
+        return [Box(*it) for it in edges]
+
     def picture(self, selector):
-        """A PNG of an element, in base 64."""
-        box = self.run("""selector => {
-          const {x, y, width, height} = document.querySelector(selector).getBoundingClientRect()
-          return {x: x + scrollX, y: y + scrollY, width, height, scale: 1}
-        }""", selector)
-        return self.send("Page.captureScreenshot", clip=box)["data"]
+        [box] = self.boxes(selector)
+        clip = {"x": box.left, "y": box.top, "width": box.right - box.left, "height": box.bottom - box.top, "scale": 1}
+        pixels = self.run("""async png => {
+          const image = await createImageBitmap(new Blob([Uint8Array.from(atob(png), it => it.charCodeAt())]))
+          const canvas = new OffscreenCanvas(image.width, image.height).getContext('2d'), reader = new FileReader()
+          canvas.drawImage(image, 0, 0)
+          reader.readAsDataURL(new Blob([canvas.getImageData(0, 0, image.width, image.height).data]))
+          await new Promise(done => reader.onload = done)
+          return reader.result.split(',')[1]
+        }""", self.send("Page.captureScreenshot", clip=clip)["data"])
+        return Picture(box, base64.b64decode(pixels))
 
 
 @contextlib.contextmanager

@@ -88,7 +88,7 @@ def check_addresses_stay_clear(screens, cook):
         for name in ["z" * 8, ("z" + "\u0323" * 6 + "\u0301" * 5) * 8]:
             cook.rename(name)
             tab.visit(path, showing=name)
-            pictures.append(tab.picture(address))
+            pictures.append(tab.picture(address).pixels)
         assert pictures[0] == pictures[1], f"on {path}, a name is drawn over an address"
 
 
