@@ -66,6 +66,40 @@ def check_duck(tab, order):
     assert drawing.stands_out(full) and math.dist(drawing.fill(full), drawing.fill(overfull)) > UNLIKE
 
 
+def check_like_the_legend(tab, kinds, where):
+    """Each swatch is unlike the others, and whatever it stands for is like it and no other."""
+    drawing = Drawing(tab)
+    for kind, swatch in drawing.swatches.items():
+        spans = tab.boxes(f".lane .{kind}")
+        assert bool(spans) == (kind in kinds), f"{where}: {kind}"
+        for box in [swatch, *spans]:
+            expect_equal(drawing.looks_like(box), [kind], where)
+
+
+def check_every_timeline(admin, ann, office, kitchen):
+    order = admin.open_order(
+        [("Oven", 1), ("Pan", 1)],
+        [("Sear", 1, 6, 2, 2, 1), ("Roast", 0, 8, 4, 2, None), ("Figs", 0, 4, 0, 2, None), ("Greens", 1, 3, 0, 3, None)],
+    )
+    clean, faulty = [0, 10, 18, 19], [0, 5, 3, 9]
+    for plan in [clean, faulty]:
+        ann.hand_in(order, plan)
+    home, ann_id = f"/orders/{order['id']}", admin.call("people/list")[1]["id"]
+    kitchen.visit(home, showing="Served at")
+    kitchen.enter_plan(order, faulty)
+
+    no_faults = ["cooking", "resting", "waiting"]
+    everything = no_faults + ["overfull", "too-early", "too-long"]
+    screens = [(kitchen, home, everything), (kitchen, f"{home}/attempts", everything), (office, f"{home}/results/{ann_id}", everything)]
+    screens += [(kitchen, f"{home}/class", no_faults), (office, f"{home}/edit", ["cooking", "resting"])]
+    for tab, path, kinds in screens:
+        tab.visit(path, showing="Served at")
+        for scheme in ["light", "dark"]:
+            for is_forced in [False, True]:
+                tab.set_theme(scheme, is_forced)
+                check_like_the_legend(tab, kinds, f"{path}, {scheme}{' and forced' * is_forced}")
+
+
 with running() as (admin, open_tab):
     ann, duck = admin.invite("Ann", "ann@example.com"), admin.duck_sample()
     chicken = admin.open_order([("Oven", 1), ("Pan", 1)], [("Chicken", 0, 50, 0, 10, None), ("Greens", 1, 2, 0, 1, None)])
@@ -74,3 +108,4 @@ with running() as (admin, open_tab):
         kitchen.set_theme(scheme, is_forced=True)
         check_chicken_and_greens(kitchen, chicken)
         check_duck(kitchen, duck)
+    check_every_timeline(admin, ann, open_tab(admin), kitchen)
