@@ -50,6 +50,7 @@ One server is one class. Anyone who can reach it may join as a cook, unless invi
 - An order that needs a start after minute 240 can't be done. A refusal only names a station if the order has no steps or rests.
 - An order with steps or rests may be refused as too tangled to check, and then can't be saved. That must happen to under one in a hundred orders of each kind that README.md names, taking each kind by itself.
 - The editor answers within two seconds, and neither checking an order nor saving it holds up anyone else.
+- In a light or a dark contrast theme, every timeline shows cooking, resting, waiting and each kind of fault, each unlike the others and like its swatch. The plan is in the theme's colors, and faults keep their own.
 - An order has 1 to 6 stations, each with room for 1 to 12 items, and 1 to 12 items. No two of its stations, and no two of its items, have the same name.
 - Cooks see their faults as they plan, before they hand in.
 - While a start is blank or out of range, its field is marked and the plan can't be handed in. The timeline and the verdict go by the last start that fit.

@@ -140,14 +140,20 @@ class Tab:
         self.send("Emulation.setDeviceMetricsOverride", width=width, height=height, deviceScaleFactor=1, mobile=False)
 
     def visit(self, path, showing):
+        """The server draws the page first, and it's busy until its own script has taken over."""
         self.send("Page.navigate", url=URL + path)
-        wait_for(repr(showing), lambda: self.run("it => document.querySelector('main')?.textContent.includes(it)", showing))
+        is_showing = """it => document.readyState == 'complete'
+          && document.querySelector('body:not([aria-busy]) main')?.textContent.includes(it)"""
+        wait_for(repr(showing), lambda: self.run(is_showing, showing))
 
     def enter_plan(self, order, plan):
         for item, start in zip(order["ticket"]["items"], plan):
-            self.run("label => document.querySelector(`[aria-label='${label}']`).select()", f"Start {item['name']}")
-            self.send("Input.insertText", text=str(start))
-        self.run("() => { document.activeElement.blur(); return new Promise(requestAnimationFrame) }")
+            self.run("""(label, start) => {
+              const field = document.querySelector(`[aria-label='${label}']`)
+              field.value = start
+              field.dispatchEvent(new InputEvent('input', {bubbles: true}))
+            }""", f"Start {item['name']}", start)
+        self.run("() => new Promise(requestAnimationFrame)")
 
     def set_theme(self, scheme, is_forced):
         features = {"prefers-color-scheme": scheme, "forced-colors": "active" if is_forced else "none"}

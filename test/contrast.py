@@ -65,6 +65,11 @@ def check_duck(tab, order):
     expect_equal(drawing.looks_like(overfull), ["overfull"])
     assert drawing.stands_out(full) and math.dist(drawing.fill(full), drawing.fill(overfull)) > UNLIKE
 
+    # The walkthrough starts with the Sauté and the Oven overfull, and the Pot just full.
+    places = tab.picture(".kitchen")
+    edges = [places.rows(it)[20][0] for it in tab.boxes(".place")[:3]]
+    expect_equal([math.dist(it, drawing.paper) > UNLIKE for it in edges], [True, True, False])
+
 
 def check_like_the_legend(tab, kinds, where):
     """Each swatch is unlike the others, and whatever it stands for is like it and no other."""

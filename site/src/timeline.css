@@ -68,6 +68,27 @@
 .legend li { display: flex; align-items: center; gap: .4rem; margin: 0; color: var(--muted-foreground); font-size: .75rem }
 .legend i { width: 1.25rem; height: .7rem; border-radius: 2px }
 
+/* A contrast theme would remove every fill. So the plan is drawn in the theme's own ink and paper, and each fault keeps its color, with an edge of ink. */
+@media (forced-colors: active) {
+  .lane, .legend i {
+    forced-color-adjust: none;
+    color: CanvasText;
+    --foreground: CanvasText;
+    --background: Canvas;
+    --card: Canvas;
+    --accent: Canvas;
+    --primary: CanvasText;
+    --primary-hover: Highlight;
+    --primary-text: CanvasText;
+    --primary-foreground: Canvas;
+    --warning-mark: CanvasText;
+    --warning-soft: Canvas;
+  }
+
+  .load:not(.overfull) { box-shadow: inset 0 0 0 1px CanvasText }
+  .overfull, .too-long, .too-early { border-block: 1px solid CanvasText }
+}
+
 /* On a phone, each lane gets the whole width, under its name. */
 @media (width < 44rem) {
   .line { grid-template-columns: 1fr 4.75rem }

@@ -19,3 +19,6 @@ h2, h3, p { margin: 0 }
 .pass { flex-basis: 100%; background: var(--warning-soft) }
 .aside ul, .pass ul { display: flex; flex-wrap: wrap }
 .place .cold { background: var(--cold); color: white }
+
+/* A contrast theme removes the colors that mark these faults. */
+@media (forced-colors: active) { .crowded, .place .cold { outline: 2px solid; outline-offset: -2px } }
