@@ -24,7 +24,7 @@ One server is one class. Anyone who can reach it may join as a cook, unless invi
 11. A cook's attempts at an order are numbered from 1, without a gap.
 12. A note is on an attempt that exists, and belongs to that attempt's cook.
 13. Some clean plan takes an order's best possible time, and none is faster. No order is refused as impossible if it has a clean plan.
-14. Every fault in a plan is both marked on the timeline and listed under it, even a wait that's one minute too long, or a step that's one minute early. A clean plan has nothing marked or listed as a fault.
+14. Every fault in a plan can be seen on the timeline and is listed under it, even a wait that's one minute too long, or a step that's one minute early. A clean plan has nothing marked or listed as a fault.
 15. The address that a trainer sees is that of the cook whose results are beside it.
 16. No cook or visitor is ever sent anyone else's address.
 17. In a clean plan, no step starts until everything that goes into it is cooked and rested.
@@ -50,6 +50,7 @@ One server is one class. Anyone who can reach it may join as a cook, unless invi
 - An order that needs a start after minute 240 can't be done. A refusal only names a station if the order has no steps or rests.
 - An order with steps or rests may be refused as too tangled to check, and then can't be saved. That must happen to under one in a hundred orders of each kind that README.md names, taking each kind by itself.
 - The editor answers within two seconds, and neither checking an order nor saving it holds up anyone else.
+- In any window from 320 wide, each fault shows at least 3 pixels of its own color on every timeline, at its place, with nothing hiding it. So a short fault's mark may be wider than its minutes. The list of faults has the exact ones.
 - In a light or a dark contrast theme, every timeline shows cooking, resting, waiting and each kind of fault, each unlike the others and like its swatch. The plan is in the theme's colors, and faults keep their own.
 - An order has 1 to 6 stations, each with room for 1 to 12 items, and 1 to 12 items. No two of its stations, and no two of its items, have the same name.
 - Cooks see their faults as they plan, before they hand in.

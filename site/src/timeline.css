@@ -20,13 +20,14 @@
 /* Time runs from left to right in any language. */
 .lane {
   position: relative;
+  isolation: isolate;
   align-self: stretch;
   min-height: 2.4rem;
   direction: ltr;
   background: linear-gradient(to right, var(--border) 1px, transparent 1px) 0 0 / calc(100% / var(--ticks)) 100%;
 }
 
-.lane > div { position: absolute; top: 0; bottom: 0; display: grid; place-items: center; font-size: .75rem; white-space: nowrap }
+.lane > div { position: absolute; top: 0; bottom: 0; width: var(--span); display: grid; place-items: center; font-size: .75rem; white-space: nowrap }
 
 .axis { align-items: end; color: var(--muted-foreground); font-size: .75rem }
 .axis .lane { min-height: 2.75rem; background: none }
@@ -55,9 +56,16 @@
 .resting { border: 2px dotted var(--primary-text); border-radius: .3rem; background: var(--card); color: var(--primary-text) }
 
 /* This goes under a step's bar, which can still be read and dragged. A step's lane always has room for it. */
-.lane > .too-early { inset-block: calc(50% + .8rem) auto; height: .8rem; pointer-events: none }
+.lane > .too-early { inset-block: calc(50% + .8rem) auto; height: .8rem }
 .too-early { background: var(--early); color: white; font-weight: 700; line-height: 1 }
 .step .lane { min-height: 3.3rem }
+
+/* A minute can be less than a pixel. So a fault's mark grows around its middle until it can be seen, and lies over everything else. */
+.lane > :is(.overfull, .too-long, .too-early, .crowding) { --least: 4px; min-width: var(--least); margin-left: min(0px, (var(--span) - var(--least)) / 2) }
+.lane > :is(.overfull, .too-long, .too-early) { z-index: 1; pointer-events: none }
+
+/* The gaps at its ends are clear, or they'd cover the mark beside it. */
+.lane > .overfull { --least: 6px; border-inline-color: transparent; background-clip: padding-box }
 
 /* A figure that doesn't fit is left out. The list of faults has it too. */
 .load, .cooking, .resting, .too-long, .too-early { container-type: inline-size }

@@ -60,7 +60,7 @@ pub view Timeline(
 }
 
 view Span(scale: Scale, from: Int, to: Int, children: view(), ...div) {
-  <div style.left="{scale.percent(from)}%" style.width="{scale.percent(to - from)}%" ...>
+  <div style.left="{scale.percent(from)}%" style.--span="{scale.percent(to - from)}%" ...>
     children()
   </div>
 }
