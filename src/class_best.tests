@@ -179,3 +179,26 @@ test "the line fits its card with the longest name, and a press on it opens the 
     expect tab.address() == "/orders/{duck.id}/class" and tab.count(css(".choices li")) == 3
   })
 }
+
+// ## A classmate named "you"
+
+test "a classmate who is named “you” isn't taken for the cook who is looking" {
+  set_time_limit(2m)
+  play(() => {
+    (duck, ann, bo, cy) = (duck_sample(), joined("Ann"), joined("Bo"), joined("Cy"))
+    try_sample(ann, duck, duck_in_22)
+    for cook in [bo, cy] { try_sample(cook, duck, duck_in_20) }
+    (tab, bo_tab) = (ann.open_tab("/"), renamed(bo, "you").open_tab("/"))
+    (in_22, best) = ("Clean in 22 min 1 attempt", "Class best: 20 min, by")
+    expect comes_to_say(tab, in_22, "{best} a classmate named “you” and 1 other")
+    expect comes_to_say(bo_tab, "Clean in 20 min 1 attempt", "{best} you and 1 other")
+
+    _ = renamed(bo, "Ann (YOU)")
+    expect comes_to_say(tab, in_22, "{best} a classmate named “Ann (YOU)” and 1 other")
+    plans = ann.open_tab("/orders/{duck.id}/class")
+    expect plans.texts(css(".choices b")) == ["“Ann (YOU)”", "Cy", "Ann (you)"]
+
+    _ = renamed(bo, "Young")
+    expect comes_to_say(tab, in_22, "{best} Young and 1 other")
+  })
+}
