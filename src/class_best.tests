@@ -202,3 +202,49 @@ test "a classmate who is named “you” isn't taken for the cook who is looking
     expect comes_to_say(tab, in_22, "{best} Young and 1 other")
   })
 }
+
+// What may stand before and after "you" in a name, and whether that leaves it a whole word.
+const befores: [(Str, Bool)] = [
+  ("", true), ("Ann (", true), ("Mary-", true), ("مريم ", true), ("Ba", false), ("é", false),
+]
+
+const afters: [(Str, Bool)] = [
+  ("", true),
+  (")", true),
+  ("'re in", true),
+  ("…", true),
+  ("ng", false),
+  ("\u{301}", false),
+]
+
+test "a classmate's name is quoted just when it has the word “you”, and a cook's own never is" {
+  set_time_limit(3m)
+  play(() => {
+    (duck, ann, bo) = (duck_sample(), joined("Ann"), joined("Bo"))
+    try_sample(ann, duck, duck_in_22)
+    try_sample(bo, duck, duck_in_20)
+    tabs = [ann, bo].flat_map(it => [it.open_tab("/"), it.open_tab("/orders/{duck.id}/class")])
+
+    // The last has a character that can't be seen.
+    words: [Str] = ["you", "YOU", "You", "yoU", "y\u{200b}ou"]
+    for i, (before, starts_word) in befores {
+      for j, (after, ends_word) in afters {
+        name: Text = "{before}{words[(i + j) % words.size]}{after}"
+        _ = renamed(bo, name)
+        test_tabs.wait(5s)
+        (listed, called): (Text, Text) = if starts_word and ends_word {
+          ("“{name}”", "a classmate named “{name}”")
+        } else {
+          (name, name)
+        }
+
+        expect tabs.map(tab => tab.texts(css(".class-best, .choices b, .browser .row.end"))) == [
+          ["Class best: 20 min, by {called}"],
+          [listed, "Ann (you)", "{listed}'s plan"],
+          ["Class best: 20 min, by you"],
+          ["{name} (you)", "Ann", "{name}'s plan"],
+        ]
+      }
+    }
+  })
+}
