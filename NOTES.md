@@ -1,7 +1,7 @@
 # Notes
 
 ## Open questions about the spec
-- Should a cook with no clean plan for an order see its class best? The ticket asks for the line on each card, but it would tell them that a classmate has tried, and how well, which rule 3 forbids. So the line only appears once they have a clean plan of their own.
+- Should the names of stations and items be set apart from the text around them, as people's names are? Only trainers write them, so they're shown as typed. A station that's named in Arabic then swaps places with the count after it in the list of faults.
 
 ## Who may see and do what
 One server is one class. Anyone who can reach it may join as a cook, unless invitations are switched on.
@@ -59,8 +59,9 @@ One server is one class. Anyone who can reach it may join as a cook, unless invi
 - After 50 attempts at an order, a cook can only hand in a clean plan that beats their best.
 - Of two clean plans that are equally fast, the earlier counts as a cook's fastest. Cooks with equal times share a rank, and whoever handed that plan in first is listed first.
 - A cook is told an order's best possible time once they have a clean plan. Only trainers see the app's own plan for it.
-- Once a cook has a clean plan for an order, open or closed, its card has a line under their result, such as "Class best: 20 min, by Bo". It links to the Class plans, keeps up as plans come in, and wraps inside the card. Trainers' cards have no such line.
+- Once a cook has a clean plan for an order, open or closed, its card has a line under their result, such as "Class best: 20 min, by Bo". It links to the Class plans, keeps up as plans come in, and wraps inside the card. Until then it has none, and trainers' cards never do.
 - A class best says "by you" to a cook who has that time, and otherwise gives the present name of whoever handed it in first. It counts the rest who have it, as in "and 1 other" or "and 2 others".
+- If a classmate's name has the whole word "you" in it, in any case, a card calls them: a classmate named “you”. Class plans put such a name in those quotation marks, in the list and over the plan, and for trainers too. A cook's own name is never quoted. A word is a run of letters, accents and digits, and characters that can't be seen don't count.
 - Closing an order unlocks nothing, and a closed order can be opened again.
 - A plan in progress starts with everything at minute 0. It's kept on the device, and nobody else sees it. Any change to it can be undone, until the page is reloaded or another browser tab changes it.
 - An order or a note that a trainer hasn't saved is put back in its form when they return, unless they pressed Cancel. That includes an order that was typed before items had rests and next steps.

@@ -7,6 +7,8 @@ Trainee line cooks choose when to start each part of a table's order, and see wh
 
 NOTES.md has the rules.
 
+A classmate whose name has the word "you" in it is put in quotation marks, so that they can't pass for the cook who is reading. Letters that only look alike, such as a Cyrillic "о", aren't caught.
+
 ## When an order is too tangled
 An order with steps or rests gets 25,000 tries of the search (`max_tries` in src/step_solver.stet). If those don't settle it, it's refused as too tangled to check. The limit is a count, so an order always gets the same answer, and using it all up took under 0.3 seconds where this was written. An order without steps or rests has no such limit.
 

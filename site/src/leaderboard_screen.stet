@@ -4,7 +4,7 @@ import ../../share/schedule { Schedule }
 import ../../share/ticket { Ticket }
 import ../../src/leaderboard { Entry, Leaderboard }
 import ../../src/orders
-import ./names { Name }
+import ./names { Name, QuotedName, says_you }
 import ./order_frame { OrderFrame }
 import ./plan_review { PlanReview }
 
@@ -65,7 +65,7 @@ view Ranking(ticket: Ticket, entries: List<Entry>) {
           >
             <span class="rank" class.first={entry.rank == 1}>{entry.rank}</span>
             <b>
-              <Name name={entry.name}/> if entry.is_you { " (you)" }
+              <Author entry={entry}/> if entry.is_you { " (you)" }
             </b>
             <span class="number">"{entry.minutes} min"</span>
           </button>
@@ -75,9 +75,17 @@ view Ranking(ticket: Ticket, entries: List<Entry>) {
     if entries.first_where(entry => entry.cook_id == @chosen_id) is some(entry) {
       <div class="stack" key={entry.cook_id}>
         <PlanReview schedule={Schedule(ticket, entry.plan)}>
-          <span class="muted"><Name name={entry.name}/>"'s plan"</span>
+          <span class="muted"><Author entry={entry}/>"'s plan"</span>
         </PlanReview>
       </div>
     }
   </div>
+}
+
+view Author(entry: Entry) {
+  if not entry.is_you and says_you(entry.name) {
+    <QuotedName name={entry.name}/>
+  } else {
+    <Name name={entry.name}/>
+  }
 }

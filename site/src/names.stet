@@ -1,7 +1,23 @@
 // Draws people's names. Anyone may choose any name, so none goes straight into a line of text.
+import unicode
 
 // A name runs in the direction of its own letters, and has no effect on what's around it.
 pub view Name(name: Str) { <bdi>{plain(name)}</bdi> }
+
+pub view QuotedName(name: Str) { "“" <Name name={name}/> "”" }
+
+// Whether it has that whole word, in any case, so that it could pass for whoever is reading it.
+// Characters that can't be seen don't count.
+pub fn says_you(name: Str) -> Bool {
+  var seen = ""
+  for c in name.chars {
+    if not unicode.is_default_ignorable(c) { seen.push_char(c) }
+  }
+
+  unicode
+    .split_where(seen, c => not unicode.is_word_char(c))
+    .any(it => it.equals_no_case_ascii("you"))
+}
 
 // A <bdi> isn't enough, since a direction control or a paragraph break inside it can end it early.
 pub fn plain(name: Str) -> Text {

@@ -14,3 +14,14 @@ test "each of Unicode's direction controls is left out, and nothing else is" {
     expect plain("{c}").is_empty() == ranges.chunks(2).any(it => it[0] <= code <= it[1])
   }
 }
+
+test says_you {
+  "you"                 => true
+  "thank_you"           => true
+  "Ann\nyou"            => true
+  "y\u{202e}ou\u{fe0f}" => true
+  "you2"                => false
+  "yo u"                => false
+  "\u{202e}uoy"         => false  // It's shown as "uoy".
+  "y\u{43e}u"           => false  // Its o is Cyrillic.
+}

@@ -5,7 +5,7 @@ import ../../src/orders { Listed, Order, Status }
 import ../../src/progress
 import ../../src/samples
 import ./layout { Shell }
-import ./names { Name }
+import ./names { Name, QuotedName, says_you }
 import ./result_badge { ResultBadge }
 import ../../src/account
 
@@ -95,7 +95,13 @@ view OrderCard(order: Order, lead: Lead?, shows_results: Bool, children: view())
 
 view ClassBest(lead: Lead) {
   "Class best: {lead.minutes} min, by "
-  if lead.is_you { "you" } else { <Name name={lead.name}/> }
+  if lead.is_you {
+    "you"
+  } else if says_you(lead.name) {
+    "a classmate named " <QuotedName name={lead.name}/>
+  } else {
+    <Name name={lead.name}/>
+  }
   if lead.others > 0 { " and {lead.others.with_noun("other", "others")}" }
 }
 
