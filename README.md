@@ -54,7 +54,7 @@ These rules are about the answers that the app gives and the data that it saves,
 - An order is served when its last item has cooked and rested.
 - A plan is called clean exactly when no station is overfull in any minute, no step starts before everything that goes into it has cooked and rested, and no item waits beyond its limit, on the pass or for its next step.
 - An order without steps or rests is judged just as it was before they were added.
-- The timeline and the list of faults are given just the minutes when a station is overfull, each with its real count of items. They're given no fault of any kind exactly when the plan is clean. That a mark can be seen isn't proved.
+- The timeline and the list of faults are given just the minutes when a station is overfull, each with its real count of items. They're given no fault of any kind exactly when the plan is clean. That a mark can be seen is only tested.
 
 **The best possible time** (src/solver.stet, src/step_solver.stet, src/authoring.stet)
 - No clean plan is faster than an order's best possible time, and an order that can be done is never called impossible. That some clean plan takes that time is checked on every save.
@@ -108,6 +108,9 @@ These rules are about the answers that the app gives and the data that it saves,
 - That cooks are refused the trainers' calls, and that no other route gives away a draft, a classmate's attempts, a note or anyone else's email address. Each scene is played with the secret and without it, and every route's replies are compared.
 - Who is listed in the trainers' tables, under what name and in what order, the search, and the totals and stars.
 - Everything that the page draws, including where the bars and marks fall on the axis, that the longest name and address fit, and that an ordinary address takes one line on the Class screen. That every fault is both marked and listed is compared with a plain count, for 30 plans with steps and 30 without.
+- That no name changes how the text around it reads, or covers an address. test/names.py reads the letters as Chromium places them, for 24 odd names on eight screens. Which names are quoted for having "you" in them is only tested too.
+- That each fault shows 3 pixels of its color and a clean plan has none, for 29 plans in windows from 320 wide (test/marks.py). That every timeline matches its legend in light and dark contrast themes (test/contrast.py). Both read Chromium's pixels, and its contrast themes are emulated.
+- That an order that had a best time before the search packed each station still has it. That's compared with the bare search, for 1,000 orders. That the time is the same follows from the proofs, so what's only tested is that it isn't too tangled.
 - That unsaved notes, edits and plans outlast an interruption, and that a trainer's are erased at sign-out.
 - That orders left unsaved before there were steps are put back. site/src/old_drafts.stet rewrites what Stet stored for them, in a format that Stet doesn't document, so a new Stet may fail that test.
 - That the editor answers within two seconds, and that checking or saving a tangled order holds up nobody else.
