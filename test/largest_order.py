@@ -100,6 +100,7 @@ try:
     tickets += [
         with_steps(full_ticket(room, *spread), links) for room in range(1, 13) for spread in spreads for links in (0, 3, 11)
     ]
+    tickets += [with_steps(with_roast(full_ticket(room, 1, 20)), links=0) for room in range(1, 13)]
     slowest = max(seconds_to_solve(ticket) for ticket in tickets)
     print(f"the slowest ticket took {slowest:.3f} s")
     assert slowest < SLOWEST_ALLOWED
