@@ -1,43 +1,43 @@
 # Notes
 
-## Open questions about the spec
-- Should the names of stations and items be set apart from the text around them, as people's names are? Only trainers write them, so they're shown as typed. A station that's named in Arabic then swaps places with the count after it in the list of faults.
+There are no open questions about the spec.
 
-## Who may see and do what
-One server is one class. Anyone who can reach it may join as a cook, unless invitations are switched on.
+## Rules that must always hold
+**Plans**
+
+1. An order is served when its last item is done. An item is done when it has cooked and rested.
+2. A plan is clean exactly when no station is ever overfull, no step starts until everything that goes into it is done, and no item waits beyond its limit.
+3. Every fault in a plan can be seen on the timeline and is listed under it, even one that lasts a minute. A clean plan has nothing marked or listed as a fault.
+
+**Orders**
+
+4. Every item reaches the pass, by itself or through its next steps. Steps never go in a circle.
+5. Every saved order has a clean plan that takes its best possible time, and none is faster.
+6. An order is refused as impossible only if it has no clean plan. That refusal begins "No plan can be clean", and gives no false reason.
+7. Only an order with steps or rests can be too tangled to check, and it's then neither called impossible nor given a time. The same order always gets the same answer.
+8. Once a plan has been handed in, the order's stations and items never change, nor their rests and next steps, and the order stays where cooks can see it.
+9. Only a trainer changes an order or writes a note.
+
+**Attempts**
+
+10. Only a cook hands in a plan, only in their own name, and only while the order is open. It has a start for every item.
+11. A cook's attempts at an order are numbered from 1 without a gap, and none is ever changed or removed.
+12. A note is on an attempt that exists, and belongs to that attempt's cook.
+13. A cook's fastest clean plan is clean, and none of their clean attempts is faster.
+14. A class best on a card is the time of a clean plan that the named cook handed in for that order, and nobody has handed in a faster clean one. A cook counts once in a tie, however many plans of that time they've handed in.
+
+**What people see**
+
+15. A cook sees classmates' plans for an order only after handing in a clean one for it themselves. Until then they can't even tell whether anyone has tried. After that they see only each classmate's fastest clean plan, for that order alone.
+16. No cook or visitor is ever sent a draft, a note that was written to someone else, or anyone else's address.
+17. The address that's shown with a person's name or results is their own, and reads as it's spelled. On every screen, nothing in a person's name changes how the text around it reads.
+
+## Other rules that a user would notice
+- One server is one class. Anyone who can reach it may join as a cook, unless invitations are switched on.
 - **A visitor** can sign in or join, and sees nothing else.
 - **A cook** sees the orders that are open or closed, hands in plans for the open ones, and sees their own attempts, with the trainers' notes on them.
 - **A trainer** writes, opens, closes and deletes orders, sees every cook's email address, attempts and fastest clean plan, and writes notes on attempts. They can invite and disable cooks. They can try an order, but don't hand in plans.
 - **An admin** is a trainer who also gives out roles.
-
-## Rules that must always hold
-1. An order is served when its last item is done. An item is done when it has cooked and rested.
-2. A plan is clean only if no station is ever overfull, no step starts too early and no item waits beyond its limit. Any such plan is clean.
-3. A cook sees classmates' plans for an order only after handing in a clean one for it themselves. Until then they can't even tell whether anyone has tried. After that they see only each classmate's fastest clean plan, for that order alone.
-4. A cook's fastest clean plan is clean, and none of their clean attempts is faster.
-5. Only a cook hands in a plan, only in their own name, and only while the order is open. It has a start for every item.
-6. An attempt is never changed or removed.
-7. Once a plan has been handed in, the order's stations and items never change, nor their rests and next steps, and the order stays where cooks can see it.
-8. Only a trainer changes an order or writes a note.
-9. Every saved order has a clean plan, so nobody is set one that can't be done.
-10. Cooks never see a draft, or a note that was written to someone else.
-11. A cook's attempts at an order are numbered from 1, without a gap.
-12. A note is on an attempt that exists, and belongs to that attempt's cook.
-13. Some clean plan takes an order's best possible time, and none is faster. No order is refused as impossible if it has a clean plan.
-14. Every fault in a plan can be seen on the timeline and is listed under it, even a wait that's one minute too long, or a step that's one minute early. A clean plan has nothing marked or listed as a fault.
-15. The address that a trainer sees is that of the cook whose results are beside it.
-16. No cook or visitor is ever sent anyone else's address.
-17. In a clean plan, no step starts until everything that goes into it is cooked and rested.
-18. Every item reaches the pass, by itself or through its next steps. Steps never go in a circle.
-19. An order without steps or rests is judged and solved as if neither existed, and is never too tangled to check.
-20. An order that's too tangled is never called impossible or given a time, and the same order always gets the same answer.
-21. A refusal of an order that has no clean plan begins "No plan can be clean", and gives no false reason.
-22. A class best on a card is the time of a clean plan that the named cook handed in for that order, and nobody has handed in a faster clean one.
-23. A cook counts once in a tie, however many plans of that time they've handed in.
-24. The address shown for a person is their own and reads as it's spelled, whatever name they choose. On every screen, nothing in a person's name changes how the text around it reads.
-25. An order that has a best time keeps it. No change to the solver gives it another, or makes it too tangled.
-
-## Other rules that a user would notice
 - Times are whole minutes. An item cooks for 1 to 120, rests for 0 to 120 and can wait for 0 to 120, and a plan starts it from minute 0 to 240. Waiting for exactly the limit is allowed.
 - The clock starts at minute 0, when the order comes in, so a plan that stands idle for three minutes is three minutes slower.
 - Food that's resting or waiting takes no room, so a station that's emptied at minute 5 can be filled again at minute 5.
@@ -64,12 +64,13 @@ One server is one class. Anyone who can reach it may join as a cook, unless invi
 - If a classmate's name has the whole word "you" in it, in any case, a card calls them: a classmate named “you”. Class plans put such a name in those quotation marks, in the list and over the plan, and for trainers too. A cook's own name is never quoted. A word is a run of letters, accents and digits, and characters that can't be seen don't count.
 - Closing an order unlocks nothing, and a closed order can be opened again.
 - A plan in progress starts with everything at minute 0. It's kept on the device, and nobody else sees it. Any change to it can be undone, until the page is reloaded or another browser tab changes it.
-- An order or a note that a trainer hasn't saved is put back in its form when they return, unless they pressed Cancel. That includes an order that was typed before items had rests and next steps.
+- An order or a note that a trainer hasn't saved is put back in its form when they return, unless they pressed Cancel. That includes one that an earlier release stored.
 - Plans in progress and unsaved typing are erased from a device when their owner signs out or someone else signs in, and may be once the session has expired.
 - An attempt has at most one note, which any trainer can rewrite, or remove by saving it blank.
 - Names may repeat, and anyone may change theirs. So trainers see every cook's address with their name: in an order's Results, on the Class screen, and at the head of that cook's attempts. Class plans show only names.
 - The People screen has each person's whole name, and their whole address on a line of its own under it.
 - No name is refused for its characters, and it's saved as it was typed. It's shown in the direction of its own letters, without Unicode's direction controls, and with a space for each line break.
+- The names of stations and items are shown as typed, so one in Arabic can swap places with the figure after it.
 - In a table that's sorted by name, in either direction, equal names go by address from A to Z, whatever its case. "Find a cook" matches an address as well as a name.
 - A long address wraps, so it doesn't stretch a phone's screen or crowd out the results. A table shows its first three lines. All of it is at the head of the cook's attempts, and under the pointer on the Class screen.
 - The Class screen has every order that isn't a draft, so closing one loses no results. It shows every title and result in full, and scrolls sideways if it has to. In a window 1,280 wide, an ordinary address such as annabel.martinez@example.com fits on one line, even with 12 orders.
