@@ -121,6 +121,16 @@ test "a copy is a draft with the same ticket" {
   })
 }
 
+test "a copy's title only says that it's a copy if there's room" {
+  (length, ending) = each((53, " (copy)"), (54, ""))
+  play(() => {
+    (chef, title) = (signed_in("admin"), "a".repeat(length))
+    id = open_order(chef, Details { ..table_four(), title })
+    copied = chef.send(Server.orders.one(chef.send(Server.authoring.duplicate(id))))
+    expect copied.title == "{title}{ending}" and copied.status is :draft
+  })
+}
+
 test "a cook can't write, solve or close an order" {
   play(() => {
     (id, ann) = (open_order(signed_in("admin")), joined("ann"))

@@ -10,7 +10,7 @@ import ./leaderboard
 import ./main { play }
 import ./orders
 import ./people { id_of, invited }
-import ./samples { duck_sample, try_sample }
+import ./samples { duck_sample, sample, try_sample }
 
 with scenarios, test_tabs
 
@@ -200,6 +200,19 @@ test "a classmate who is named “you” isn't taken for the cook who is looking
 
     _ = renamed(bo, "Young")
     expect comes_to_say(tab, in_22, "{best} Young and 1 other")
+  })
+}
+
+test "a cook who is named “you” is quoted in a trainer's class plans, but not in their results" {
+  play(() => {
+    order = sample("Steak frites for one")
+    try_sample(joined("you"), order, [0, 4, 6])
+    try_sample(joined("Ann"), order, [1, 5, 7])
+    tab = signed_in("admin").open_tab("/orders/{order.id}/class")
+    expect tab.texts(css(".choices li, .browser .row.end"))
+      == ["1 “you” 9 min", "2 Ann 10 min", "“you”'s plan"]
+    tab.click("Results")
+    expect tab.texts(css(".row-link")) == ["you", "Ann"]
   })
 }
 

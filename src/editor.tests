@@ -135,6 +135,28 @@ test "an order reaches a cook's rail when it's opened, and leaves when it's dele
   })
 }
 
+test "an order that's taken back to draft leaves the rail, and the samples wait until it's deleted" {
+  play(() => {
+    (chef, ann) = (signed_in("admin"), joined("ann"))
+    home: Text = "/orders/{open_order(chef)}"
+    office = chef.open_tab(home)
+    office.click("More")
+    office.click("Take back to draft")
+    expect ann.open_tab("/").is_visible("No orders yet.")
+    expect ann.open_tab(home)
+      .is_visible("That order isn't on the rail. It may have been taken down.")
+
+    office.click("Orders")
+    expect office.texts(css("h2, h3")) == ["Drafts", "Table 4"]
+    expect not office.is_visible("Load five sample orders")
+    office.click("Table 4")
+    office.click("More")
+    office.click("Delete order")
+    office.click("Delete")
+    expect office.is_visible("Load five sample orders")
+  })
+}
+
 test "an order with attempts can only be copied" {
   play(() => {
     chef = signed_in("admin")

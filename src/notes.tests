@@ -6,6 +6,7 @@ import ./attempts { all_at_once, clean_in_16, try_plans }
 import ./authoring { open_order }
 import ./main { play }
 import ./people { invited }
+import ./samples { sample, try_sample }
 
 with scenarios, test_tabs
 
@@ -47,5 +48,26 @@ test "a note isn't written by a cook, on an attempt that isn't there, or over an
     _ = sous.send(first_note(id, ann_id, "Count back."))
     expect chef.send(first_note(id, ann_id, "Try again.")) fails e and e.code == "changed_elsewhere"
     expect ann.send(Server.attempts.mine(id)).attempts[0].note?.trainer == "sous"
+  })
+}
+
+test "a note is signed by the last trainer who changed it, and not by one who saved it unchanged" {
+  play(() => {
+    (chef, order) = (signed_in("admin"), sample("Steak frites for one"))
+    ((odile, _), (ann, ann_id)) = (invited("Odile", :trainer), invited("Ann"))
+    try_sample(ann, order, [0, 0, 0])
+    _ = chef.send(first_note(order.id, ann_id, "Count back."))
+    (attempts, results): (Text, Text) =
+      ("/orders/{order.id}/attempts", "/orders/{order.id}/results/{ann_id}")
+
+    office = odile.open_tab(results)
+    office.click("Save note")
+    expect office.is_visible("Your note is saved.")
+    expect ann.open_tab(attempts).texts(css(".note")) == ["Admin Count back."]
+
+    office.type("Note on this attempt", "Ribeye first.")
+    office.click("Save note")
+    expect ann.open_tab(attempts).texts(css(".note")) == ["Odile Ribeye first."]
+    expect chef.open_tab(results).has_text(css("form"), "Written by Odile.")
   })
 }

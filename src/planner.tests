@@ -2,13 +2,13 @@
 import calls { Edit }
 import test_tabs { BrowserTab, becomes_true, css, wait }
 import server/scenarios
-import ../share/ticket { Item }
+import ../share/ticket { Item, with_steps }
 import ./account { joined, signed_in }
 import ./attempts { all_at_once, clean_in_14, clean_in_16, plans_of, try_plans }
-import ./authoring { Details, move_to, open_order, table_four, with_chicken_waiting }
+import ./authoring { Details, move_to, open_order, table_four, titled, with_chicken_waiting }
 import ./faults { enter_starts }
 import ./main { play }
-import ./samples { duck_sample }
+import ./samples { duck_sample, sample }
 
 with scenarios, test_tabs
 
@@ -90,6 +90,50 @@ test "each line says how long its item rests and where it goes, and a dish's ste
       "Figs 6 min, can wait 2 goes to the pass",
       "B Linguine 9 min, can wait 1 goes into Toss (Sauté)",
     ]
+  })
+}
+
+// Nothing cooks in its Fryer.
+fn roast_and_greens(rests: Int) -> BrowserTab {
+  ticket = with_steps(
+    [("Oven", 1), ("Pan", 1), ("Fryer", 1)],
+    [("Roast", 0, 20, rests, 5, none), ("Greens", 1, 3, 0, 2, none)],
+  )
+  joined("ann").open_tab("/orders/{open_order(signed_in("admin"), titled(ticket))}")
+}
+
+test "an order without steps or rests says nothing about them, or about a station that's unused" {
+  play(() => {
+    tab = roast_and_greens(0)
+    expect tab.texts(css(".flag, .faults li"))
+      == ["Served at 20", "Greens: 17 min on the pass, with a limit of 2."]
+    expect tab.texts(css(".station .label")) == [
+      "Oven room for 1",
+      "Roast 20 min, can wait 5",
+      "Pan room for 1",
+      "Greens 3 min, can wait 2",
+    ]
+    expect tab.texts(css(".place h3")) == ["Oven 1/1", "Pan 1/1", "The pass"]
+    expect tab.texts(css(".legend li"))
+      == ["Cooking", "Waiting on the pass", "Waiting too long", "Station overfull"]
+  })
+}
+
+test "a rest alone changes the timeline's lines and legend, but not the hint about steps" {
+  play(() => {
+    tab = roast_and_greens(5)
+    expect tab.texts(css(".flag, .faults li"))
+      == ["Served at 25", "Greens: 22 min on the pass, with a limit of 2."]
+    expect tab.texts(css(".dish .label")) == [
+      "Roast 20 min, rests 5, can wait 5 goes to the pass",
+      "Greens 3 min, can wait 2 goes to the pass",
+    ]
+    expect tab.texts(css(".legend li")) == [
+      "Cooking", "Resting", "Waiting", "Starts too early", "Waiting too long", "Station overfull",
+    ]
+    expect tab.texts(css(".place h3")) == ["Oven 1/1", "Pan 1/1", "Resting", "The pass"]
+    expect tab.texts(css(".hint"))[0]
+      .ends_with("and nothing waits beyond its limit for the last item.")
   })
 }
 
@@ -376,6 +420,29 @@ test "a plan that arrives after the order has closed is refused, and the cook is
     expect becomes_true(5s, () => tab.has_text(css("body"), "Your trainer has closed this order"))
     wait(5s)  // The page has sent it again meanwhile, and the first one is still on its way.
     expect not tab.is_visible("Hand in") and plans_of(ann, id).is_empty()
+  })
+}
+
+test "a closed order is just for practice, and that plan can be handed in once it's open again" {
+  play(() => {
+    order = sample("Steak frites for one")
+    office = signed_in("admin").open_tab("/orders/{order.id}")
+    office.click("Close order")
+    kitchen = joined("Ann").open_tab("/orders/{order.id}")
+    expect kitchen.has_text(css(".hint"), "This order is closed, so it's just for practice.")
+    enter_starts(kitchen, order.ticket, [0, 4, 6])
+    expect kitchen.is_visible("Clean in 9 min") and not kitchen.is_visible("Hand in")
+    kitchen.click("Class plans")
+    expect kitchen.is_visible(
+      "Your classmates' plans are for those who handed in a clean one before this order closed."
+    )
+
+    office.click("Open again")
+    invitation = "Hand in a clean plan of your own, and you'll see how your classmates did it."
+    expect becomes_true(5s, () => kitchen.is_visible(invitation))
+    kitchen.click("Plan")
+    kitchen.click("Hand in")
+    expect kitchen.is_visible("Attempt 1 is in. Clean in 9 min.")
   })
 }
 

@@ -119,3 +119,20 @@ test "closing an order leaves it, and its results, on the Class screen" {
       == ["Ann ann@example.com 1 of 5 Clean in 9 min Not tried Not tried Not tried Not tried"]
   })
 }
+
+test "a cook who is disabled and then enabled is back on the Class screen, with their results" {
+  play(() => {
+    try_sample(joined_as("Ann", "ann"), sample("Steak frites for one"), [0, 4, 6])
+    tab = signed_in("admin").open_tab("/people")
+    tab.click("Disable ann@example.com")
+    tab.click("Class")
+    expect tab.is_visible("No cooks have joined yet.") and tab.count(css(".address")) == 0
+
+    tab.click("People")
+    tab.click("Enable ann@example.com")
+    tab.click("Class")
+    expect tab.texts(css("tbody tr"))
+      == ["Ann ann@example.com 1 of 5 Clean in 9 min Not tried Not tried Not tried Not tried"]
+    expect signed_in("ann").open_tab("/").texts(css(".class-best")) == ["Class best: 9 min, by you"]
+  })
+}
