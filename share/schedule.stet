@@ -10,16 +10,16 @@ pub type Start = Int where 0 <= it <= last_start, "Enter a minute from 0 to 240.
 // When to start each of a ticket's items, in the ticket's order.
 pub type Plan = List<Start>
 
-// An item, and when it's started.
-pub data Dish { item: Item, start: Start }
+// One of a ticket's items, and when the plan starts it.
+pub data TimedItem { item: Item, start: Start }
 
-pub fn Dish.cooked(self) -> Int { @start + @item.cooks_for }
-pub fn Dish.done(self) -> Int { @cooked() + @item.rests }
+pub fn TimedItem.cooked(self) -> Int { @start + @item.cooks_for }
+pub fn TimedItem.done(self) -> Int { @cooked() + @item.rests }
 
-pub fn Dish.goes_into(self, step: Dish) -> Bool { @item.goes_into == step.item.id }
+pub fn TimedItem.goes_into(self, step: TimedItem) -> Bool { @item.goes_into == step.item.id }
 
-// A dish leaves its station as soon as it's cooked, so the next can go on in that same minute.
-pub fn Dish.is_on(self, station: Station, minute: Int) -> Bool {
+// An item leaves its station as soon as it's cooked, so the next can go on in that same minute.
+pub fn TimedItem.is_on(self, station: Station, minute: Int) -> Bool {
   claim result == (@item.station_id == station.id and @start <= minute < @start + @item.cooks_for)
 
   @item.station_id == station.id and @start <= minute and minute < @cooked()
@@ -27,32 +27,32 @@ pub fn Dish.is_on(self, station: Station, minute: Int) -> Bool {
 
 pub type Schedule {
   pub readonly stations: List<Station>,
-  pub readonly dishes: List<Dish>,
+  pub readonly timed_items: List<TimedItem>,
   pub readonly served: Int,
 }
   // An order is served when its last item is done.
-  claim every dish in @dishes { dish.done() <= @served }
-  claim any dish in @dishes { dish.done() == @served }
-  // An item goes into the pass, or into just one dish.
-  claim @dishes.all_distinct(dish => dish.item.id)
-  claim every dish in @dishes {
-    dish.item.goes_into is none or any step in @dishes { dish.goes_into(step) }
+  claim every timed in @timed_items { timed.done() <= @served }
+  claim any timed in @timed_items { timed.done() == @served }
+  // An item goes into the pass, or into just one other item.
+  claim @timed_items.all_distinct(timed => timed.item.id)
+  claim every timed in @timed_items {
+    timed.item.goes_into is none or any step in @timed_items { timed.goes_into(step) }
   }
 
 pub fn Schedule.new(ticket: Ticket, plan: [Start]) -> Schedule {
   require plan.size == ticket.items.size
-  claim result.stations == ticket.stations and result.dishes.size == plan.size
+  claim result.stations == ticket.stations and result.timed_items.size == plan.size
   claim every i in 0..plan.size {
-    result.dishes[i] == Dish { item: ticket.items[i], start: plan[i] }
+    result.timed_items[i] == TimedItem { item: ticket.items[i], start: plan[i] }
   }
 
   // This doesn't go through `done`, so that a slip there can't hide.
   claim every i, item in ticket.items { plan[i] + item.cooks_for + item.rests <= result.served }
   claim any i, item in ticket.items { plan[i] + item.cooks_for + item.rests == result.served }
 
-  dishes = List.filled_by(plan.size, i => Dish { item: ticket.items[i], start: plan[i] })
-  served = dishes.map(dish => dish.done()).max() else panic("a ticket has an item")
-  Schedule { stations: ticket.stations, dishes, served }
+  timed_items = List.filled_by(plan.size, i => TimedItem { item: ticket.items[i], start: plan[i] })
+  served = timed_items.map(timed => timed.done()).max() else panic("a ticket has an item")
+  Schedule { stations: ticket.stations, timed_items, served }
 }
 
 pub fn Schedule.stations_in_use(self) -> List<Station> {
@@ -61,61 +61,63 @@ pub fn Schedule.stations_in_use(self) -> List<Station> {
     result.has(station) or every minute: Int { @load(station, minute) == 0 }
   }
 
-  @stations.filter(station => @dishes.any(dish => dish.item.station_id == station.id))
+  @stations.filter(station => @timed_items.any(timed => timed.item.station_id == station.id))
 }
 
 // How many items are cooking at `station` during the minute that begins at `minute`.
 pub fn Schedule.load(self, station: Station, minute: Int) -> Int {
-  @dishes.count(dish => dish.is_on(station, minute))
+  @timed_items.count(timed => timed.is_on(station, minute))
 }
 
 pub fn Schedule.is_overfull(self, station: Station, minute: Int) -> Bool {
   @load(station, minute) > station.room
 }
 
-// It's none for a dish that goes to the pass.
-pub fn Schedule.next_step(self, dish: Dish) -> Dish? {
-  if dish.item.goes_into is none { return none }
-  @dishes.first_where(step => dish.goes_into(step))
+// It's none for an item that goes to the pass.
+pub fn Schedule.next_step(self, timed: TimedItem) -> TimedItem? {
+  if timed.item.goes_into is none { return none }
+  @timed_items.first_where(step => timed.goes_into(step))
 }
 
 // What goes into `step`, and isn't done when that starts.
-pub fn Schedule.unready_for(self, step: Dish) -> List<Dish> {
-  claim result == @dishes.filter(
-    dish => dish.item.goes_into == step.item.id
-      and step.start < dish.start + dish.item.cooks_for + dish.item.rests
+pub fn Schedule.unready_for(self, step: TimedItem) -> List<TimedItem> {
+  claim result == @timed_items.filter(
+    timed => timed.item.goes_into == step.item.id
+      and step.start < timed.start + timed.item.cooks_for + timed.item.rests
   )
 
-  @dishes.filter(dish => dish.goes_into(step) and step.start < dish.done())
+  @timed_items.filter(timed => timed.goes_into(step) and step.start < timed.done())
 }
 
-pub fn Schedule.early_steps(self) -> List<Dish> {
-  @dishes.filter(step => not @unready_for(step).is_empty())
+pub fn Schedule.early_steps(self) -> List<TimedItem> {
+  @timed_items.filter(step => not @unready_for(step).is_empty())
 }
 
-// A dish waits until its next step starts, or else on the pass until the order is served.
-pub fn Schedule.wait_ends(self, dish: Dish) -> Int {
-  if @next_step(dish) is some(step) { step.start } else { @served }
+// An item waits until its next step starts, or else on the pass until the order is served.
+pub fn Schedule.wait_ends(self, timed: TimedItem) -> Int {
+  if @next_step(timed) is some(step) { step.start } else { @served }
 }
 
-// It's negative if the dish's next step starts too early.
-pub fn Schedule.wait(self, dish: Dish) -> Int { @wait_ends(dish) - dish.done() }
+// It's negative if the item's next step starts too early.
+pub fn Schedule.wait(self, timed: TimedItem) -> Int { @wait_ends(timed) - timed.done() }
 
-pub fn Schedule.waits_too_long(self, dish: Dish) -> Bool { @wait(dish) > dish.item.can_wait }
+pub fn Schedule.waits_too_long(self, timed: TimedItem) -> Bool {
+  @wait(timed) > timed.item.can_wait
+}
 
 // It's served, or its next step starts, within its limit.
-pub spec fn Schedule.is_hot(self, dish: Dish) -> Bool {
-  limit = dish.start + dish.item.cooks_for + dish.item.rests + dish.item.can_wait
-  match dish.item.goes_into {
+pub spec fn Schedule.is_hot(self, timed: TimedItem) -> Bool {
+  limit = timed.start + timed.item.cooks_for + timed.item.rests + timed.item.can_wait
+  match timed.item.goes_into {
     none => @served <= limit
-    some(next_id) => every step in @dishes { step.item.id != next_id or step.start <= limit }
+    some(next_id) => every step in @timed_items { step.item.id != next_id or step.start <= limit }
   }
 }
 
-pub fn Schedule.late_dishes(self) -> List<Dish> {
-  claim result == @dishes.filter(dish => not @is_hot(dish))
+pub fn Schedule.late_items(self) -> List<TimedItem> {
+  claim result == @timed_items.filter(timed => not @is_hot(timed))
 
-  @dishes.filter(dish => @waits_too_long(dish))
+  @timed_items.filter(timed => @waits_too_long(timed))
 }
 
 pub fn Schedule.overfull_minutes(self, station: Station) -> List<Int> {
@@ -141,21 +143,22 @@ pub fn Schedule.overfull_stations(self) -> List<Station> {
 pub fn Schedule.is_clean(self) -> Bool {
   spec is_never_overfull = every station in @stations {
     every minute: Int {
-      @dishes.count(dish => dish.is_on(station, minute)) <= station.room
+      @timed_items.count(timed => timed.is_on(station, minute)) <= station.room
     }
   }
 
-  spec is_in_order = every dish in @dishes {
-    every step in @dishes {
-      if dish.item.goes_into == step.item.id {
-        dish.start + dish.item.cooks_for + dish.item.rests <= step.start
+  spec is_in_order = every timed in @timed_items {
+    every step in @timed_items {
+      if timed.item.goes_into == step.item.id {
+        timed.start + timed.item.cooks_for + timed.item.rests <= step.start
       }
     }
   }
 
-  claim result == (is_never_overfull and is_in_order and every dish in @dishes { @is_hot(dish) })
+  claim result
+    == (is_never_overfull and is_in_order and every timed in @timed_items { @is_hot(timed) })
 
-  @overfull_stations().is_empty() and @early_steps().is_empty() and @late_dishes().is_empty()
+  @overfull_stations().is_empty() and @early_steps().is_empty() and @late_items().is_empty()
 }
 
 // The minute at which a clean plan is served. It's none for any other plan.
@@ -176,20 +179,20 @@ pub proof fn plain_orders_are_judged_as_before(ticket: Ticket, plan: [Start]) {
   require every item in ticket.items { item.rests == 0 and item.goes_into is none }
 
   spec judged = Schedule(ticket, plan)
-  claim every dish in judged.dishes { dish.start + dish.item.cooks_for <= judged.served }
-  claim any dish in judged.dishes { dish.start + dish.item.cooks_for == judged.served }
+  claim every timed in judged.timed_items { timed.start + timed.item.cooks_for <= judged.served }
+  claim any timed in judged.timed_items { timed.start + timed.item.cooks_for == judged.served }
   claim judged.is_clean()
-    == (judged.overfull_stations().is_empty() and every dish in judged.dishes {
-      judged.served <= dish.start + dish.item.cooks_for + dish.item.can_wait
+    == (judged.overfull_stations().is_empty() and every timed in judged.timed_items {
+      judged.served <= timed.start + timed.item.cooks_for + timed.item.can_wait
     })
 }
 
-// What would hurt a kitchen, worded without the rule. In a clean plan, no dish sits on the pass
+// What would hurt a kitchen, worded without the rule. In a clean plan, no item sits on the pass
 // beyond its limit while any other is still cooking or resting.
 pub proof fn nothing_goes_cold(schedule: Schedule) {
   claim if schedule.is_clean() {
-    every a in schedule.dishes {
-      every b in schedule.dishes {
+    every a in schedule.timed_items {
+      every b in schedule.timed_items {
         a.item.goes_into is not none
           or b.start + b.item.cooks_for + b.item.rests
             <= a.start + a.item.cooks_for + a.item.rests + a.item.can_wait
@@ -205,19 +208,19 @@ pub proof fn steps_keep_their_order(ticket: Ticket, plan: [Start], first: Int, s
   claim plan[first] + ticket.items[first].cooks_for + ticket.items[first].rests <= plan[second]
 }
 
-// And two dishes never need the same one-item station at once.
-pub proof fn one_pan_holds_one_dish(schedule: Schedule, station: Station, i: Int, j: Int) {
+// And two items never need the same one-item station at once.
+pub proof fn one_pan_holds_one_item(schedule: Schedule, station: Station, i: Int, j: Int) {
   require schedule.is_clean() and schedule.stations.has(station) and station.room == 1
-  require 0 <= i < j < schedule.dishes.size
+  require 0 <= i < j < schedule.timed_items.size
 
-  spec a = schedule.dishes[i]
-  spec b = schedule.dishes[j]
+  spec a = schedule.timed_items[i]
+  spec b = schedule.timed_items[j]
   claim if a.item.station_id == station.id and b.item.station_id == station.id {
     a.start + a.item.cooks_for <= b.start or b.start + b.item.cooks_for <= a.start
   }
 
   // If they overlapped, they'd both be on in the minute that the later one starts.
   spec later = max(a.start, b.start)
-  prove schedule.dishes.count(dish => dish.is_on(station, later)) <= 1
+  prove schedule.timed_items.count(timed => timed.is_on(station, later)) <= 1
   prove not (a.is_on(station, later) and b.is_on(station, later))
 }

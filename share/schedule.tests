@@ -21,7 +21,7 @@ test "a station can be filled again in the minute that it's emptied, and no soon
 
 test "an item may wait for exactly its limit" {
   expect clean_time(steak_night(), [8, 9, 0]) == 14
-  expect cooked([8, 8, 0]).late_dishes().map(dish => dish.item.name) == ["Fries"]
+  expect cooked([8, 8, 0]).late_items().map(timed => timed.item.name) == ["Fries"]
   expect clean_time(steak_night(), [8, 8, 0]) is none
 }
 
@@ -33,7 +33,7 @@ test "a plan without a start for each item isn't clean" {
 
 // ## Steps and rests
 
-fn names(dishes: [Dish]) -> List<Text> { dishes.map(dish => dish.item.name) }
+fn names(timed_items: [TimedItem]) -> List<Text> { timed_items.map(timed => timed.item.name) }
 
 test "an order is served when its last item has rested, and a rest takes no room" {
   expect Schedule(duck_for_two(), [0, 0, 0, 0, 0, 0, 0]).served == 13
@@ -44,7 +44,7 @@ test "an order is served when its last item has rested, and a rest takes no room
 test "a step can't start until what goes into it has cooked and rested" {
   early = Schedule(duck_for_two(), [0, 5, 14, 9, 10, 18, 15])
   expect names(early.early_steps()) == ["Roast duck"] and not early.is_clean()
-  expect early.late_dishes().is_empty() and early.overfull_stations().is_empty()
+  expect early.late_items().is_empty() and early.overfull_stations().is_empty()
 
   var rested = duck_for_two()
   rested.items[0].rests = 1
@@ -54,13 +54,13 @@ test "a step can't start until what goes into it has cooked and rested" {
 
 test "an item with a next step waits for that step, and not for the order" {
   late = Schedule(duck_for_two(), [0, 9, 17, 12, 13, 21, 18])
-  expect names(late.late_dishes()) == ["Sear duck"] and not late.is_clean()
-  expect late.dishes.map(dish => late.wait(dish)) == [3, 1, 0, 0, 3, 0, 2]
+  expect names(late.late_items()) == ["Sear duck"] and not late.is_clean()
+  expect late.timed_items.map(timed => late.wait(timed)) == [3, 1, 0, 0, 3, 0, 2]
 }
 
 test "a step that's ahead of two items is early once" {
   at_once = Schedule(duck_for_two(), [0, 0, 0, 0, 0, 0, 0])
   expect names(at_once.early_steps()) == ["Roast duck", "Toss"]
-  expect names(at_once.unready_for(at_once.dishes[5])) == ["Linguine", "Clam sauce"]
-  expect names(at_once.late_dishes()) == ["Figs", "Toss", "Greens"]
+  expect names(at_once.unready_for(at_once.timed_items[5])) == ["Linguine", "Clam sauce"]
+  expect names(at_once.late_items()) == ["Figs", "Toss", "Greens"]
 }

@@ -42,9 +42,9 @@ test "each cook is ranked by their fastest clean plan, and a tie shares a rank" 
     tab.click("Class plans")
     expect tab.texts(css(".choices li")) == ["1 cy 14 min", "1 bo (you) 14 min", "3 ann 16 min"]
     expect tab.texts(css(".standing")) == ["The best possible is 14 min. You've matched it."]
-    expect tab.texts(css(".dish .start")) == ["8", "0", "9"]
+    expect tab.texts(css(".item-line .start")) == ["8", "0", "9"]
     tab.click(css(".choices button", showing: "ann"))
-    expect tab.texts(css(".dish .start")) == ["10", "2", "12"] and tab.is_visible("ann's plan")
+    expect tab.texts(css(".item-line .start")) == ["10", "2", "12"] and tab.is_visible("ann's plan")
   })
 }
 

@@ -31,7 +31,7 @@ test "the timeline marks an overfull station and food that waits too long, until
     tab = open_planner()
     enter_plan(tab, 5, 2, 1)
     expect tab.texts(css(".verdict")) == ["1 station overfull, 1 item waits too long"]
-    expect tab.texts(css(".dish .label"))
+    expect tab.texts(css(".item-line .label"))
       == ["Steak 6 min, can wait 2", "Chicken 8 min, can wait 7", "Fries 4 min, can wait 1"]
     expect tab.texts(css(".lane .cooking")) == ["5–11", "1–9", "2–6"]
     expect tab.texts(css(".load")) == ["1/1", "2/1", "1/1", "1/2"]
@@ -81,7 +81,7 @@ test "each line says how long its item rests and where it goes, and a dish's ste
   play(() => {
     tab = joined("ann").open_tab("/orders/{duck_sample().id}")
     tab.resize(width, 800)
-    expect tab.texts(css(".dish .label")) == [
+    expect tab.texts(css(".item-line .label")) == [
       "A Sear duck 6 min, can wait 2 goes into Roast duck (Oven)",
       "B Clam sauce 5 min, can wait 4 goes into Toss (Sauté)",
       "B Toss 2 min, can wait 1 after Linguine (Pot), Clam sauce (Sauté) goes to the pass",
@@ -124,7 +124,7 @@ test "a rest alone changes the timeline's lines and legend, but not the hint abo
     tab = roast_and_greens(5)
     expect tab.texts(css(".flag, .faults li"))
       == ["Served at 25", "Greens: 22 min on the pass, with a limit of 2."]
-    expect tab.texts(css(".dish .label")) == [
+    expect tab.texts(css(".item-line .label")) == [
       "Roast 20 min, rests 5, can wait 5 goes to the pass",
       "Greens 3 min, can wait 2 goes to the pass",
     ]
@@ -459,7 +459,7 @@ test "a cook looks back at their attempts, and works from one of them" {
       "Attempt 2 Fastest Clean in 14 min 5 minutes ago",
       "Attempt 1 1 station overfull, 1 item waits too long 5 minutes ago",
     ]
-    expect tab.texts(css(".dish .start")) == ["10", "2", "12"]
+    expect tab.texts(css(".item-line .start")) == ["10", "2", "12"]
     tab.click("Attempt 2")
     tab.click("Work from this plan")
     expect starts(tab) == ["8", "10", "0"]

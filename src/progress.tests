@@ -40,7 +40,7 @@ test "a trainer sees each cook's fastest clean plan, and then each of their atte
     tab.click("ann")
     expect tab.texts(css(".choices .row")) == ["Attempt 3", "Attempt 2 Fastest", "Attempt 1"]
     tab.click("Attempt 2")
-    expect tab.texts(css(".dish .start")) == ["8", "0", "10"]
+    expect tab.texts(css(".item-line .start")) == ["8", "0", "10"]
   })
 }
 

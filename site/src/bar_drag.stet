@@ -1,4 +1,4 @@
-// Dragging a dish's bar along the timeline, a whole minute at a time.
+// Dragging an item's bar along the timeline, a whole minute at a time.
 import extra/sortable/dragging
 import ../../share/schedule { Schedule, Start, last_start }
 import ./scale { Scale }
@@ -30,14 +30,14 @@ pub helper bar_drag(on.move: ItemStart) {
   pub live held_scale: Scale? = if @pending is none { none } else { @grip?.scale }
 
   pub fn press(schedule: Schedule, index: Int, pointer: PointerEvent) {
-    (dish, scale) = (copy schedule.dishes[index], Scale.fitting(schedule))
-    if not @drag.begin(dish.item.id, pointer.handle, on_handle: true) { return }
+    (timed, scale) = (copy schedule.timed_items[index], Scale.fitting(schedule))
+    if not @drag.begin(timed.item.id, pointer.handle, on_handle: true) { return }
     @grip = Grip {
-      item_id: dish.item.id,
-      start: dish.start,
-      latest: min(scale.minutes - dish.item.takes(), last_start),
+      item_id: timed.item.id,
+      start: timed.start,
+      latest: min(scale.minutes - timed.item.takes(), last_start),
       pointer_x: pointer.client_x,
-      pixels_a_minute: pointer.width / F64(dish.item.cooks_for),
+      pixels_a_minute: pointer.width / F64(timed.item.cooks_for),
       scale,
     }
   }

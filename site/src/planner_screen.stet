@@ -2,7 +2,7 @@
 import calls
 import icons { Icon }
 import widgets/toasts
-import ../../share/schedule { Dish, Schedule, Start, last_start }
+import ../../share/schedule { Schedule, Start, TimedItem, last_start }
 import ../../src/account
 import ../../src/attempts
 import ../../src/orders
@@ -72,10 +72,10 @@ view PlannerScreen(id: Text) at "/orders/{id}" in OrderFrame {
       on.press={@drag.press(@planned, value.0, value.1)}
     >
       view start_cell(index) {
-        dish = @planned.dishes.get(index) else return
+        timed = @planned.timed_items.get(index) else return
         <StartField
-          dish={dish}
-          on.enter={@plan.move(ItemStart { item_id: dish.item.id, start: value })}
+          timed={timed}
+          on.enter={@plan.move(ItemStart { item_id: timed.item.id, start: value })}
         />
       }
     </Timeline>
@@ -85,7 +85,7 @@ view PlannerScreen(id: Text) at "/orders/{id}" in OrderFrame {
 }
 
 // An attempt can't be taken back, so pressing Enter here doesn't hand one in.
-view StartField(dish: Dish, on.enter: Start) {
+view StartField(timed: TimedItem, on.enter: Start) {
   // allow(form-timing): a start has no sign or decimal point, so nothing half-typed is lost.
   <input
     type="number"
@@ -93,8 +93,8 @@ view StartField(dish: Dish, on.enter: Start) {
     min="0"
     max={last_start}
     required
-    aria-label="Start {dish.item.name}"
-    value={dish.start}
+    aria-label="Start {timed.item.name}"
+    value={timed.start}
     on.input={on.enter(value)}
     on.keydown.enter.prevent={}
   />

@@ -9,14 +9,14 @@ pub data Scale { minutes: Int, tick: Int }
 pub fn Scale.fitting(schedule: Schedule) -> Scale {
   var needed = schedule.served
   for station in schedule.stations {
-    times = schedule.dishes
-      .filter(dish => dish.item.station_id == station.id)
-      .map(dish => Int(dish.item.cooks_for))
+    times = schedule.timed_items
+      .filter(timed => timed.item.station_id == station.id)
+      .map(timed => Int(timed.item.cooks_for))
     busy_for = max(times.max() else 0, times.sum().ceil_div(station.room))
     needed = max(needed, busy_for + busy_for / 6)
   }
 
-  items = schedule.dishes.map(dish => dish.item)
+  items = schedule.timed_items.map(timed => timed.item)
   for item in items {
     takes = route(items, item).sum(step => step.takes())
     needed = max(needed, takes + takes / 6)

@@ -61,7 +61,7 @@ pub fn overfull(schedule: Schedule, station: Station) -> List<Stretch> {
 pub proof fn marks_match_verdict(schedule: Schedule) {
   spec has_no_marks = every station in schedule.stations { overfull(schedule, station).is_empty() }
   claim schedule.is_clean()
-    == (has_no_marks and schedule.early_steps().is_empty() and schedule.late_dishes().is_empty())
+    == (has_no_marks and schedule.early_steps().is_empty() and schedule.late_items().is_empty())
 
   // The verdict counts just the stations that have a mark.
   claim every station in schedule.stations {

@@ -102,7 +102,7 @@
   .line { grid-template-columns: 1fr 4.75rem }
   .lane { grid-column: span 2; min-height: 2.1rem }
   .label { display: flex; flex-wrap: wrap; align-items: baseline; column-gap: .5rem }
-  .with-steps .dish small + small { flex-basis: 100% }
+  .with-steps .item-line small + small { flex-basis: 100% }
   .start { padding: 0; text-align: end }
   .timeline:not(.movable) .start::before { content: "Start "; color: var(--muted-foreground); font-size: .75rem }
   .axis > :not(.lane) { display: none }

@@ -1,20 +1,20 @@
 // Draws a schedule. Each station in use has a line that shows how full it is, and then one for each
-// dish.
-import ../../share/schedule { Dish, Schedule }
+// item.
+import ../../share/schedule { Schedule, TimedItem }
 import ../../share/ticket { Item, Station, has_steps_or_rests, route }
 import ./scale { Scale }
 import ./stretches
 
-// `start_cell` is given a dish's position in the plan, and so is `on.press`, when its bar is
+// `start_cell` is given an item's position in the plan, and so is `on.press`, when its bar is
 // pressed.
 pub view Timeline(
   schedule: Schedule,
   scale: Scale,
   is_movable: Bool = false,
   on.press: (Int, PointerEvent),
-  start_cell: view(Int) = view(index) { {schedule.dishes[index].start} },
+  start_cell: view(Int) = view(index) { {schedule.timed_items[index].start} },
 ) {
-  live has_steps = has_steps_or_rests(schedule.dishes.map(dish => dish.item))
+  live has_steps = has_steps_or_rests(schedule.timed_items.map(timed => timed.item))
 
   <div
     class="timeline"
@@ -26,29 +26,32 @@ pub view Timeline(
     for station in schedule.stations_in_use() {
       <div class="station" role="group" aria-label={station.name}>
         <LoadLine schedule={schedule} station={station} scale={scale}/>
-        for index, dish in schedule.dishes key dish.item.id {
-          if dish.item.station_id != station.id { continue }
-          <div class="line dish" class.step={schedule.dishes.any(it => it.goes_into(dish))}>
-            <DishLabel schedule={schedule} dish={dish}/>
+        for index, timed in schedule.timed_items key timed.item.id {
+          if timed.item.station_id != station.id { continue }
+          <div
+            class="line item-line"
+            class.step={schedule.timed_items.any(it => it.goes_into(timed))}
+          >
+            <ItemLabel schedule={schedule} timed={timed}/>
             <div class="start">start_cell(index)</div>
             <div class="lane">
               for stretch in stretches.overfull(schedule, station) key stretch.from {
                 <Span class="crowding" scale={scale} from={stretch.from} to={stretch.to}/>
               }
-              <Resting dish={dish} scale={scale}/>
-              <Waiting schedule={schedule} dish={dish} scale={scale}/>
+              <Resting timed={timed} scale={scale}/>
+              <Waiting schedule={schedule} timed={timed} scale={scale}/>
               <Span
                 class="cooking"
                 scale={scale}
-                from={dish.start}
-                to={dish.cooked()}
+                from={timed.start}
+                to={timed.cooked()}
                 role="img"
-                aria-label="{dish.item.name} cooks from minute {dish.start} to {dish.cooked()}"
+                aria-label="{timed.item.name} cooks from minute {timed.start} to {timed.cooked()}"
                 on.pointerdown={on.press((index, event))}
               >
-                <span>"{dish.start}–{dish.cooked()}"</span>
+                <span>"{timed.start}–{timed.cooked()}"</span>
               </Span>
-              <TooEarly schedule={schedule} step={dish} scale={scale}/>
+              <TooEarly schedule={schedule} step={timed} scale={scale}/>
               <Span class="served" scale={scale} from={schedule.served} to={scale.minutes}/>
             </div>
           </div>
@@ -100,29 +103,29 @@ view LoadLine(schedule: Schedule, station: Station, scale: Scale) {
   </div>
 }
 
-// Says what a line is for, and where its dish comes from and goes.
-view DishLabel(schedule: Schedule, dish: Dish) {
-  live items = schedule.dishes.map(it => it.item)
-  live sources = @items.filter(it => it.goes_into == dish.item.id)
+// Says what a line is for, and where its item comes from and goes.
+view ItemLabel(schedule: Schedule, timed: TimedItem) {
+  live items = schedule.timed_items.map(it => it.item)
+  live sources = @items.filter(it => it.goes_into == timed.item.id)
 
   <div class="label">
     <b>
-      if dish_number(@items, dish.item) is some(number) {
+      if dish_number(@items, timed.item) is some(number) {
         letter = Char(u8(Int('A') + number))
         <span class="badge hue-{number + 1}" role="img" aria-label="Dish {letter}">"{letter}"</span>
         " "
       }
-      {dish.item.name}
+      {timed.item.name}
     </b>
     <small>
-      "{dish.item.cooks_for} min, "
-      if dish.item.rests > 0 { "rests {dish.item.rests}, " }
-      "can wait {dish.item.can_wait}"
+      "{timed.item.cooks_for} min, "
+      if timed.item.rests > 0 { "rests {timed.item.rests}, " }
+      "can wait {timed.item.can_wait}"
     </small>
     if not @sources.is_empty() {
       <small>"after {@sources.map(it => with_station(schedule, it)).join(", ")}"</small>
     }
-    if schedule.next_step(dish) is some(step) {
+    if schedule.next_step(timed) is some(step) {
       <small class="next">"goes into {with_station(schedule, step.item)}"</small>
     } else if has_steps_or_rests(@items) {
       <small class="next">"goes to the pass"</small>
@@ -130,8 +133,8 @@ view DishLabel(schedule: Schedule, dish: Dish) {
   </div>
 }
 
-// Numbers the dishes that have several steps, of which there are at most six. It's none for an item
-// that stands alone.
+// A dish is several steps that end in one item on the pass, and an order has at most six. It's none
+// for an item that stands alone.
 fn dish_number(items: [Item], item: Item) -> Int? {
   last_steps =
     items.filter(last => last.goes_into is none and items.any(it => it.goes_into == last.id))
@@ -144,15 +147,15 @@ fn with_station(schedule: Schedule, item: Item) -> Text {
   "{item.name} ({station.name})"
 }
 
-view Resting(dish: Dish, scale: Scale) {
-  if dish.item.rests > 0 {
+view Resting(timed: TimedItem, scale: Scale) {
+  if timed.item.rests > 0 {
     <Span
       class="resting"
       scale={scale}
-      from={dish.cooked()}
-      to={dish.done()}
+      from={timed.cooked()}
+      to={timed.done()}
       role="img"
-      aria-label="{dish.item.name} rests from minute {dish.cooked()} to {dish.done()}"
+      aria-label="{timed.item.name} rests from minute {timed.cooked()} to {timed.done()}"
     >
       <span>"rest"</span>
     </Span>
@@ -160,8 +163,8 @@ view Resting(dish: Dish, scale: Scale) {
 }
 
 // The minutes from a step's start until everything that goes into it is done.
-view TooEarly(schedule: Schedule, step: Dish, scale: Scale) {
-  ready = schedule.unready_for(step).map(dish => dish.done()).max() else return
+view TooEarly(schedule: Schedule, step: TimedItem, scale: Scale) {
+  ready = schedule.unready_for(step).map(timed => timed.done()).max() else return
 
   <Span
     class="too-early"
@@ -175,15 +178,15 @@ view TooEarly(schedule: Schedule, step: Dish, scale: Scale) {
   </Span>
 }
 
-// A dish's wait on the pass or for its next step, with any that's beyond its limit marked.
-view Waiting(schedule: Schedule, dish: Dish, scale: Scale) {
-  live limit = dish.done() + dish.item.can_wait
-  live ends = schedule.wait_ends(dish)
+// An item's wait on the pass or for its next step, with any that's beyond its limit marked.
+view Waiting(schedule: Schedule, timed: TimedItem, scale: Scale) {
+  live limit = timed.done() + timed.item.can_wait
+  live ends = schedule.wait_ends(timed)
 
-  if schedule.wait(dish) > 0 {
-    <Span class="waiting" scale={scale} from={dish.done()} to={min(@limit, @ends)}/>
+  if schedule.wait(timed) > 0 {
+    <Span class="waiting" scale={scale} from={timed.done()} to={min(@limit, @ends)}/>
   }
-  if schedule.waits_too_long(dish) {
+  if schedule.waits_too_long(timed) {
     excess = @ends - @limit
     <Span
       class="too-long"
@@ -191,7 +194,7 @@ view Waiting(schedule: Schedule, dish: Dish, scale: Scale) {
       from={@limit}
       to={@ends}
       role="img"
-      aria-label="{dish.item.name} waits {excess} min too long"
+      aria-label="{timed.item.name} waits {excess} min too long"
     >
       <span>"+{excess}"</span>
     </Span>

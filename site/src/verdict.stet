@@ -6,7 +6,7 @@ import ./stretches
 // A few words, such as "1 station overfull, 2 items wait too long".
 pub fn summary(schedule: Schedule) -> Text {
   if schedule.is_clean() { return "Clean in {schedule.served} min" }
-  (overfull, late) = (schedule.overfull_stations().size, schedule.late_dishes().size)
+  (overfull, late) = (schedule.overfull_stations().size, schedule.late_items().size)
   early = schedule.early_steps().size
   var parts = List<Text>()
   if overfull > 0 {
@@ -34,7 +34,7 @@ pub view Verdict(schedule: Schedule) {
 }
 
 pub view Faults(schedule: Schedule) {
-  live first_start = schedule.dishes.map(dish => Int(dish.start)).min() else 0
+  live first_start = schedule.timed_items.map(timed => Int(timed.start)).min() else 0
 
   <ul class="faults">
     for station in schedule.stations {
@@ -46,22 +46,22 @@ pub view Faults(schedule: Schedule) {
       }
     }
     for step in schedule.early_steps() key step.item.id {
-      for dish in schedule.unready_for(step) key dish.item.id {
+      for timed in schedule.unready_for(step) key timed.item.id {
         <li>
           <Icon name={icons.fast_forward} class="early"/>
-          "{step.item.name}: starts at minute {step.start}, before {dish.item.name} is done at {dish.done()}."
+          "{step.item.name}: starts at minute {step.start}, before {timed.item.name} is done at {timed.done()}."
         </li>
       }
     }
-    for dish in schedule.late_dishes() key dish.item.id {
-      place: Text = if schedule.next_step(dish) is some(step) {
+    for timed in schedule.late_items() key timed.item.id {
+      place: Text = if schedule.next_step(timed) is some(step) {
         "waiting for {step.item.name}"
       } else {
         "on the pass"
       }
       <li>
         <Icon name={icons.snowflake} class="cold"/>
-        "{dish.item.name}: {schedule.wait(dish)} min {place}, with a limit of {dish.item.can_wait}."
+        "{timed.item.name}: {schedule.wait(timed)} min {place}, with a limit of {timed.item.can_wait}."
       </li>
     }
     if @first_start > 0 {

@@ -1,7 +1,7 @@
 // Plays a plan a minute at a time, as it would look from the line: what's called, what's on each
 // station, what's resting or between steps, and what's sitting on the pass.
 import icons { Icon }
-import ../../share/schedule { Dish, Schedule }
+import ../../share/schedule { Schedule, TimedItem }
 import ../../share/ticket { Station }
 
 // How long a minute takes when it's played.
@@ -56,10 +56,10 @@ pub view Walkthrough(schedule: Schedule) {
       for station in schedule.stations_in_use() {
         <StationNow schedule={schedule} station={station} minute={@minute}/>
       }
-      if schedule.dishes.any(dish => dish.item.rests > 0) {
+      if schedule.timed_items.any(timed => timed.item.rests > 0) {
         <RestingNow schedule={schedule} minute={@minute}/>
       }
-      if schedule.dishes.any(dish => dish.item.goes_into is not none) {
+      if schedule.timed_items.any(timed => timed.item.goes_into is not none) {
         <BetweenStepsNow schedule={schedule} minute={@minute}/>
       }
       <PassNow schedule={schedule} minute={@minute}/>
@@ -69,15 +69,15 @@ pub view Walkthrough(schedule: Schedule) {
 
 fn call_at(schedule: Schedule, minute: Int) -> Text {
   if minute == schedule.served { return "All plates up!" }
-  resting = schedule.dishes.filter(dish => dish.item.rests > 0 and dish.cooked() == minute)
-  done = schedule.dishes.filter(dish => dish.done() == minute)
-  plated = done.filter(dish => dish.item.goes_into is none)
-  starting = schedule.dishes.filter(dish => dish.start == minute)
+  resting = schedule.timed_items.filter(timed => timed.item.rests > 0 and timed.cooked() == minute)
+  done = schedule.timed_items.filter(timed => timed.done() == minute)
+  plated = done.filter(timed => timed.item.goes_into is none)
+  starting = schedule.timed_items.filter(timed => timed.start == minute)
   var calls = List<Text>()
   if not resting.is_empty() { calls.push("{names(resting)} off to rest.") }
-  for dish in done {
-    step = schedule.next_step(dish) else continue
-    calls.push("{dish.item.name} is ready for {step.item.name}.")
+  for timed in done {
+    step = schedule.next_step(timed) else continue
+    calls.push("{timed.item.name} is ready for {step.item.name}.")
   }
 
   if not plated.is_empty() { calls.push("{names(plated)} to the pass.") }
@@ -85,16 +85,16 @@ fn call_at(schedule: Schedule, minute: Int) -> Text {
   calls.join(" ")
 }
 
-fn names(dishes: [Dish]) -> Text { dishes.map(dish => dish.item.name).join(", ") }
+fn names(timed_items: [TimedItem]) -> Text { timed_items.map(timed => timed.item.name).join(", ") }
 
 view StationNow(schedule: Schedule, station: Station, minute: Int) {
-  live cooking = schedule.dishes.filter(dish => dish.is_on(station, minute))
+  live cooking = schedule.timed_items.filter(timed => timed.is_on(station, minute))
 
   <div class="place" class.crowded={schedule.is_overfull(station, minute)}>
     <h3>{station.name} " " <small>"{@cooking.size}/{station.room}"</small></h3>
     <ul>
-      for dish in @cooking key dish.item.id {
-        <li class="on">{dish.item.name} " " <small>"{dish.cooked() - minute} to go"</small></li>
+      for timed in @cooking key timed.item.id {
+        <li class="on">{timed.item.name} " " <small>"{timed.cooked() - minute} to go"</small></li>
       }
       for spot in @cooking.size..station.room { <li class="free" aria-hidden="true"></li> }
     </ul>
@@ -105,9 +105,9 @@ view RestingNow(schedule: Schedule, minute: Int) {
   <div class="place aside">
     <h3>"Resting"</h3>
     <ul>
-      for dish in schedule.dishes key dish.item.id {
-        if minute < dish.cooked() or minute >= dish.done() { continue }
-        <li>{dish.item.name} " " <small>"{dish.done() - minute} to go"</small></li>
+      for timed in schedule.timed_items key timed.item.id {
+        if minute < timed.cooked() or minute >= timed.done() { continue }
+        <li>{timed.item.name} " " <small>"{timed.done() - minute} to go"</small></li>
       }
     </ul>
   </div>
@@ -117,9 +117,9 @@ view BetweenStepsNow(schedule: Schedule, minute: Int) {
   <div class="place aside">
     <h3>"Between steps"</h3>
     <ul>
-      for dish in schedule.dishes key dish.item.id {
-        step = schedule.next_step(dish) else continue
-        if dish.done() <= minute < step.start { <Waited dish={dish} minute={minute}/> }
+      for timed in schedule.timed_items key timed.item.id {
+        step = schedule.next_step(timed) else continue
+        if timed.done() <= minute < step.start { <Waited timed={timed} minute={minute}/> }
       }
     </ul>
   </div>
@@ -129,19 +129,19 @@ view PassNow(schedule: Schedule, minute: Int) {
   <div class="place pass">
     <h3>"The pass"</h3>
     <ul>
-      for dish in schedule.dishes key dish.item.id {
-        if dish.item.goes_into is none and dish.done() <= minute {
-          <Waited dish={dish} minute={minute}/>
+      for timed in schedule.timed_items key timed.item.id {
+        if timed.item.goes_into is none and timed.done() <= minute {
+          <Waited timed={timed} minute={minute}/>
         }
       }
     </ul>
   </div>
 }
 
-view Waited(dish: Dish, minute: Int) {
-  live waited = minute - dish.done()
+view Waited(timed: TimedItem, minute: Int) {
+  live waited = minute - timed.done()
 
-  <li class.cold={@waited > dish.item.can_wait}>
-    {dish.item.name} " " <small>"waited {@waited} of {dish.item.can_wait}"</small>
+  <li class.cold={@waited > timed.item.can_wait}>
+    {timed.item.name} " " <small>"waited {@waited} of {timed.item.can_wait}"</small>
   </li>
 }

@@ -103,12 +103,12 @@ proof fn plan_has_load(
     leads.size == plan.size,
     every i, start in plan { leads[i] == served - start }
 
-  spec dishes = Schedule(ticket, plan).dishes
-  claim dishes.count(dish => dish.is_on(station, minute))
+  spec timed_items = Schedule(ticket, plan).timed_items
+  claim timed_items.count(timed => timed.is_on(station, minute))
     == load_at(ticket, leads, station, served - 1 - minute)
 
   prove every n in 0..=plan.size {
-    dishes[..n].count(dish => dish.is_on(station, minute)) == all_jobs(ticket)[..n]
+    timed_items[..n].count(timed => timed.is_on(station, minute)) == all_jobs(ticket)[..n]
       .count(job => job.station_id == station.id and job.is_on(leads, served - 1 - minute))
   }
 }
@@ -171,7 +171,7 @@ proof fn leads_make_clean_plan(ticket: Ticket, leads: [Int], served: Int, plan: 
   cooked = Schedule(ticket, plan)
   prove every station in ticket.stations {
     every minute: Int {
-      cooked.dishes.count(dish => dish.is_on(station, minute)) <= station.room
+      cooked.timed_items.count(timed => timed.is_on(station, minute)) <= station.room
     }
   } by {
     if 0 <= minute < served { plan_has_load(ticket, station, plan, leads, served, minute) }

@@ -6,7 +6,7 @@ part of step_solver
 pub spec fn is_timely(ticket: Ticket, plan: Plan) -> Bool {
   plan.size == ticket.items.size
     and schedule.Schedule(ticket, plan).early_steps().is_empty()
-    and schedule.Schedule(ticket, plan).late_dishes().is_empty()
+    and schedule.Schedule(ticket, plan).late_items().is_empty()
 }
 
 spec fn keeps_limits(ticket: Ticket, times: Times) -> Bool {
@@ -57,11 +57,11 @@ proof fn timely_plan_keeps_limits(ticket: Ticket, plan: Plan, times: Times) {
       <= times[end_of_wait(ticket, item)] - times[position] - item.cooks_for - item.rests
       <= item.can_wait
   } by {
-    dish = cooked.dishes[position]
-    prove cooked.is_hot(dish)
+    timed = cooked.timed_items[position]
+    prove cooked.is_hot(timed)
     if ticket.items.find_where(it => it.id == item.goes_into) is some(next) {
-      prove cooked.unready_for(cooked.dishes[next]).is_empty()
-      prove dish.done() <= cooked.dishes[next].start
+      prove cooked.unready_for(cooked.timed_items[next]).is_empty()
+      prove timed.done() <= cooked.timed_items[next].start
     } else {
       prove item.goes_into is none
     }
@@ -73,13 +73,13 @@ proof fn clean_plan_has_room(ticket: Ticket, plan: Plan, times: Times, station: 
   require ticket.stations.has(station)
   claim has_room(ticket, times, station)
 
-  dishes = schedule.Schedule(ticket, plan).dishes
+  timed_items = schedule.Schedule(ticket, plan).timed_items
   prove every minute: Int {
-    dishes.count(dish => dish.is_on(station, minute))
+    timed_items.count(timed => timed.is_on(station, minute))
       == windows.load_at(ticket, times, station, minute)
   } by {
     prove every n in 0..=plan.size {
-      dishes[..n].count(dish => dish.is_on(station, minute)) == range_list(0, n).count(
+      timed_items[..n].count(timed => timed.is_on(station, minute)) == range_list(0, n).count(
         i => ticket.items[i].station_id == station.id
           and times[i] <= minute < times[i] + ticket.items[i].cooks_for
       )
