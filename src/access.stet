@@ -116,12 +116,12 @@ pub fn cooks_for_trainer(db: State, _staff: Staff, order_id: Str) -> List<Text> 
   cooks_at(db, order_id)
 }
 
-// All that classmates may learn of a cook's attempts. It leaves out the attempt's number, which
-// would tell how many tries they took.
-pub data ClassBest { cook_id: Text, minutes: Int, plan: Plan, handed_in: Moment }
+// One cook's fastest clean plan, which is all that classmates may learn of their attempts. It
+// leaves out the attempt's number, which would tell how many tries they took.
+pub data PersonalBest { cook_id: Text, minutes: Int, plan: Plan, handed_in: Moment }
 
 // Each cook's fastest clean plan, or none if `user` may not see them yet.
-pub fn class_bests(db: State, user: User, order_id: Str) -> List<ClassBest>? {
+pub fn personal_bests(db: State, user: User, order_id: Str) -> List<PersonalBest>? {
   claim if succeeds {
     db.orders.row(order_id) is some(saved)
       and (result is not none)
@@ -136,7 +136,7 @@ pub fn class_bests(db: State, user: User, order_id: Str) -> List<ClassBest>? {
   }
 
   claim if succeeds and db.is_valid() and result is some(bests) {
-    facts.are_class_bests(bests, db, order_id)
+    facts.are_personal_bests(bests, db, order_id)
   }
 
   ticket = copy order(db, user, order_id).ticket
@@ -146,14 +146,14 @@ pub fn class_bests(db: State, user: User, order_id: Str) -> List<ClassBest>? {
   all_bests(db, order_id, ticket)
 }
 
-fn all_bests(db: State, order_id: Str, ticket: Ticket) -> List<ClassBest> {
+fn all_bests(db: State, order_id: Str, ticket: Ticket) -> List<PersonalBest> {
   claim if db.is_valid() and db.orders.row(order_id)?.ticket == ticket {
-    facts.are_class_bests(result, db, order_id)
+    facts.are_personal_bests(result, db, order_id)
   }
 
   cook_ids = cooks_at(db, order_id)
   proof nobody_is_missed(db, order_id)
-  var bests = List<ClassBest>()
+  var bests = List<PersonalBest>()
   for done, cook_id in cook_ids {
     invariant every best in bests { cook_ids[..done].has(best.cook_id) }
     invariant every j in 0..bests.size {
@@ -161,9 +161,9 @@ fn all_bests(db: State, order_id: Str, ticket: Ticket) -> List<ClassBest> {
     }
 
     invariant if db.is_valid() and db.orders.row(order_id)?.ticket == ticket {
-      every best: ClassBest {
+      every best: PersonalBest {
         bests.has(best)
-          == (cook_ids[..done].has(best.cook_id) and facts.is_class_best(db, order_id, best))
+          == (cook_ids[..done].has(best.cook_id) and facts.is_personal_best(db, order_id, best))
       }
     }
 
@@ -173,16 +173,18 @@ fn all_bests(db: State, order_id: Str, ticket: Ticket) -> List<ClassBest> {
   bests
 }
 
-fn best_of(db: State, order_id: Str, ticket: Ticket, cook_id: Str) -> ClassBest? {
+fn best_of(db: State, order_id: Str, ticket: Ticket, cook_id: Str) -> PersonalBest? {
   claim if result is some(best) { best.cook_id == cook_id }
   claim if db.is_valid() and db.orders.row(order_id)?.ticket == ticket {
-    every best: ClassBest {
-      if best.cook_id == cook_id { (result == best) == facts.is_class_best(db, order_id, best) }
+    every best: PersonalBest {
+      if best.cook_id == cook_id {
+        (result == best) == facts.is_personal_best(db, order_id, best)
+      }
     }
   }
 
   best = try scoring.fastest_clean(ticket, attempts_of(db, order_id, cook_id))
-  ClassBest { cook_id, minutes: best.minutes, plan: best.plan, handed_in: best.handed_in }
+  PersonalBest { cook_id, minutes: best.minutes, plan: best.plan, handed_in: best.handed_in }
 }
 
 // ## Notes

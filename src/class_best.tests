@@ -15,10 +15,10 @@ import ./samples { duck_sample, sample, try_sample }
 with scenarios, test_tabs
 
 // For each order, its time, whom it names, and how many others have that time.
-fn leads(viewer: TestClient) -> List<(Int, Text, Int)?> {
+fn class_bests(viewer: TestClient) -> List<(Int, Text, Int)?> {
   viewer.send(Server.orders.list()).map(
     it => it.lead.map(
-      lead => (lead.minutes, if lead.is_you { "you" } else { lead.name }, lead.others)
+      best => (best.minutes, if best.is_you { "you" } else { best.name }, best.others)
     )
   )
 }
@@ -28,15 +28,15 @@ test "a class best stays locked until a clean plan is handed in for that same or
     (chef, ann, bo) = (signed_in("admin"), joined("ann"), joined("bo"))
     (id, other_id) = (open_order(chef), open_order(chef))
     try_plans(bo, id, [clean_in_14])
-    expect leads(ann) == [none, none]
+    expect class_bests(ann) == [none, none]
     try_plans(ann, id, [all_at_once])
     try_plans(ann, other_id, [clean_in_16])
     move_to(chef, id, :closed)
-    expect leads(ann) == [none, (16, "you", 0)]
+    expect class_bests(ann) == [none, (16, "you", 0)]
 
     move_to(chef, id, :open)
     try_plans(ann, id, [clean_in_16])
-    expect leads(ann) == [(14, "bo", 0), (16, "you", 0)]
+    expect class_bests(ann) == [(14, "bo", 0), (16, "you", 0)]
   })
 }
 
@@ -47,8 +47,8 @@ test "a cook who is promoted still counts, and is no longer sent a class best" {
     try_plans(ann, id, [clean_in_16])
     try_plans(bo, id, [clean_in_14])
     chef.send(Server.people.set_role(bo_id, :trainer))
-    expect leads(ann) == [(14, "bo", 0)]
-    expect leads(signed_in("bo")) == [none] and leads(chef) == [none]
+    expect class_bests(ann) == [(14, "bo", 0)]
+    expect class_bests(signed_in("bo")) == [none] and class_bests(chef) == [none]
   })
 }
 
@@ -64,8 +64,8 @@ test "a tie names whoever handed that time in first, and counts each cook once" 
     try_plans(first, id, [clean_in_14])
     try_plans(second, id, [clean_in_14])
     try_plans(first, id, [[8, 9, 0]])
-    expect leads(ann) == [(14, first_name, 1)]
-    expect leads(first) == [(14, "you", 1)] and leads(second) == [(14, "you", 1)]
+    expect class_bests(ann) == [(14, first_name, 1)]
+    expect class_bests(first) == [(14, "you", 1)] and class_bests(second) == [(14, "you", 1)]
   })
 }
 
@@ -77,7 +77,7 @@ test "cooks who tie at once are all counted, and the one named heads the class's
       try_plans(ann, id, [clean_in_16])
       _ = tasks.map_index(3, i => cooks[i].send(handing_in(id, clean_in_14)))
       board = ann.send(Server.leaderboard.of_order(id)) else panic("she has a clean plan")
-      expect leads(ann) == [(14, board.entries[0].name, 2)]
+      expect class_bests(ann) == [(14, board.entries[0].name, 2)]
     })
   })
 }

@@ -2,7 +2,7 @@
 // by its key, so it shares nothing with the walks that it judges.
 import server/private_rows
 import ../share/schedule
-import ./access { ClassBest }
+import ./access { PersonalBest }
 import ./state { Attempt, AttemptKey, Note, State }
 
 // What's inside a saved attempt, whoever owns it.
@@ -87,7 +87,7 @@ pub spec fn is_record(
 }
 
 // `best` describes its cook's fastest clean attempt at the order.
-pub spec fn is_class_best(db: State, order_id: Str, best: ClassBest) -> Bool {
+pub spec fn is_personal_best(db: State, order_id: Str, best: PersonalBest) -> Bool {
   opaque
   any number: Int {
     key = (order_id, best.cook_id, number)
@@ -98,8 +98,8 @@ pub spec fn is_class_best(db: State, order_id: Str, best: ClassBest) -> Bool {
 }
 
 // `found` has the fastest of each cook who has a clean plan, once, by cook's id, and nothing else.
-pub spec fn are_class_bests(found: [ClassBest], db: State, order_id: Str) -> Bool {
-  (every best: ClassBest { found.has(best) == is_class_best(db, order_id, best) })
+pub spec fn are_personal_bests(found: [PersonalBest], db: State, order_id: Str) -> Bool {
+  (every best: PersonalBest { found.has(best) == is_personal_best(db, order_id, best) })
     and every j in 0..found.size {
       every i in 0..j { found[i].cook_id < found[j].cook_id }
     }

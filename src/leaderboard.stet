@@ -1,9 +1,9 @@
 // Each cook's fastest clean plan for an order, for those who may see them.
-part proofs/leads
+part proofs/class_best
 
 import server/backend { User }
 import ../share/schedule { Plan }
-import ./access { ClassBest }
+import ./access { PersonalBest }
 import ./account
 import ./facts
 import ./roles { Role }
@@ -22,8 +22,8 @@ export query of_order(user: User, db: State, order_id: Text) -> Leaderboard? {
   }
 
   claim if succeeds and db.is_valid() and result is some(board) {
-    any bests: List<ClassBest> {
-      facts.are_class_bests(bests, db, order_id) and ranks(board.entries, bests)
+    any bests: List<PersonalBest> {
+      facts.are_personal_bests(bests, db, order_id) and ranks(board.entries, bests)
     }
   }
 
@@ -32,13 +32,13 @@ export query of_order(user: User, db: State, order_id: Text) -> Leaderboard? {
   }
 
   order = access.order(db, user, order_id)
-  bests = try access.class_bests(db, user, order_id)
+  bests = try access.personal_bests(db, user, order_id)
   Leaderboard { best_possible: order.best_possible(), entries: ranked(db, user, bests) }
 }
 
 // `entries` has a line for each of `bests`, fastest first and then earliest, and ties share a rank.
-spec fn ranks(entries: [Entry], bests: [ClassBest]) -> Bool {
-  any sorted: List<ClassBest> {
+spec fn ranks(entries: [Entry], bests: [PersonalBest]) -> Bool {
+  any sorted: List<PersonalBest> {
     is_permutation(sorted, bests) and sorted.size == entries.size and every j, entry in entries {
       best = sorted[j]
       (entry.cook_id, entry.minutes, entry.plan) == (best.cook_id, best.minutes, best.plan)
@@ -51,10 +51,10 @@ spec fn ranks(entries: [Entry], bests: [ClassBest]) -> Bool {
   }
 }
 
-fn ranked(db: State, user: User, class_bests: [ClassBest]) -> List<Entry> {
-  claim ranks(result, class_bests)
+fn ranked(db: State, user: User, personal_bests: [PersonalBest]) -> List<Entry> {
+  claim ranks(result, personal_bests)
 
-  bests = class_bests.sorted_by(best => (best.minutes, best.handed_in))
+  bests = personal_bests.sorted_by(best => (best.minutes, best.handed_in))
   bests.map(best => Entry {
     cook_id: best.cook_id,
     name: account.name_of(db, best.cook_id),
@@ -68,7 +68,7 @@ fn ranked(db: State, user: User, class_bests: [ClassBest]) -> List<Entry> {
 // ## The class best on an order's card
 
 // The class's fastest clean time. It names one cook who has it, and counts the `others`.
-pub data Lead { minutes: Int, cook_id: Text, name: Text, is_you: Bool, others: Int }
+pub data ClassBest { minutes: Int, cook_id: Text, name: Text, is_you: Bool, others: Int }
 
 // `cook_ids` has each cook who has handed in a clean plan that takes `minutes`, once.
 spec fn are_tied(cook_ids: [Text], db: State, order_id: Str, minutes: Int) -> Bool {
@@ -79,11 +79,11 @@ spec fn are_tied(cook_ids: [Text], db: State, order_id: Str, minutes: Int) -> Bo
 
 // Of the cooks whose fastest plan takes `minutes`, none handed it in before this one did.
 spec fn was_first(db: State, order_id: Str, cook_id: Str, minutes: Int) -> Bool {
-  any own: ClassBest {
-    facts.is_class_best(db, order_id, own)
+  any own: PersonalBest {
+    facts.is_personal_best(db, order_id, own)
       and (own.cook_id, own.minutes) == (cook_id, minutes)
-      and every other: ClassBest {
-        if facts.is_class_best(db, order_id, other) and other.minutes == minutes {
+      and every other: PersonalBest {
+        if facts.is_personal_best(db, order_id, other) and other.minutes == minutes {
           own.handed_in <= other.handed_in
         }
       }
@@ -91,10 +91,10 @@ spec fn was_first(db: State, order_id: Str, cook_id: Str, minutes: Int) -> Bool 
 }
 
 // All that `shown` has to be, on this user's card for the order.
-pub spec fn is_lead(shown: Lead?, db: State, user: User, order_id: Str) -> Bool {
+pub spec fn is_class_best(shown: ClassBest?, db: State, user: User, order_id: Str) -> Bool {
   opaque
   is_unlocked = user.role < Role.trainer.rank() and facts.has_clean_plan(db, order_id, user.id)
-  Lead { minutes, cook_id, name, is_you, others } = shown else return not is_unlocked
+  ClassBest { minutes, cook_id, name, is_you, others } = shown else return not is_unlocked
   is_unlocked
     and facts.has_time(db, order_id, cook_id, minutes)
     and facts.is_unbeaten(db, order_id, minutes)
@@ -108,11 +108,11 @@ pub spec fn is_lead(shown: Lead?, db: State, user: User, order_id: Str) -> Bool 
 
 // Only a cook's card has one. It's locked with the class's plans, since it would tell a cook with
 // no clean plan that someone else has tried.
-pub fn lead(db: State, user: User, order_id: Str) -> Lead? {
-  claim if succeeds and db.is_valid() { is_lead(result, db, user, order_id) }
+pub fn class_best(db: State, user: User, order_id: Str) -> ClassBest? {
+  claim if succeeds and db.is_valid() { is_class_best(result, db, user, order_id) }
 
   if access.is_trainer(user) { return none }
-  bests = try access.class_bests(db, user, order_id)
+  bests = try access.personal_bests(db, user, order_id)
   proof every_plan_is_covered(db, order_id, bests)
   proof bests_are_real(db, order_id, bests)
   first = try bests.min_by(best => (best.minutes, best.handed_in))
@@ -120,7 +120,7 @@ pub fn lead(db: State, user: User, order_id: Str) -> Lead? {
   proof tie_is_whole(db, order_id, bests, first.minutes)
   is_you = tied.any(best => best.cook_id == user.id)
   cook_id = if is_you { user.id } else { first.cook_id }
-  Lead {
+  ClassBest {
     minutes: first.minutes,
     cook_id,
     name: account.name_of(db, cook_id),

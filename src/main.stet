@@ -29,7 +29,7 @@ claim never uses private_rows.read_as except [
 claim never uses access.attempts_of except [
   access.own_attempts,
   access.attempts_for_trainer,
-  access.class_bests,
+  access.personal_bests,
 ]
 
 claim never uses access.notes_to except [access.own_notes, access.notes_for_trainer]

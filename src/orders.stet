@@ -3,7 +3,7 @@ import server/backend { User }
 import ../share/ticket { Ticket }
 import ./access
 import ./facts
-import ./leaderboard { Lead }
+import ./leaderboard { ClassBest }
 import ./scoring
 import ./state { State }
 
@@ -15,8 +15,9 @@ pub fn shown(id: Str, saved: state.Order) -> Order {
   Order { id, title: saved.title, brief: saved.brief, ticket: saved.ticket, status: saved.status }
 }
 
-// An order, how the user has done at it, and who leads the class.
-pub data Listed { order: Order, attempts: Int, best_minutes: Int?, notes: Int, lead: Lead? }
+// An order, and how the user has done at it. `lead` is its class best, under the name that
+// `list`'s callers know it by.
+pub data Listed { order: Order, attempts: Int, best_minutes: Int?, notes: Int, lead: ClassBest? }
 
 export query list(user: User, db: State) -> List<Listed> {
   claim if succeeds and db.is_valid() {
@@ -27,7 +28,7 @@ export query list(user: User, db: State) -> List<Listed> {
 
   claim succeeds
     and if db.is_valid() {
-      every it in result { leaderboard.is_lead(it.lead, db, user, it.order.id) }
+      every it in result { leaderboard.is_class_best(it.lead, db, user, it.order.id) }
     }
 
   access.orders(db, user).map(((id, saved)) => listed(db, user, id, saved))
@@ -39,7 +40,7 @@ pub fn listed(db: State, user: User, id: Str, saved: state.Order) -> Listed {
     facts.is_record(db, id, user.id, result.attempts, result.best_minutes)
   }
 
-  claim if succeeds and db.is_valid() { leaderboard.is_lead(result.lead, db, user, id) }
+  claim if succeeds and db.is_valid() { leaderboard.is_class_best(result.lead, db, user, id) }
 
   attempts = access.own_attempts(db, user, id)
   best = scoring.fastest_clean(saved.ticket, attempts)
@@ -48,7 +49,7 @@ pub fn listed(db: State, user: User, id: Str, saved: state.Order) -> Listed {
     attempts: attempts.size,
     best_minutes: best?.minutes,
     notes: access.own_notes(db, user, id).size,
-    lead: leaderboard.lead(db, user, id),
+    lead: leaderboard.class_best(db, user, id),
   }
 }
 

@@ -8,7 +8,7 @@ import calls { Edit, Seen }
 import server/backend { Tx, User }
 import ../share/schedule { Plan }
 import ../share/ticket { Ticket }
-import ./access { ClassBest }
+import ./access { PersonalBest }
 import ./account { UserName }
 import ./attempts
 import ./facts { attempt_at, note_at }
@@ -50,8 +50,8 @@ spec fn look_alike(a: State, b: State, cook: User) -> Bool {
     and every id: Text {
       if facts.has_clean_plan(a, id, cook.id) {
         a.orders.row(id)?.best_possible() == b.orders.row(id)?.best_possible()
-          and every best: ClassBest {
-            facts.is_class_best(a, id, best) == facts.is_class_best(b, id, best)
+          and every best: PersonalBest {
+            facts.is_personal_best(a, id, best) == facts.is_personal_best(b, id, best)
           }
       }
     }

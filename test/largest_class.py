@@ -82,8 +82,8 @@ try:
 
     alone = statistics.median(seconds_to_list(cook) for cook in cooks[:5])
     print(f"a list took {alone:.3f} s, and up to {together:.3f} s with the whole class asking at once")
-    leads = [listed["lead"] for listed in cooks[0].call("orders/list")]
-    assert [(it["minutes"], it["is_you"], it["others"]) for it in leads] == [(40, True, COOKS - 1)] * ORDERS
+    class_bests = [listed["lead"] for listed in cooks[0].call("orders/list")]
+    assert [(it["minutes"], it["is_you"], it["others"]) for it in class_bests] == [(40, True, COOKS - 1)] * ORDERS
     assert alone < SLOWEST_ALLOWED
 finally:
     server.terminate()

@@ -1,6 +1,6 @@
 // The first screen has every order, drawn as the tickets on a kitchen's rail.
 import icons { Icon }
-import ../../src/leaderboard { Lead }
+import ../../src/leaderboard { ClassBest }
 import ../../src/orders { Listed, Order, Status }
 import ../../src/progress
 import ../../src/samples
@@ -39,7 +39,7 @@ view OrdersScreen() at "/" in Shell {
         for entry in on_rail key entry.order.id {
           <OrderCard
             order={entry.order}
-            lead={entry.lead}
+            class_best={entry.lead}
             shows_results={@is_trainer and status != :draft}
           >
             if @is_trainer {
@@ -72,7 +72,7 @@ view NoOrders(is_trainer: Bool) {
   </div>
 }
 
-view OrderCard(order: Order, lead: Lead?, shows_results: Bool, children: view()) {
+view OrderCard(order: Order, class_best: ClassBest?, shows_results: Bool, children: view()) {
   <li>
     <div class="ticket">
       <h3>
@@ -86,23 +86,23 @@ view OrderCard(order: Order, lead: Lead?, shows_results: Bool, children: view())
         }
       </ul>
       <footer>children()</footer>
-      if lead is some(best) {
-        <a class="class-best" href="/orders/{order.id}/class"><ClassBest lead={best}/></a>
+      if class_best is some(best) {
+        <a class="class-best" href="/orders/{order.id}/class"><ClassBestLine best={best}/></a>
       }
     </div>
   </li>
 }
 
-view ClassBest(lead: Lead) {
-  "Class best: {lead.minutes} min, by "
-  if lead.is_you {
+view ClassBestLine(best: ClassBest) {
+  "Class best: {best.minutes} min, by "
+  if best.is_you {
     "you"
-  } else if says_you(lead.name) {
-    "a classmate named " <QuotedName name={lead.name}/>
+  } else if says_you(best.name) {
+    "a classmate named " <QuotedName name={best.name}/>
   } else {
-    <Name name={lead.name}/>
+    <Name name={best.name}/>
   }
-  if lead.others > 0 { " and {lead.others.with_noun("other", "others")}" }
+  if best.others > 0 { " and {best.others.with_noun("other", "others")}" }
 }
 
 view OwnProgress(entry: Listed) {

@@ -38,8 +38,8 @@ proof fn same_attempts(
 
 proof fn same_class(a: State, b: State, cook: User, id: Text) {
   require look_alike(a, b, cook)
-  claim if access.class_bests(a, cook, id) returns in_a
-      and access.class_bests(b, cook, id) returns in_b {
+  claim if access.personal_bests(a, cook, id) returns in_a
+      and access.personal_bests(b, cook, id) returns in_b {
     identical(in_a, in_b)
   }
 
@@ -50,8 +50,8 @@ proof fn same_class(a: State, b: State, cook: User, id: Text) {
     }
   }
 
-  if access.class_bests(a, cook, id) returns some(in_a)
-      and access.class_bests(b, cook, id) returns some(in_b) {
+  if access.personal_bests(a, cook, id) returns some(in_a)
+      and access.personal_bests(b, cook, id) returns some(in_b) {
     same_members_sorted(in_a, in_b, (x, y) => x.cook_id < y.cook_id)
   }
 }

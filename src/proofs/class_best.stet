@@ -1,9 +1,11 @@
-// Lemmas that each cook's fastest plan is enough to tell who leads among all the attempts.
+// Lemmas that the cooks' personal bests are enough to find the class best among all the attempts.
 part of leaderboard
 
 spec fn has_best_within(db: State, order_id: Str, cook_id: Str, minutes: Int) -> Bool {
-  any best: ClassBest {
-    facts.is_class_best(db, order_id, best) and best.cook_id == cook_id and best.minutes <= minutes
+  any best: PersonalBest {
+    facts.is_personal_best(db, order_id, best)
+      and best.cook_id == cook_id
+      and best.minutes <= minutes
   }
 }
 
@@ -19,8 +21,8 @@ proof fn has_a_fastest(db: State, order_id: Str, cook_id: Str, number: Int) {
   minutes = facts.time_at(db, key) else return
   attempt = facts.attempt_at(db, key) else return
   if facts.is_fastest(db, key) {
-    best = ClassBest { cook_id, minutes, plan: attempt.plan, handed_in: attempt.handed_in }
-    prove facts.is_class_best(db, order_id, best)
+    best = PersonalBest { cook_id, minutes, plan: attempt.plan, handed_in: attempt.handed_in }
+    prove facts.is_personal_best(db, order_id, best)
     return
   }
 
@@ -34,11 +36,11 @@ proof fn has_a_fastest(db: State, order_id: Str, cook_id: Str, number: Int) {
   }
 }
 
-proof fn every_plan_is_covered(db: State, order_id: Str, bests: [ClassBest]) {
+proof fn every_plan_is_covered(db: State, order_id: Str, bests: [PersonalBest]) {
   claim every cook_id: Text {
     every number: Int {
       if db.is_valid()
-          and facts.are_class_bests(bests, db, order_id)
+          and facts.are_personal_bests(bests, db, order_id)
           and facts.time_at(db, (order_id, cook_id, number)) is some(time) {
         any best in bests { best.cook_id == cook_id and best.minutes <= time }
       }
@@ -48,19 +50,19 @@ proof fn every_plan_is_covered(db: State, order_id: Str, bests: [ClassBest]) {
   }
 }
 
-proof fn bests_are_real(db: State, order_id: Str, bests: [ClassBest]) {
+proof fn bests_are_real(db: State, order_id: Str, bests: [PersonalBest]) {
   claim every best in bests {
-    if facts.are_class_bests(bests, db, order_id) {
+    if facts.are_personal_bests(bests, db, order_id) {
       facts.has_time(db, order_id, best.cook_id, best.minutes)
     }
   }
 }
 
-proof fn tie_is_whole(db: State, order_id: Str, bests: [ClassBest], minutes: Int) {
+proof fn tie_is_whole(db: State, order_id: Str, bests: [PersonalBest], minutes: Int) {
   require every best in bests { minutes <= best.minutes }
 
   spec tied = bests.filter(best => best.minutes == minutes).map(best => best.cook_id)
-  claim if db.is_valid() and facts.are_class_bests(bests, db, order_id) {
+  claim if db.is_valid() and facts.are_personal_bests(bests, db, order_id) {
     facts.is_unbeaten(db, order_id, minutes) and are_tied(tied, db, order_id, minutes)
   }
 
