@@ -69,7 +69,10 @@ pub fn solved(details: Details, status: Status) -> state.Order {
     succeeds == any plan: Plan { schedule.clean_time(details.ticket, plan) is not none }
   }
 
-  claim if succeeds { result.ticket == details.ticket and result.is_unbeaten() }
+  claim if succeeds {
+    result.ticket == details.ticket and result.has_true_best_time()
+  }
+
   claim if succeeds { result.status == status }
 
   Details { title, brief, ticket } = details
@@ -81,7 +84,7 @@ pub fn solved(details: Details, status: Status) -> state.Order {
 
 // An order that has been solved, and not yet saved.
 type Checked { order: state.Order }
-  claim @order.is_unbeaten() and @order.status is :draft
+  claim @order.has_true_best_time() and @order.status is :draft
 
 // This runs on a helper thread and before the transaction, so that nobody else waits for it.
 fn checked(details: Details) -> Checked {

@@ -46,7 +46,7 @@ pub spec fn has_time(db: State, order_id: Str, cook_id: Str, minutes: Int) -> Bo
 }
 
 // Nobody has handed in a clean plan for the order that's faster than `minutes`.
-pub spec fn is_unbeaten(db: State, order_id: Str, minutes: Int) -> Bool {
+pub spec fn nobody_is_faster(db: State, order_id: Str, minutes: Int) -> Bool {
   every cook_id: Text {
     every number: Int {
       if time_at(db, (order_id, cook_id, number)) is some(time) { minutes <= time }

@@ -97,7 +97,7 @@ pub spec fn is_class_best(shown: ClassBest?, db: State, user: User, order_id: St
   ClassBest { minutes, cook_id, name, is_you, others } = shown else return not is_unlocked
   is_unlocked
     and facts.has_time(db, order_id, cook_id, minutes)
-    and facts.is_unbeaten(db, order_id, minutes)
+    and facts.nobody_is_faster(db, order_id, minutes)
     and name == (db.names.row(cook_id) else "")
     and is_you == facts.has_time(db, order_id, user.id, minutes)
     and (if is_you { cook_id == user.id } else { was_first(db, order_id, cook_id, minutes) })

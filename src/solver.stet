@@ -37,7 +37,7 @@ pub fn fastest_plan(ticket: Ticket) -> Plan {
 
   var leads = ticket.items.map(item => Int(item.cooks_for))
   for done, station in ticket.stations {
-    invariant are_leads(leads, ticket) and is_unbeaten(leads, ticket)
+    invariant are_leads(leads, ticket) and are_lower_bounds(leads, ticket)
     invariant every i in 0..done { has_room(ticket, leads, ticket.stations[i]) }
 
     prove every i in 0..done { ticket.stations[i].id != station.id }
@@ -58,12 +58,14 @@ pub fn fastest_plan(ticket: Ticket) -> Plan {
 // Sets the leads of one station's items.
 fn plan_station(ticket: Ticket, station: Station, edit leads: List<Int>) {
   proved require is_plain(ticket)
-  proved require ticket.stations.has(station), are_leads(leads, ticket), is_unbeaten(leads, ticket)
+  proved require ticket.stations.has(station),
+    are_leads(leads, ticket),
+    are_lower_bounds(leads, ticket)
   claim if fails {
     every plan: Plan { schedule.clean_time(ticket, plan) is none }
   }
 
-  claim are_leads(leads, ticket) and is_unbeaten(leads, ticket)
+  claim are_leads(leads, ticket) and are_lower_bounds(leads, ticket)
   claim if succeeds { has_room(ticket, leads, station) }
   claim every i, item in ticket.items {
     item.station_id == station.id or leads[i] == (old leads)[i]
@@ -73,7 +75,7 @@ fn plan_station(ticket: Ticket, station: Station, edit leads: List<Int>) {
   proof clean_plans_are_packings(ticket, station, jobs)
   slots = pack(jobs, station.room) else fail Bottleneck { station }
   for done, slot in slots {
-    invariant are_leads(leads, ticket) and is_unbeaten(leads, ticket)
+    invariant are_leads(leads, ticket) and are_lower_bounds(leads, ticket)
     invariant every i, item in ticket.items {
       item.station_id == station.id or leads[i] == (old leads)[i]
     }

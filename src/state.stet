@@ -30,7 +30,8 @@ pub fn Order.best_possible(self) -> Int {
   schedule.Schedule(@ticket, @model_plan).served
 }
 
-pub spec fn Order.is_unbeaten(self) -> Bool {
+// No clean plan beats its best possible time.
+pub spec fn Order.has_true_best_time(self) -> Bool {
   every plan: Plan {
     if schedule.clean_time(@ticket, plan) is some(minutes) { @best_possible() <= minutes }
   }
@@ -70,10 +71,9 @@ pub spec fn State.is_valid(self) -> Bool {
     }
 }
 
-// No clean plan beats any order's best possible time.
 spec fn State.has_true_best_times(self) -> Bool {
   every id: Text {
-    if @orders.row(id) is some(order) { order.is_unbeaten() }
+    if @orders.row(id) is some(order) { order.has_true_best_time() }
   }
 }
 

@@ -8,7 +8,7 @@
 }
 
 .line { display: grid; grid-template-columns: var(--label-width, 10.5rem) 4.75rem 1fr; align-items: center }
-.with-steps { --label-width: 13.5rem }
+.with-steps-or-rests { --label-width: 13.5rem }
 .station { border-top: 1px solid var(--border) }
 .label { display: grid; padding-block: .2rem; padding-inline-end: .5rem; line-height: 1.25 }
 .label b { font-weight: 500 }
@@ -102,7 +102,7 @@
   .line { grid-template-columns: 1fr 4.75rem }
   .lane { grid-column: span 2; min-height: 2.1rem }
   .label { display: flex; flex-wrap: wrap; align-items: baseline; column-gap: .5rem }
-  .with-steps .item-line small + small { flex-basis: 100% }
+  .with-steps-or-rests .item-line small + small { flex-basis: 100% }
   .start { padding: 0; text-align: end }
   .timeline:not(.movable) .start::before { content: "Start "; color: var(--muted-foreground); font-size: .75rem }
   .axis > :not(.lane) { display: none }

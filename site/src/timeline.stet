@@ -14,12 +14,12 @@ pub view Timeline(
   on.press: (Int, PointerEvent),
   start_cell: view(Int) = view(index) { {schedule.timed_items[index].start} },
 ) {
-  live has_steps = has_steps_or_rests(schedule.timed_items.map(timed => timed.item))
+  live is_plain = not has_steps_or_rests(schedule.timed_items.map(timed => timed.item))
 
   <div
     class="timeline"
     class.movable={is_movable}
-    class.with-steps={@has_steps}
+    class.with-steps-or-rests={not @is_plain}
     style.--ticks="{scale.minutes / scale.tick}"
   >
     <Axis scale={scale} served={schedule.served}/>
@@ -58,7 +58,7 @@ pub view Timeline(
         }
       </div>
     }
-    <Legend has_steps={@has_steps}/>
+    <Legend is_plain={@is_plain}/>
   </div>
 }
 
@@ -201,15 +201,16 @@ view Waiting(schedule: Schedule, timed: TimedItem, scale: Scale) {
   }
 }
 
-view Legend(has_steps: Bool) {
+// A plain order has no steps or rests, so its legend says nothing about them.
+view Legend(is_plain: Bool) {
   <ul class="legend" aria-hidden="true">
     <li><i class="cooking"></i>"Cooking"</li>
-    if has_steps {
+    if is_plain {
+      <li><i class="waiting"></i>"Waiting on the pass"</li>
+    } else {
       <li><i class="resting"></i>"Resting"</li>
       <li><i class="waiting"></i>"Waiting"</li>
       <li><i class="too-early"></i>"Starts too early"</li>
-    } else {
-      <li><i class="waiting"></i>"Waiting on the pass"</li>
     }
     <li><i class="too-long"></i>"Waiting too long"</li>
     <li><i class="overfull"></i>"Station overfull"</li>

@@ -63,7 +63,7 @@ proof fn tie_is_whole(db: State, order_id: Str, bests: [PersonalBest], minutes: 
 
   spec tied = bests.filter(best => best.minutes == minutes).map(best => best.cook_id)
   claim if db.is_valid() and facts.are_personal_bests(bests, db, order_id) {
-    facts.is_unbeaten(db, order_id, minutes) and are_tied(tied, db, order_id, minutes)
+    facts.nobody_is_faster(db, order_id, minutes) and are_tied(tied, db, order_id, minutes)
   }
 
   every_plan_is_covered(db, order_id, bests)

@@ -14,7 +14,7 @@ spec fn are_leads(leads: [Int], ticket: Ticket) -> Bool {
 }
 
 // No clean plan takes less time than any of these leads.
-spec fn is_unbeaten(leads: [Int], ticket: Ticket) -> Bool {
+spec fn are_lower_bounds(leads: [Int], ticket: Ticket) -> Bool {
   every plan: Plan {
     if schedule.clean_time(ticket, plan) is some(minutes) {
       every lead in leads { lead <= minutes }
