@@ -1,4 +1,4 @@
-import ./ticket { duck_for_two, steak_night }
+import ./test_tickets { duck_for_two, steak_night }
 
 // These plans are for the steak, the fries and the chicken.
 fn cooked(plan: [Start]) -> Schedule { Schedule(steak_night(), plan) }

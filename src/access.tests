@@ -1,7 +1,7 @@
 import server/access_test { Customer }
 import server/scenarios { TestClient, anonymous }
 import server/two_worlds
-import ../share/ticket { duck_for_two }
+import ../share/test_tickets { duck_for_two }
 import ./account { joined, renamed, signed_in }
 import ./attempts { all_at_once, clean_in_14, clean_in_16, handing_in, try_plans }
 import ./authoring { move_to, open_order, table_four, titled }

@@ -1,7 +1,7 @@
 import calls { Edit, ExportCall }
 import tasks
 import server/scenarios { TestClient, kill, start }
-import ../share/ticket { steak_night }
+import ../share/test_tickets { steak_night }
 import ./account { joined, signed_in }
 import ./authoring { Details, move_to, open_order, seen_order, table_four, with_chicken_waiting }
 import ./main { play }

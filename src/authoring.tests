@@ -1,10 +1,9 @@
 import tasks
 import server/scenarios { TestClient }
-import ../share/ticket { duck_for_two, steak_night }
+import ../share/test_tickets { banquet, brisket, duck_for_two, steak_night, tangle }
 import ./account { joined, signed_in }
 import ./main { play }
 import ./samples
-import ./step_solver { banquet, brisket, tangle }
 import ./leaderboard
 
 with scenarios

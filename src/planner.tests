@@ -2,7 +2,8 @@
 import calls { Edit }
 import test_tabs { BrowserTab, becomes_true, css, wait }
 import server/scenarios
-import ../share/ticket { Item, with_steps }
+import ../share/test_tickets { with_steps }
+import ../share/ticket { Item }
 import ./account { joined, signed_in }
 import ./attempts { all_at_once, clean_in_14, clean_in_16, plans_of, try_plans }
 import ./authoring { Details, move_to, open_order, table_four, titled, with_chicken_waiting }

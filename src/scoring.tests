@@ -1,4 +1,4 @@
-import ../share/ticket { steak_night }
+import ../share/test_tickets { steak_night }
 
 // The plans are handed in a minute apart.
 fn best_of(plans: [Plan]) -> Best? {

@@ -1,4 +1,4 @@
-import ../share/ticket { Item, steak_night }
+import ../share/test_tickets { steak_night, with_steps }
 
 fn best_time(ticket: Ticket) -> Int? {
   schedule.clean_time(ticket, fastest_plan(ticket) catch _ { return none })
@@ -6,15 +6,9 @@ fn best_time(ticket: Ticket) -> Int? {
 
 // Each pair is an item's cooking time and how long it can wait.
 fn on_the_grill(room: Room, times: [(Int, Int)]) -> Ticket {
-  items = List.filled_by(times.size, id => Item {
-    id,
-    name: "Item {id}",
-    station_id: 0,
-    cooks_for: times[id].0,
-    can_wait: times[id].1,
-  })
-
-  Ticket { stations: [Station { id: 0, name: "Grill", room }], items }
+  with_steps([("Grill", room)], List.filled_by(times.size, i => {
+    ("Item {i}", 0, times[i].0, 0, times[i].1, none)
+  }))
 }
 
 expect fastest_plan(steak_night()) == [8, 10, 0]
@@ -59,19 +53,11 @@ fn best_by_trying_all(ticket: Ticket, waits: [Int]) -> Int? {
 }
 
 test "no clean plan is faster, and none is missed" (sketches: [Sketch; 5], grill_room: Small) {
-  items = List.filled_by(sketches.size, id => Item {
-    id,
-    name: "Item {id}",
-    station_id: Int(sketches[id].is_grilled),
-    cooks_for: sketches[id].cooks_for,
-    can_wait: sketches[id].can_wait,
-  })
+  ticket = with_steps([("Fryer", 2), ("Grill", grill_room)], List.filled_by(sketches.size, i => {
+    Sketch { is_grilled, cooks_for, can_wait } = sketches[i]
+    ("Item {i}", Int(is_grilled), cooks_for, 0, can_wait, none)
+  }))
 
-  stations = [
-    Station { id: 0, name: "Fryer", room: 2 },
-    Station { id: 1, name: "Grill", room: grill_room },
-  ]
-  ticket = Ticket { stations, items }
   expect best_time(ticket) == best_by_trying_all(ticket, [])
 }
 
@@ -91,21 +77,15 @@ test "twelve items are done at least as fast as a plan that's known to be clean"
   stacked: [Stacked; 12],
   room: Room,
 ) {
-  var items = List<Item>(), leads = List<Int>(), spots = List.filled(room, 0)
-  for id, it in stacked {
+  var times = List<(Int, Int)>(), leads = List<Int>(), spots = List.filled(room, 0)
+  for it in stacked {
     wait = spots[it.spot % room] + it.gap
     spots[it.spot % room] = wait + it.cooks_for
     leads.push(wait + it.cooks_for)
-    items.push(Item {
-      id,
-      name: "Item {id}",
-      station_id: 0,
-      cooks_for: it.cooks_for,
-      can_wait: wait + it.spare,
-    })
+    times.push((it.cooks_for, wait + it.spare))
   }
 
-  ticket = Ticket { stations: [Station { id: 0, name: "Grill", room }], items }
+  ticket = on_the_grill(room, times)
   served = leads.max() else 0
   known = schedule.clean_time(ticket, leads.map(lead => Start(served - lead)))
     else panic("the made-up plan is clean")

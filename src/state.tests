@@ -1,6 +1,6 @@
 // These tests break each rule in `State.rules` and `State.invariants` on purpose. The mutations
 // never do, so nothing else would notice if a rule were weakened or removed.
-import ../share/ticket { steak_night }
+import ../share/test_tickets { steak_night }
 
 fn order(status: Status) -> Order {
   Order { title: "Table 4", brief: "", ticket: steak_night(), status, model_plan: [8, 10, 0] }

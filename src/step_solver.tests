@@ -1,5 +1,8 @@
 import random { Rng }
-import ../share/ticket { Name, Step, duck_for_two, with_steps }
+import ../share/test_tickets {
+  Step, banquet, brisket, busy_grill, duck_for_two, even_times, tangle, times_in_fives, with_steps,
+}
+import ../share/ticket { Name }
 import ./solver
 
 // It's none for an order that's called impossible.
@@ -16,13 +19,6 @@ test "the duck is seared, roasted and rested in 20 minutes, or 19 with quicker f
   expect best_time(ticket) == 20
   ticket.items[2].cooks_for = 5
   expect best_time(ticket) == 19
-}
-
-pub fn brisket(rests: Int) -> Ticket {
-  with_steps(
-    [("Oven", 1)],
-    [("Brisket", 0, 120, rests, 0, 1), ("Braise", 0, 120, 0, 0, 2), ("Glaze", 0, 10, 0, 0, none)],
-  )
 }
 
 test "a step can start at minute 240, and no later" {
@@ -47,26 +43,6 @@ test "an order is impossible if taking turns at a station needs a start after mi
   expect best_time(ticket) == 250
   ticket.items[0].rests = 1
   expect solve(ticket) is :no_clean_plan
-}
-
-pub fn banquet(gratin_waits: Int) -> Ticket {
-  with_steps(
-    [("Oven", 3), ("Grill", 1), ("Sauté", 1), ("Fryer", 1)],
-    [
-      ("Sear lamb", 1, 4, 0, 3, 1),
-      ("Roast lamb", 0, 14, 6, 4, none),
-      ("Sear filet", 1, 9, 0, 3, 3),
-      ("Roast filet", 0, 7, 5, 3, none),
-      ("Gratin", 0, 15, 3, gratin_waits, none),
-      ("Soufflé", 0, 12, 0, 0, none),
-      ("Blanch fries", 3, 5, 4, 15, 7),
-      ("Fry fries", 3, 3, 0, 2, none),
-      ("Croquettes", 3, 5, 0, 4, none),
-      ("Risotto", 2, 17, 0, 1, 11),
-      ("Scallops", 1, 3, 0, 0, 11),
-      ("Finish risotto", 2, 2, 0, 1, none),
-    ],
-  )
 }
 
 test "twelve items on four stations take 27 minutes, and can't be done with a minute less to wait" {
@@ -144,25 +120,7 @@ test "it agrees with the other solver where there are no steps or rests" (
 
 // ## How often it gives up
 
-// Twelve long items crowd one oven, and one of them rests.
-pub fn tangle() -> Ticket {
-  with_steps(
-    [("Oven", 4)],
-    List.filled_by(12, i => ("Item {i}", 0, 40 + 2 * i, Int(i == 0), 120, none)),
-  )
-}
-
 test "an order that's too hard to settle is too tangled" { expect solve(tangle()) is :too_tangled }
-
-// Eight items at the Grill, and two each at the Fryer and the Oven. One of them rests for 5.
-pub fn busy_grill(times: [Int], resting: Int) -> Ticket {
-  with_steps([("Grill", 2), ("Fryer", 2), ("Oven", 2)], List.filled_by(12, i => {
-    ("Item {i}", max(i / 2 - 3, 0), times[i], if i == resting { 5 } else { 0 }, 30, none)
-  }))
-}
-
-pub const even_times: [Int] = [4, 4, 4, 6, 6, 8, 8, 10, 4, 6, 8, 4]
-pub const times_in_fives: [Int] = [5, 5, 5, 10, 10, 10, 10, 10, 5, 10, 10, 5]
 
 test "one rest doesn't tangle an order whose items can't be shared evenly between two spots" {
   (even, fives) = (busy_grill(even_times, 10), busy_grill(times_in_fives, 10))
@@ -193,19 +151,6 @@ fn random_order(edit rng: Rng, station_count: Int) -> Ticket {
   with_steps(stations, steps)
 }
 
-test "under one in a hundred full orders is too tangled" {
-  set_time_limit(3m)
-  (station_count, unit) = (each(3, 4, 6), each(1, 5))
-  var rng = random.new(1), tangled = 0
-  for _ in 0..500 {
-    var ticket = random_order(edit rng, station_count)
-    round_up(edit ticket, unit)
-    if solve(ticket) is :too_tangled { tangled += 1 }
-  }
-
-  expect tangled < 5
-}
-
 fn round_up(edit ticket: Ticket, unit: Int) {
   for edit item in ticket.items {
     item.cooks_for = item.cooks_for.ceil_div(unit) * unit
@@ -214,34 +159,47 @@ fn round_up(edit ticket: Ticket, unit: Int) {
   }
 }
 
-// Eight items at one station is the most that still counts as spread over three.
-test "nor is one in a hundred with four or eight items at a station, even if its times are in fives" {
-  set_time_limit(3m)
-  (counts, unit) = (each([8, 2, 2], [8, 3, 1], [4, 4, 4]), each(1, 5))
+// It draws 500 orders of one kind, so that an easy kind can't hide a hard one.
+fn expect_under_one_in_a_hundred_tangled(draw: fn(edit Rng) -> Ticket) {
   var rng = random.new(1), tangled = 0
   for _ in 0..500 {
-    var ticket = random_order(edit rng, 3)
-    var places = List.filled(counts[0], 0) + List.filled(counts[1], 1) + List.filled(counts[2], 2)
-    rng.shuffle(edit places)
-    for i, edit item in ticket.items { item.station_id = ticket.stations[places[i]].id }
-    round_up(edit ticket, unit)
-    if solve(ticket) is :too_tangled { tangled += 1 }
+    if solve(draw(edit rng)) is :too_tangled { tangled += 1 }
   }
 
   expect tangled < 5
 }
 
-// Each kind is counted by itself, so that an easy one can't hide a hard one.
-test "nor is one in a hundred with a busy grill, long waits and only a few cooking times" {
+test "under one in a hundred is too tangled, with twelve items at random among the stations" {
+  set_time_limit(3m)
+  (station_count, unit) = (each(3, 4, 6), each(1, 5))
+  expect_under_one_in_a_hundred_tangled((edit rng) => {
+    var ticket = random_order(edit rng, station_count)
+    round_up(edit ticket, unit)
+    ticket
+  })
+}
+
+// Eight items at one station is the most that still counts as spread over three.
+test "under one in a hundred is too tangled, with four or eight items at a station" {
+  set_time_limit(3m)
+  (counts, unit) = (each([8, 2, 2], [8, 3, 1], [4, 4, 4]), each(1, 5))
+  expect_under_one_in_a_hundred_tangled((edit rng) => {
+    var ticket = random_order(edit rng, 3)
+    var places = List.filled(counts[0], 0) + List.filled(counts[1], 1) + List.filled(counts[2], 2)
+    rng.shuffle(edit places)
+    for i, edit item in ticket.items { item.station_id = ticket.stations[places[i]].id }
+    round_up(edit ticket, unit)
+    ticket
+  })
+}
+
+test "under one in a hundred is too tangled, with a busy grill, long waits and few cooking times" {
   set_time_limit(5m)
   choices = each<List<Int>>([5, 10], [4, 6, 8, 10], [4, 5, 6, 7, 8, 9, 10], [6, 10], [3, 6, 9])
-  var rng = random.new(1), tangled = 0
-  for _ in 0..500 {
+  expect_under_one_in_a_hundred_tangled((edit rng) => {
     times = List.filled_by(12, _ => choices[rng.below(choices.size)])
-    if solve(busy_grill(times, rng.below(12))) is :too_tangled { tangled += 1 }
-  }
-
-  expect tangled < 5
+    busy_grill(times, rng.below(12))
+  })
 }
 
 // This is why an order that had a best time before there was a least time still has it.

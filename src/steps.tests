@@ -2,7 +2,10 @@
 import calls { Edit }
 import test_tabs { BrowserTab, becomes_true, css, wait }
 import server/scenarios { TestClient }
-import ../share/ticket { Ticket, duck_for_two }
+import ../share/test_tickets {
+  banquet, brisket, busy_grill, duck_for_two, even_times, tangle, times_in_fives,
+}
+import ../share/ticket { Ticket }
 import ./account { joined, signed_in }
 import ./authoring { open_order, titled }
 import ./faults { enter_starts }
@@ -10,7 +13,6 @@ import ./main { play }
 import ./orders
 import ./progress
 import ./samples { duck_sample }
-import ./step_solver { banquet, brisket, busy_grill, even_times, tangle, times_in_fives }
 
 with scenarios, test_tabs
 

@@ -1,5 +1,5 @@
 import ../../share/schedule { Start }
-import ../../share/ticket { steak_night }
+import ../../share/test_tickets { steak_night }
 
 test "a stretch ends when the load changes, or the station is empty" {
   grill = copy steak_night().stations[0]
