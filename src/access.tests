@@ -2,12 +2,13 @@ import server/access_test { Customer }
 import server/scenarios { TestClient, anonymous }
 import server/two_worlds
 import ../share/test_tickets { duck_for_two }
-import ./account { joined, renamed, signed_in }
-import ./attempts { all_at_once, clean_in_14, clean_in_16, handing_in, try_plans }
-import ./authoring { move_to, open_order, table_four, titled }
+import ./authoring
+import ./helpers {
+  all_at_once, clean_in_14, clean_in_16, first_note, handing_in, id_of, invited, joined, move_to,
+  open_order, renamed, signed_in, table_four, titled, try_plans,
+}
 import ./main { play }
-import ./notes { first_note }
-import ./people { id_of, invited }
+import ./people
 
 // This fails if a user can see or change what's another's, or use what's only for trainers. It
 // finds each export by itself. What the whole class is meant to share is listed here.

@@ -1,19 +1,14 @@
 // Trainers tell two cooks of one name apart by their email addresses.
 import test_tabs { BrowserTab, becomes_true, css, wait }
 import server/scenarios { TestClient }
-import ./account { UserName, joined, renamed, signed_in }
+import ./helpers { first_note, id_of, invited, joined, joined_as, sample, signed_in, try_sample }
 import ./main { play }
-import ./notes { first_note }
 import ./orders { Order }
-import ./people { id_of, invited }
-import ./samples { sample, try_sample }
+import ./people
 import ./attempts
 import ./progress
 
 with scenarios, test_tabs
-
-// A cook whose address is `mailbox` at example.com.
-pub fn joined_as(name: UserName, mailbox: Str) -> TestClient { renamed(joined(mailbox), name) }
 
 data TwoSams { chef: TestClient, order: Order, sam_z: TestClient, sam_a: TestClient }
 

@@ -1,29 +1,14 @@
-import calls { Edit, ExportCall }
+import calls { Edit }
 import tasks
-import server/scenarios { TestClient, kill, start }
-import ../share/test_tickets { steak_night }
-import ./account { joined, signed_in }
-import ./authoring { Details, move_to, open_order, seen_order, table_four, with_chicken_waiting }
+import server/scenarios { kill, start }
+import ./authoring { Details }
+import ./helpers {
+  all_at_once, clean_in_14, clean_in_16, handing_in, joined, move_to, open_order, plans_of,
+  seen_order, signed_in, table_four, try_plans, with_chicken_waiting,
+}
 import ./main { play }
 
 with scenarios
-
-// Plans for Table 4's steak, fries and chicken.
-pub const all_at_once: Plan = [0, 0, 0]
-pub const clean_in_14: Plan = [8, 10, 0]
-pub const clean_in_16: Plan = [10, 12, 2]
-
-pub fn handing_in(order_id: Str, plan: Plan) -> ExportCall<Int> {
-  Server.attempts.hand_in(order_id, Seen.of(steak_night()), plan)
-}
-
-pub fn try_plans(cook: TestClient, order_id: Str, plans: [Plan]) {
-  for plan in plans { _ = cook.send(handing_in(order_id, plan)) }
-}
-
-pub fn plans_of(cook: TestClient, order_id: Str) -> List<Plan> {
-  cook.send(Server.attempts.mine(order_id)).attempts.map(attempt => attempt.plan)
-}
 
 test "a cook's attempts are kept in order, apart from other cooks' and other orders'" {
   play(() => {

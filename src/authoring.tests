@@ -1,37 +1,14 @@
 import tasks
-import server/scenarios { TestClient }
+import server/scenarios
 import ../share/test_tickets { banquet, brisket, duck_for_two, steak_night, tangle }
-import ./account { joined, signed_in }
+import ./helpers {
+  joined, move_to, open_order, seen_order, signed_in, table_four, titled, with_chicken_waiting,
+}
 import ./main { play }
 import ./samples
 import ./leaderboard
 
 with scenarios
-
-pub fn table_four() -> Details {
-  Details { title: "Table 4", brief: "", ticket: steak_night() }
-}
-
-pub fn seen_order(viewer: TestClient, id: Str) -> Seen<Order> {
-  Seen.of(viewer.send(Server.orders.one(id)))
-}
-
-pub fn move_to(trainer: TestClient, id: Str, status: Status) {
-  trainer.send(Server.authoring.set_status(seen_order(trainer, id), status))
-}
-
-// Writes an order and opens it to cooks. Returns its id.
-pub fn open_order(trainer: TestClient, details: Details = table_four()) -> Text {
-  id = trainer.send(Server.authoring.create(details))
-  move_to(trainer, id, :open)
-  id
-}
-
-pub fn with_chicken_waiting(minutes: Int) -> Details {
-  var details = table_four()
-  details.ticket.items[2].can_wait = minutes
-  details
-}
 
 test "cooks see an order once it's open, and never while it's a draft" {
   play(() => {
@@ -149,8 +126,6 @@ test "a new order starts from the last one's stations" {
 }
 
 // ## Steps and rests
-
-pub fn titled(ticket: Ticket) -> Details { Details { ..table_four(), ticket } }
 
 test "the fifth and last sample is the duck, which takes 20 minutes" {
   play(() => {

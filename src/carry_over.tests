@@ -3,8 +3,7 @@
 import json { Tree }
 import test_tabs { BrowserTab, css, wait }
 import server/scenarios { TestClient }
-import ./account { joined, signed_in }
-import ./authoring { open_order }
+import ./helpers { joined, open_order, signed_in }
 import ./main { play }
 import ./orders
 

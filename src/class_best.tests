@@ -3,14 +3,14 @@ import tasks
 import test_tabs { BrowserTab, becomes_true, css }
 import server/scenarios { TestClient, kill, start }
 import ../share/schedule { Plan }
-import ./account { joined, renamed, signed_in }
-import ./attempts { all_at_once, clean_in_14, clean_in_16, handing_in, try_plans }
-import ./authoring { move_to, open_order }
+import ./helpers {
+  all_at_once, clean_in_14, clean_in_16, duck_sample, handing_in, id_of, invited, joined, move_to,
+  open_order, renamed, sample, signed_in, try_plans, try_sample,
+}
 import ./leaderboard
 import ./main { play }
 import ./orders
-import ./people { id_of, invited }
-import ./samples { duck_sample, sample, try_sample }
+import ./people
 
 with scenarios, test_tabs
 

@@ -2,9 +2,8 @@
 import test_server { NetworkMode }
 import test_tabs { BrowserTab, becomes_true, css }
 import server/scenarios
-import ./account { joined, signed_in }
-import ./attempts { all_at_once, try_plans }
-import ./authoring { open_order, table_four }
+import ./authoring
+import ./helpers { all_at_once, joined, open_order, signed_in, table_four, try_plans }
 import ./main { play }
 import ./orders
 

@@ -1,18 +1,12 @@
 // Every fault in a plan is both marked on the timeline and listed under it.
 import random
-import test_tabs { BrowserTab, css }
+import test_tabs { css }
 import server/scenarios
 import ../share/ticket { Ticket }
-import ./account { joined }
+import ./helpers { drawn, duck_sample, enter_starts, joined, sample }
 import ./main { play }
-import ./planner { drawn }
-import ./samples { duck_sample, sample }
 
 with scenarios, test_tabs
-
-pub fn enter_starts(tab: BrowserTab, ticket: Ticket, starts: [Int]) {
-  for i, item in ticket.items { tab.type("Start {item.name}", "{starts[i]}") }
-}
 
 test "an item that waits one minute beyond its limit is marked, and one that's at its limit isn't" {
   play(() => {

@@ -2,15 +2,17 @@
 import calls { Edit, Seen }
 import test_tabs { css }
 import server/scenarios { TestClient }
-import ./account { joined, renamed, signed_in }
-import ./attempts { all_at_once, clean_in_14 }
-import ./authoring { Details, open_order, table_four }
-import ./faults { enter_starts }
+import ./account
+import ./attempts
+import ./authoring { Details }
+import ./helpers {
+  all_at_once, clean_in_14, duck_sample, enter_starts, invited, joined, open_order, renamed, sample,
+  signed_in, table_four, try_sample,
+}
 import ./main { play }
 import ./notes
 import ./orders
-import ./people { invited }
-import ./samples { duck_sample, sample, try_sample }
+import ./samples
 
 with scenarios, test_tabs
 

@@ -1,8 +1,8 @@
 import test_tabs { becomes_true, css }
 import server/scenarios { TestClient }
-import ./account { joined, signed_in }
-import ./attempts { all_at_once, clean_in_14, clean_in_16, try_plans }
-import ./authoring { move_to, open_order }
+import ./helpers {
+  all_at_once, clean_in_14, clean_in_16, joined, move_to, open_order, signed_in, try_plans,
+}
 import ./main { play }
 
 with scenarios, test_tabs

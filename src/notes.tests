@@ -1,18 +1,14 @@
-import calls { ExportCall }
+import calls
 import test_tabs { becomes_true, css }
 import server/scenarios
-import ./account { signed_in }
-import ./attempts { all_at_once, clean_in_16, try_plans }
-import ./authoring { open_order }
+import ./attempts
+import ./helpers {
+  all_at_once, clean_in_16, first_note, invited, open_order, sample, signed_in, try_plans,
+  try_sample,
+}
 import ./main { play }
-import ./people { invited }
-import ./samples { sample, try_sample }
 
 with scenarios, test_tabs
-
-pub fn first_note(order_id: Str, cook_id: Str, text: Remark) -> ExportCall<Remark> {
-  Server.notes.write(order_id, cook_id, 1, Edit.of("", text))
-}
 
 test "a cook reads a trainer's note on the attempt that it's about, until it's removed" {
   play(() => {

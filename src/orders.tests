@@ -1,8 +1,10 @@
 import test_tabs { css, open_tab }
 import server/scenarios { anonymous }
-import ./account { join_by_form, joined, signed_in }
-import ./attempts { all_at_once, clean_in_14, clean_in_16, try_plans }
-import ./authoring { Details, move_to, open_order, table_four }
+import ./authoring { Details }
+import ./helpers {
+  all_at_once, clean_in_14, clean_in_16, join_by_form, joined, move_to, open_order, signed_in,
+  table_four, try_plans,
+}
 import ./main { play }
 import ./samples
 

@@ -1,24 +1,9 @@
-import test_tabs { open_tab }
-import server/scenarios { TestClient, anonymous, checkpoint }
-import ./account { mailed_code, signed_in }
+import test_tabs
+import server/scenarios { anonymous, checkpoint }
+import ./helpers { id_of, invited, mailed_code, signed_in }
 import ./main { play }
 import ./people
 import ./reset
-import ./roles { Role }
-
-// Returns someone whom the admin has invited, and their account's id.
-pub fn invited(name: Str, role: Role = :cook, domain: Str = "example.com") -> (TestClient, Text) {
-  (admin, since) = (signed_in("admin"), checkpoint())
-  admin.send(Server.people.invite(name, "{name}@{domain}", role))
-  anonymous()
-    .send(Server.reset.set_password(mailed_code(name, since, domain: domain), "a-password"))
-  (signed_in(name, domain: domain), id_of(admin, name, domain: domain))
-}
-
-pub fn id_of(staff: TestClient, name: Str, domain: Str = "example.com") -> Text {
-  everyone = staff.send(Server.people.list())
-  copy (everyone.first_where(it => it.email == "{name}@{domain}") else panic("not listed")).id
-}
 
 test "an admin invites someone as a trainer, demotes them, and disables them"
     with scenarios, test_tabs {

@@ -4,12 +4,12 @@ import test_tabs { BrowserTab, becomes_true, css, wait }
 import server/scenarios
 import ../share/test_tickets { with_steps }
 import ../share/ticket { Item }
-import ./account { joined, signed_in }
-import ./attempts { all_at_once, clean_in_14, clean_in_16, plans_of, try_plans }
-import ./authoring { Details, move_to, open_order, table_four, titled, with_chicken_waiting }
-import ./faults { enter_starts }
+import ./authoring { Details }
+import ./helpers {
+  all_at_once, clean_in_14, clean_in_16, drawn, duck_sample, enter_starts, joined, move_to,
+  open_order, plans_of, sample, signed_in, table_four, titled, try_plans, with_chicken_waiting,
+}
 import ./main { play }
-import ./samples { duck_sample, sample }
 
 with scenarios, test_tabs
 
@@ -17,7 +17,7 @@ fn open_planner() -> BrowserTab {
   joined("ann").open_tab("/orders/{open_order(signed_in("admin"))}")
 }
 
-pub fn enter_plan(tab: BrowserTab, steak: Int, fries: Int, chicken: Int) {
+fn enter_plan(tab: BrowserTab, steak: Int, fries: Int, chicken: Int) {
   tab.type("Start Steak", "{steak}")
   tab.type("Start Fries", "{fries}")
   tab.type("Start Chicken", "{chicken}")
@@ -49,19 +49,6 @@ test "the timeline marks an overfull station and food that waits too long, until
     expect tab.texts(css(".verdict, .flag")) == ["Clean in 14 min", "Served at 14"]
     expect tab.count(css(".lane .overfull, .lane .too-long, .crowding, .faults li")) == 0
   })
-}
-
-// The minutes at which each match begins and ends, measured against the axis.
-pub fn drawn(tab: BrowserTab, selector: Str) -> List<(Int, Int)> {
-  axis = tab.bounding_box(css(".axis .lane"))
-  minutes = F64(tab.count(css(".tick")) * (tab.texts(css(".tick span"))[1].to_int() else 0))
-  (left, per_minute) = (axis.x, axis.width / minutes)
-  tab.bounding_boxes(css(selector)).map(
-    box => (
-      ((box.x - left) / per_minute).round().to_int_clamped(-1, 999),
-      ((box.x + box.width - left) / per_minute).round().to_int_clamped(-1, 999),
-    )
-  )
 }
 
 test "each bar and mark is drawn at its minutes on the axis" {

@@ -1,12 +1,12 @@
 import test_tabs { css }
 import server/scenarios { TestClient, wait }
-import ./account { joined, signed_in }
-import ./addresses { joined_as }
-import ./attempts { all_at_once, clean_in_14, clean_in_16, try_plans }
-import ./authoring { Details, move_to, open_order, table_four }
+import ./authoring { Details }
+import ./helpers {
+  all_at_once, clean_in_14, clean_in_16, invited, joined, joined_as, move_to, open_order, sample,
+  signed_in, table_four, try_plans, try_sample,
+}
 import ./main { play }
-import ./people { invited }
-import ./samples { sample, try_sample }
+import ./people
 
 with scenarios, test_tabs
 

@@ -6,13 +6,11 @@ import ../share/test_tickets {
   banquet, brisket, busy_grill, duck_for_two, even_times, tangle, times_in_fives,
 }
 import ../share/ticket { Ticket }
-import ./account { joined, signed_in }
-import ./authoring { open_order, titled }
-import ./faults { enter_starts }
+import ./authoring
+import ./helpers { duck_sample, enter_starts, joined, open_order, signed_in, titled }
 import ./main { play }
 import ./orders
 import ./progress
-import ./samples { duck_sample }
 
 with scenarios, test_tabs
 

@@ -1,12 +1,13 @@
 // What becomes of things that a trainer has typed and hasn't saved.
 import test_tabs { BrowserTab, TabStorageArea, css, wait }
 import server/scenarios { TestClient }
-import ./account { sign_in_by_form, signed_in }
-import ./attempts { all_at_once, clean_in_16, try_plans }
-import ./authoring { Details, open_order, table_four }
+import ./attempts
+import ./authoring { Details }
+import ./helpers {
+  all_at_once, clean_in_16, invited, open_order, sign_in_by_form, signed_in, table_four, try_plans,
+}
 import ./main { play }
 import ./orders
-import ./people { invited }
 
 with scenarios, test_tabs
 
