@@ -1,7 +1,7 @@
 // Trainers tell two cooks of one name apart by their email addresses.
 import test_tabs { BrowserTab, becomes_true, css, wait }
 import server/scenarios { TestClient }
-import ./helpers { first_note, id_of, invited, joined, joined_as, sample, signed_in, try_sample }
+import ./helpers { first_note, id_of, invited, joined, joined_as, sample, signed_in, try_plans }
 import ./main { play }
 import ./orders { Order }
 import ./people
@@ -16,8 +16,8 @@ data TwoSams { chef: TestClient, order: Order, sam_z: TestClient, sam_a: TestCli
 fn two_sams() -> TwoSams {
   order = sample("Steak frites for one")
   (sam_z, sam_a) = (joined_as("Sam", "sam.z"), joined_as("Sam", "sam.a"))
-  try_sample(sam_z, order, [0, 4, 6])
-  try_sample(sam_a, order, [0, 0, 0])
+  try_plans(sam_z, order.id, [[0, 4, 6]])
+  try_plans(sam_a, order.id, [[0, 0, 0]])
   TwoSams { chef: signed_in("admin"), order, sam_z, sam_a }
 }
 
@@ -123,7 +123,7 @@ test "class plans list both Sams by name, and a cook's browser is sent nobody el
   play(() => {
     TwoSams { chef, order, sam_a, .. } = two_sams()
     _ = chef.send(first_note(order.id, id_of(chef, "sam.a"), "Count back from the ribeye."))
-    try_sample(sam_a, order, [0, 3, 6])
+    try_plans(sam_a, order.id, [[0, 3, 6]])
     tab = sam_a.open_tab("/")
     tab.click(order.title)
     tab.click("Class plans")

@@ -4,8 +4,8 @@ import test_tabs { BrowserTab, becomes_true, css }
 import server/scenarios { TestClient, kill, start }
 import ../share/schedule { Plan }
 import ./helpers {
-  all_at_once, clean_in_14, clean_in_16, duck_sample, handing_in, id_of, invited, joined, move_to,
-  open_order, renamed, sample, signed_in, try_plans, try_sample,
+  all_at_once, clean_in_14, clean_in_16, duck_sample, handing_in, id_of, invited, joined, joined_as,
+  move_to, open_order, renamed, sample, signed_in, try_plans,
 }
 import ./leaderboard
 import ./main { play }
@@ -106,21 +106,21 @@ test "a card keeps up with the class best, through ties, a new name, closing and
     in_22: Text = "Clean in 22 min 1 attempt"
 
     expect results(tab) == List.filled(5, "Not tried")
-    try_sample(ann, duck, duck_in_22)
+    try_plans(ann, duck.id, [duck_in_22])
     expect comes_to_say(tab, in_22, "Class best: 22 min, by you")
 
     // This is served at 13, but isn't clean. So it doesn't count, and doesn't unlock Bo's line.
-    try_sample(bo, duck, List.filled(7, 0))
+    try_plans(bo, duck.id, [List.filled(7, 0)])
     expect becomes_true(5s, () => results(bo_tab)[4..] == ["Not clean yet 1 attempt"])
     expect results(cy_tab) == List.filled(5, "Not tried")
     test_tabs.wait(5s)
     expect comes_to_say(tab, in_22, "Class best: 22 min, by you")
-    try_sample(bo, duck, duck_in_21)
+    try_plans(bo, duck.id, [duck_in_21])
     expect comes_to_say(tab, in_22, "Class best: 21 min, by Bo")
 
-    try_sample(cy, duck, duck_in_20)
+    try_plans(cy, duck.id, [duck_in_20])
     for i, plan in [duck_in_20, [0, 6, 14, 8, 10, 18, 15]] {
-      try_sample(bo, duck, plan)
+      try_plans(bo, duck.id, [plan])
       test_tabs.wait(5s)
       tied: Text = "Class best: 20 min, by you and 1 other"
       expect comes_to_say(bo_tab, "Clean in 20 min {3 + i} attempts", tied)
@@ -146,7 +146,7 @@ test "a card keeps up with the class best, through ties, a new name, closing and
     expect comes_to_say(tab, in_22, "Class best: 20 min, by Cy and 1 other")
 
     move_to(chef, duck.id, :open)
-    try_sample(ann, duck, duck_in_20)
+    try_plans(ann, duck.id, [duck_in_20])
     expect comes_to_say(
       tab,
       "Clean in 20 min 2 attempts",
@@ -160,9 +160,9 @@ test "the line fits its card with the longest name, and a press on it opens the 
   (width, name) = (each(1280, 390), "W".repeat(100))
   play(() => {
     (duck, ann) = (duck_sample(), joined("ann"))
-    try_sample(ann, duck, duck_in_22)
-    try_sample(renamed(joined("cy"), name), duck, duck_in_20)
-    try_sample(joined("bo"), duck, duck_in_20)
+    try_plans(ann, duck.id, [duck_in_22])
+    try_plans(joined_as(name, "cy"), duck.id, [duck_in_20])
+    try_plans(joined("bo"), duck.id, [duck_in_20])
     tab = ann.open_tab("/")
     tab.resize(width, 800)
     expect tab.texts(css(".class-best")) == ["Class best: 20 min, by {name} and 1 other"]
@@ -186,8 +186,8 @@ test "a classmate who is named “you” isn't taken for the cook who is looking
   set_time_limit(2m)
   play(() => {
     (duck, ann, bo, cy) = (duck_sample(), joined("Ann"), joined("Bo"), joined("Cy"))
-    try_sample(ann, duck, duck_in_22)
-    for cook in [bo, cy] { try_sample(cook, duck, duck_in_20) }
+    try_plans(ann, duck.id, [duck_in_22])
+    for cook in [bo, cy] { try_plans(cook, duck.id, [duck_in_20]) }
     (tab, bo_tab) = (ann.open_tab("/"), renamed(bo, "you").open_tab("/"))
     (in_22, best) = ("Clean in 22 min 1 attempt", "Class best: 20 min, by")
     expect comes_to_say(tab, in_22, "{best} a classmate named “you” and 1 other")
@@ -206,8 +206,8 @@ test "a classmate who is named “you” isn't taken for the cook who is looking
 test "a cook who is named “you” is quoted in a trainer's class plans, but not in their results" {
   play(() => {
     order = sample("Steak frites for one")
-    try_sample(joined("you"), order, [0, 4, 6])
-    try_sample(joined("Ann"), order, [1, 5, 7])
+    try_plans(joined("you"), order.id, [[0, 4, 6]])
+    try_plans(joined("Ann"), order.id, [[1, 5, 7]])
     tab = signed_in("admin").open_tab("/orders/{order.id}/class")
     expect tab.texts(css(".choices li, .browser .row.end"))
       == ["1 “you” 9 min", "2 Ann 10 min", "“you”'s plan"]
@@ -234,8 +234,8 @@ test "a classmate's name is quoted just when it has the word “you”, and a co
   set_time_limit(3m)
   play(() => {
     (duck, ann, bo) = (duck_sample(), joined("Ann"), joined("Bo"))
-    try_sample(ann, duck, duck_in_22)
-    try_sample(bo, duck, duck_in_20)
+    try_plans(ann, duck.id, [duck_in_22])
+    try_plans(bo, duck.id, [duck_in_20])
     tabs = [ann, bo].flat_map(it => [it.open_tab("/"), it.open_tab("/orders/{duck.id}/class")])
 
     // The last has a character that can't be seen.

@@ -3,7 +3,7 @@ import random
 import test_tabs { css }
 import server/scenarios
 import ../share/ticket { Ticket }
-import ./helpers { drawn, duck_sample, enter_starts, joined, sample }
+import ./helpers { drawn, duck_sample, enter_plan, joined, sample }
 import ./main { play }
 
 with scenarios, test_tabs
@@ -12,7 +12,7 @@ test "an item that waits one minute beyond its limit is marked, and one that's a
   play(() => {
     order = sample("Steak frites for one")
     tab = joined("ann").open_tab("/orders/{order.id}")
-    enter_starts(tab, order.ticket, [0, 2, 6])
+    enter_plan(tab, order.ticket, [0, 2, 6])
     expect tab.texts(css("[aria-label=Fryer] .too-long")) == ["+1"]
     expect drawn(tab, ".lane .too-long") == [(8, 9)]
     expect tab.texts(css(".faults li")) == ["Frites: 2 min on the pass, with a limit of 1."]
@@ -41,7 +41,7 @@ test "a step that's a minute early is marked and listed, and one that's on time 
   play(() => {
     order = duck_sample()
     tab = joined("ann").open_tab("/orders/{order.id}")
-    enter_starts(tab, order.ticket, [0, 5, 14, 9, 10, 18, 15])
+    enter_plan(tab, order.ticket, [0, 5, 14, 9, 10, 18, 15])
     expect tab.texts(css(".verdict")) == ["1 step starts too early"]
     expect tab.name_of(css("[aria-label=Oven] .too-early")) == "Roast duck starts 1 min too early"
     expect drawn(tab, ".lane .too-early") == [(5, 6)]
@@ -63,7 +63,7 @@ test "an item that waits too long for its next step is marked until that starts"
   play(() => {
     order = duck_sample()
     tab = joined("ann").open_tab("/orders/{order.id}")
-    enter_starts(tab, order.ticket, [0, 9, 17, 12, 13, 21, 18])
+    enter_plan(tab, order.ticket, [0, 9, 17, 12, 13, 21, 18])
     expect tab.texts(css(".verdict")) == ["1 item waits too long"]
     expect tab.name_of(css(".lane .too-long")) == "Sear duck waits 1 min too long"
     expect tab.texts(css(".lane .too-long")) == ["+1"] and drawn(tab, ".lane .too-long") == [(8, 9)]
@@ -164,7 +164,7 @@ test "the marks and the list have just the faults that a plain count finds, in m
       // The first item starts at once, so that the list has no line about a late start.
       var starts: List<Int> = [0]
       for _ in 1..order.ticket.items.size { starts.push(rng.below(13)) }
-      enter_starts(tab, order.ticket, starts)
+      enter_plan(tab, order.ticket, starts)
 
       faults = faults_of(order.ticket, starts)
       expect tab.texts(css(".faults li")) == faults.map(fault => fault.line)

@@ -1,5 +1,5 @@
-// Every helper that scenes in more than one file use. The tickets are in share/test_tickets.tests,
-// and `play`, which starts the server, is in main.tests.
+// The helpers that the scenes share. Their tickets are in share/test_tickets.tests, and `play`,
+// which starts the server, is in main.tests.
 //
 // `Server.FILE.NAME(…)` makes the call that the page would. A client's `send` sends it and returns
 // the result, or fails as it would on the page. `post_call` returns the whole reply.
@@ -24,6 +24,7 @@ import ./samples
 
 // ## People
 
+// A new cook, whose address is their name at example.com.
 pub fn joined(name: Str) -> TestClient {
   if not anyone_may_join { return invited(name).0 }
   since = checkpoint()
@@ -141,29 +142,32 @@ pub const all_at_once: Plan = [0, 0, 0]
 pub const clean_in_14: Plan = [8, 10, 0]
 pub const clean_in_16: Plan = [10, 12, 2]
 
-pub fn handing_in(order_id: Str, plan: Plan) -> ExportCall<Int> {
-  Server.attempts.hand_in(order_id, Seen.of(steak_night()), plan)
+// The cook opens the order, and hands in each of these plans for it.
+pub fn try_plans(cook: TestClient, order_id: Str, plans: [Plan]) {
+  order = cook.send(Server.orders.one(order_id))
+  for plan in plans {
+    _ = cook.send(handing_in(order_id, plan, seen: order.ticket))
+  }
 }
 
-pub fn try_plans(cook: TestClient, order_id: Str, plans: [Plan]) {
-  for plan in plans { _ = cook.send(handing_in(order_id, plan)) }
+// Just the call, for a test that looks at its reply or races it with another.
+pub fn handing_in(order_id: Str, plan: Plan, seen: Ticket = steak_night()) -> ExportCall<Int> {
+  Server.attempts.hand_in(order_id, Seen.of(seen), plan)
 }
 
 pub fn plans_of(cook: TestClient, order_id: Str) -> List<Plan> {
   cook.send(Server.attempts.mine(order_id)).attempts.map(attempt => attempt.plan)
 }
 
-pub fn try_sample(cook: TestClient, order: Order, plan: Plan) {
-  _ = cook.send(Server.attempts.hand_in(order.id, Seen.of(order.ticket), plan))
-}
-
+// The call that writes a note on a cook's first attempt.
 pub fn first_note(order_id: Str, cook_id: Str, text: Remark) -> ExportCall<Remark> {
   Server.notes.write(order_id, cook_id, 1, Edit.of("", text))
 }
 
 // ## The planner
 
-pub fn enter_starts(tab: BrowserTab, ticket: Ticket, starts: [Int]) {
+// Types a start for each of the ticket's items.
+pub fn enter_plan(tab: BrowserTab, ticket: Ticket, starts: [Int]) {
   for i, item in ticket.items { tab.type("Start {item.name}", "{starts[i]}") }
 }
 

@@ -1,13 +1,11 @@
 // Whether things can be seen, where they fall in a real browser's window.
-import calls { Edit, Seen }
+import calls { Edit }
 import test_tabs { css }
 import server/scenarios { TestClient }
-import ./account
-import ./attempts
 import ./authoring { Details }
 import ./helpers {
-  all_at_once, clean_in_14, duck_sample, enter_starts, invited, joined, open_order, renamed, sample,
-  signed_in, table_four, try_sample,
+  all_at_once, clean_in_14, duck_sample, enter_plan, invited, joined, joined_as, open_order,
+  renamed, sample, signed_in, table_four, try_plans,
 }
 import ./main { play }
 import ./notes
@@ -63,14 +61,9 @@ test "every screen fits the window, with every name, address and note as long as
     chef = signed_in("admin")
     (ann, ann_id) = invited(longest_mailbox(1), domain: longest_domain)
     (bo, bo_id) = invited(longest_mailbox(2), domain: longest_domain)
-    _ = chef.send(Server.account.rename(Edit.of("Admin", longest(100, 0))))
-    _ = ann.send(Server.account.rename(Edit.of(longest_mailbox(1), longest(100, 1))))
-    _ = bo.send(Server.account.rename(Edit.of(longest_mailbox(2), longest(100, 2))))
+    for i, person in [chef, ann, bo] { _ = renamed(person, longest(100, i)) }
     id = open_order(chef, Details { title: longest(60, 0), brief: longest(500, 0), ticket })
-    for plan in [clean_in_14, all_at_once] {
-      _ = ann.send(Server.attempts.hand_in(id, Seen.of(ticket), plan))
-    }
-
+    try_plans(ann, id, [clean_in_14, all_at_once])
     _ = chef.send(Server.notes.write(id, ann_id, 2, Edit.of("", longest(500, 0))))
 
     order: Text = "/orders/{id}"
@@ -107,15 +100,14 @@ test "the longest address takes no width from the results, and at most three lin
 
   play(() => {
     (chef, order) = (signed_in("admin"), sample("Steak frites for one"))
-    try_sample(joined("ann"), order, [0, 4, 6])
+    try_plans(joined("ann"), order.id, [[0, 4, 6]])
     results: Text = "/orders/{order.id}/results"
     tabs = [chef.open_tab(results), chef.open_tab("/class")]
     for tab in tabs { tab.resize(width, 800) }
     before = tabs.map(tab => tab.bounding_box(css("tbody .badge")))
 
     (sam, sam_id) = invited(longest_mailbox(1), domain: longest_domain)
-    _ = sam.send(Server.account.rename(Edit.of(longest_mailbox(1), "Sam")))
-    try_sample(sam, order, [0, 4, 6])
+    try_plans(renamed(sam, "Sam"), order.id, [[0, 4, 6]])
     for i, tab in tabs {
       tab.reload()
       expect tab.bounding_boxes(css("tbody .badge")).map(box => box.x) == [before[i].x, before[i].x]
@@ -163,7 +155,7 @@ test "with twelve orders, the Class screen cuts off no title and no result" {
     for i in 0..12 {
       title: Text = if i % 2 == 0 { "Steak frites for one, table {i}" } else { longest(60, i % 10) }
       id = open_order(chef, Details { title, brief: "", ticket })
-      _ = ann.send(Server.attempts.hand_in(id, Seen.of(ticket), [114, 0, 106]))
+      try_plans(ann, id, [[114, 0, 106]])
     }
 
     tab = chef.open_tab("/class")
@@ -177,7 +169,7 @@ test "the Class screen shows an ordinary address on one line, however many order
   set_time_limit(5m)
   order_count = each(4, 5, 12)
   play(() => {
-    (chef, _, _) = (signed_in("admin"), joined("ann"), renamed(joined("annabel.martinez"), "Bel"))
+    (chef, _, _) = (signed_in("admin"), joined("ann"), joined_as("Bel", "annabel.martinez"))
     for _ in 0..order_count { _ = open_order(chef) }
 
     tab = chef.open_tab("/class")
@@ -196,7 +188,7 @@ test "the longest verdict leaves the timeline where it was, so it can't move a b
     tab = joined("ann").open_tab("/orders/{order.id}")
     tab.resize(width, 800)
     height = tab.bounding_box(css(".toolbar")).height
-    enter_starts(tab, order.ticket, [0, 6, 14, 9, 10, 18, 15])
+    enter_plan(tab, order.ticket, [0, 6, 14, 9, 10, 18, 15])
     expect tab.is_visible("Clean in 20 min") and tab.bounding_box(css(".toolbar")).height == height
   })
 }

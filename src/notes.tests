@@ -4,7 +4,6 @@ import server/scenarios
 import ./attempts
 import ./helpers {
   all_at_once, clean_in_16, first_note, invited, open_order, sample, signed_in, try_plans,
-  try_sample,
 }
 import ./main { play }
 
@@ -51,7 +50,7 @@ test "a note is signed by the last trainer who changed it, and not by one who sa
   play(() => {
     (chef, order) = (signed_in("admin"), sample("Steak frites for one"))
     ((odile, _), (ann, ann_id)) = (invited("Odile", :trainer), invited("Ann"))
-    try_sample(ann, order, [0, 0, 0])
+    try_plans(ann, order.id, [[0, 0, 0]])
     _ = chef.send(first_note(order.id, ann_id, "Count back."))
     (attempts, results): (Text, Text) =
       ("/orders/{order.id}/attempts", "/orders/{order.id}/results/{ann_id}")

@@ -2,11 +2,11 @@
 import calls { Edit }
 import test_tabs { BrowserTab, becomes_true, css, wait }
 import server/scenarios
-import ../share/test_tickets { with_steps }
+import ../share/test_tickets { steak_night, with_steps }
 import ../share/ticket { Item }
 import ./authoring { Details }
 import ./helpers {
-  all_at_once, clean_in_14, clean_in_16, drawn, duck_sample, enter_starts, joined, move_to,
+  all_at_once, clean_in_14, clean_in_16, drawn, duck_sample, enter_plan, joined, move_to,
   open_order, plans_of, sample, signed_in, table_four, titled, try_plans, with_chicken_waiting,
 }
 import ./main { play }
@@ -17,12 +17,6 @@ fn open_planner() -> BrowserTab {
   joined("ann").open_tab("/orders/{open_order(signed_in("admin"))}")
 }
 
-fn enter_plan(tab: BrowserTab, steak: Int, fries: Int, chicken: Int) {
-  tab.type("Start Steak", "{steak}")
-  tab.type("Start Fries", "{fries}")
-  tab.type("Start Chicken", "{chicken}")
-}
-
 fn starts(tab: BrowserTab) -> List<Text> {
   ["Steak", "Fries", "Chicken"].map(name => tab.value("Start {name}"))
 }
@@ -30,7 +24,7 @@ fn starts(tab: BrowserTab) -> List<Text> {
 test "the timeline marks an overfull station and food that waits too long, until they're mended" {
   play(() => {
     tab = open_planner()
-    enter_plan(tab, 5, 2, 1)
+    enter_plan(tab, steak_night(), [5, 2, 1])
     expect tab.texts(css(".verdict")) == ["1 station overfull, 1 item waits too long"]
     expect tab.texts(css(".item-line .label"))
       == ["Steak 6 min, can wait 2", "Chicken 8 min, can wait 7", "Fries 4 min, can wait 1"]
@@ -45,7 +39,7 @@ test "the timeline marks an overfull station and food that waits too long, until
       "Nothing starts until minute 1, and that time counts.",
     ]
 
-    enter_plan(tab, 8, 9, 0)
+    enter_plan(tab, steak_night(), [8, 9, 0])
     expect tab.texts(css(".verdict, .flag")) == ["Clean in 14 min", "Served at 14"]
     expect tab.count(css(".lane .overfull, .lane .too-long, .crowding, .faults li")) == 0
   })
@@ -54,7 +48,7 @@ test "the timeline marks an overfull station and food that waits too long, until
 test "each bar and mark is drawn at its minutes on the axis" {
   play(() => {
     tab = open_planner()
-    enter_plan(tab, 5, 2, 1)
+    enter_plan(tab, steak_night(), [5, 2, 1])
     expect drawn(tab, ".tick span").map(it => (it.0 + it.1) / 2) == [0, 2, 4, 6, 8, 10, 12, 14, 16]
     expect drawn(tab, ".lane .cooking") == [(5, 11), (1, 9), (2, 6)]
     expect drawn(tab, ".lane .waiting") == [(9, 11), (6, 7)]
@@ -129,7 +123,7 @@ test "a plan in progress outlasts a reload" {
   play(() => {
     tab = open_planner()
     expect starts(tab) == ["0", "0", "0"]
-    enter_plan(tab, 8, 9, 1)
+    enter_plan(tab, steak_night(), [8, 9, 1])
     tab.reload()
     expect starts(tab) == ["8", "9", "1"]
   })
@@ -226,7 +220,7 @@ test "a drag moves the bar that was picked up and no other, whatever a trainer c
 test "starting over puts everything at minute 0, and can be undone" {
   play(() => {
     tab = open_planner()
-    enter_plan(tab, 8, 9, 1)
+    enter_plan(tab, steak_night(), [8, 9, 1])
     tab.click("Start over")
     expect starts(tab) == ["0", "0", "0"]
     tab.click("Undo")
@@ -246,7 +240,7 @@ test "whatever overwrites a plan in progress can be undone, even after a look at
     _ = open_order(chef, Details { ..table_four(), title: "Table 9" })
     try_plans(ann, id, [clean_in_16])
     tab = ann.open_tab("/orders/{id}")
-    enter_plan(tab, 8, 9, 1)
+    enter_plan(tab, steak_night(), [8, 9, 1])
     match overwrite {
       :typing => tab.type("Start Fries", "2")
       :starting_over => tab.click("Start over")
@@ -267,7 +261,7 @@ test "whatever overwrites a plan in progress can be undone, even after a look at
         tab.click("Orders")
         tab.click("Table 9")
         expect tab.is_disabled("Undo")
-        enter_plan(tab, 4, 4, 4)
+        enter_plan(tab, steak_night(), [4, 4, 4])
         tab.click("Orders")
         tab.click("Table 4")
       }
@@ -284,7 +278,7 @@ test "whatever overwrites a plan in progress can be undone, even after a look at
 test "the walk-through shows the stations and the pass at each minute, and plays to the end" {
   play(() => {
     tab = open_planner()
-    enter_plan(tab, 6, 2, 1)
+    enter_plan(tab, steak_night(), [6, 2, 1])
     tab.type("Minute", "6")
     expect tab.texts(css(".call")) == ["Minute 6 Fries to the pass. Fire Steak."]
     expect tab.texts(css(".place"))
@@ -304,7 +298,7 @@ test "the walk-through calls rests and next steps, and keeps that food off the s
   play(() => {
     order = duck_sample()
     tab = joined("ann").open_tab("/orders/{order.id}")
-    enter_starts(tab, order.ticket, [0, 6, 14, 9, 10, 18, 15])
+    enter_plan(tab, order.ticket, [0, 6, 14, 9, 10, 18, 15])
     calls = [6, 14, 15, 18, 19, 20].flat_map(minute => {
       tab.type("Minute", "{minute}")
       tab.texts(css(".call"))
@@ -350,7 +344,7 @@ test "a plan is handed in once, whatever the network does" {
   play(() => {
     (ann, id) = (joined("ann"), open_order(signed_in("admin")))
     tab = ann.open_tab("/orders/{id}")
-    enter_plan(tab, 8, 10, 0)
+    enter_plan(tab, steak_night(), [8, 10, 0])
     tab.set_network(each(:lost_request(1), :lost_reply(1), :repeat(5s)))
     tab.click("Hand in")
     expect becomes_true(20s, () => tab.is_visible("Attempt 1 is in. Clean in 14 min."))
@@ -384,7 +378,7 @@ test "a cook is told if the order was changed while they were planning" {
     (chef, ann) = (signed_in("admin"), joined("ann"))
     id = open_order(chef)
     tab = ann.open_tab("/orders/{id}")
-    enter_plan(tab, 8, 10, 0)
+    enter_plan(tab, steak_night(), [8, 10, 0])
     var shorter = with_chicken_waiting(9)
     _ = shorter.ticket.items.remove(1)
     _ = chef.send(Server.authoring.update(id, Edit.of(table_four(), shorter)))
@@ -418,7 +412,7 @@ test "a closed order is just for practice, and that plan can be handed in once i
     office.click("Close order")
     kitchen = joined("Ann").open_tab("/orders/{order.id}")
     expect kitchen.has_text(css(".hint"), "This order is closed, so it's just for practice.")
-    enter_starts(kitchen, order.ticket, [0, 4, 6])
+    enter_plan(kitchen, order.ticket, [0, 4, 6])
     expect kitchen.is_visible("Clean in 9 min") and not kitchen.is_visible("Hand in")
     kitchen.click("Class plans")
     expect kitchen.is_visible(
@@ -440,7 +434,7 @@ test "a cook looks back at their attempts, and works from one of them" {
     try_plans(ann, id, [all_at_once, clean_in_14, clean_in_16])
     wait(5m)
     tab = ann.open_tab("/orders/{id}")
-    enter_plan(tab, 1, 2, 3)
+    enter_plan(tab, steak_night(), [1, 2, 3])
     tab.click("Your attempts")
     expect tab.texts(css(".choices li")) == [
       "Attempt 3 Clean in 16 min 5 minutes ago",

@@ -3,7 +3,7 @@ import server/scenarios { TestClient, wait }
 import ./authoring { Details }
 import ./helpers {
   all_at_once, clean_in_14, clean_in_16, invited, joined, joined_as, move_to, open_order, sample,
-  signed_in, table_four, try_plans, try_sample,
+  signed_in, table_four, try_plans,
 }
 import ./main { play }
 import ./people
@@ -104,7 +104,7 @@ test "the class's table and the rail count clean plans, and leave out drafts, tr
 test "closing an order leaves it, and its results, on the Class screen" {
   play(() => {
     (chef, order) = (signed_in("admin"), sample("Steak frites for one"))
-    try_sample(joined_as("Ann", "ann"), order, [0, 3, 6])
+    try_plans(joined_as("Ann", "ann"), order.id, [[0, 3, 6]])
     move_to(chef, order.id, :closed)
 
     tab = chef.open_tab("/class")
@@ -122,7 +122,8 @@ test "closing an order leaves it, and its results, on the Class screen" {
 
 test "a cook who is disabled and then enabled is back on the Class screen, with their results" {
   play(() => {
-    try_sample(joined_as("Ann", "ann"), sample("Steak frites for one"), [0, 4, 6])
+    order = sample("Steak frites for one")
+    try_plans(joined_as("Ann", "ann"), order.id, [[0, 4, 6]])
     tab = signed_in("admin").open_tab("/people")
     tab.click("Disable ann@example.com")
     tab.click("Class")

@@ -7,7 +7,7 @@ import ../share/test_tickets {
 }
 import ../share/ticket { Ticket }
 import ./authoring
-import ./helpers { duck_sample, enter_starts, joined, open_order, signed_in, titled }
+import ./helpers { duck_sample, enter_plan, joined, open_order, signed_in, titled }
 import ./main { play }
 import ./orders
 import ./progress
@@ -176,7 +176,7 @@ test "a plan with an early step is taken and unlocks nothing, and the steps are 
   play(() => {
     (chef, order) = (signed_in("admin"), duck_sample())
     kitchen = joined("ann").open_tab("/orders/{order.id}")
-    enter_starts(kitchen, order.ticket, [0, 5, 14, 9, 10, 18, 15])
+    enter_plan(kitchen, order.ticket, [0, 5, 14, 9, 10, 18, 15])
     kitchen.click("Hand in")
     expect kitchen.is_visible("Attempt 1 is in. 1 step starts too early.")
     office = chef.open_tab("/orders/{order.id}/results")
@@ -185,7 +185,7 @@ test "a plan with an early step is taken and unlocks nothing, and the steps are 
     expect kitchen.has_text(css(".empty"), "Hand in a clean plan of your own")
 
     kitchen.click("Plan")
-    enter_starts(kitchen, order.ticket, [0, 8, 16, 11, 12, 20, 17])
+    enter_plan(kitchen, order.ticket, [0, 8, 16, 11, 12, 20, 17])
     kitchen.click("Hand in")
     expect kitchen.is_visible("Attempt 2 is in. Clean in 22 min.")
     kitchen.click("Class plans")
