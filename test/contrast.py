@@ -1,7 +1,8 @@
 #!/usr/bin/env python3
 """Checks the timeline's pixels with the browser's colors forced, as they are in a contrast theme."""
 import math
-from chromium import Box, expect_equal, running
+from chromium import Box, running_chromium
+from client import expect_equal, running_server, ticket_of
 
 UNLIKE = 40  # Two colors that are this far apart, in red, green and blue of 0 to 255, are easily told apart.
 
@@ -82,10 +83,10 @@ def check_like_the_legend(tab, kinds, where):
 
 
 def check_every_timeline(admin, ann, office, kitchen):
-    order = admin.open_order(
+    order = admin.open_order(ticket_of(
         [("Oven", 1), ("Pan", 1)],
         [("Sear", 1, 6, 2, 2, 1), ("Roast", 0, 8, 4, 2, None), ("Figs", 0, 4, 0, 2, None), ("Greens", 1, 3, 0, 3, None)],
-    )
+    ))
     clean, faulty = [0, 10, 18, 19], [0, 5, 3, 9]
     for plan in [clean, faulty]:
         ann.hand_in(order, plan)
@@ -105,9 +106,9 @@ def check_every_timeline(admin, ann, office, kitchen):
                 check_like_the_legend(tab, kinds, f"{path}, {scheme}{' and forced' * is_forced}")
 
 
-with running() as (admin, open_tab):
+with running_server() as admin, running_chromium() as open_tab:
     ann, duck = admin.invite("Ann", "ann@example.com"), admin.duck_sample()
-    chicken = admin.open_order([("Oven", 1), ("Pan", 1)], [("Chicken", 0, 50, 0, 10, None), ("Greens", 1, 2, 0, 1, None)])
+    chicken = admin.open_order(ticket_of([("Oven", 1), ("Pan", 1)], [("Chicken", 0, 50, 0, 10, None), ("Greens", 1, 2, 0, 1, None)]))
     kitchen = open_tab(ann)
     for scheme in ["light", "dark"]:
         kitchen.set_theme(scheme, is_forced=True)

@@ -3,29 +3,11 @@
 
 It also checks that an order that's too tangled holds up nobody else.
 """
-import json, os, random, subprocess, time, urllib.error, urllib.request, uuid
+import random, urllib.error
 from concurrent.futures import ThreadPoolExecutor
+from client import running_server, titled
 
-URL = os.environ["URL"]
-ADMIN = {"email": "admin@example.com", "password": "a-long-password"}
 SLOWEST_ALLOWED = 2.0  # seconds. The editor solves a ticket at each keystroke.
-
-browser = urllib.request.build_opener(urllib.request.HTTPCookieProcessor(), urllib.request.ProxyHandler({}))
-
-
-def call(name, arguments):
-    headers = {"Content-Type": "application/json", "Origin": URL, "Idempotency-Key": str(uuid.uuid4())}
-    request = urllib.request.Request(f"{URL}/_calls/{name}", json.dumps(arguments).encode(), headers)
-    return browser.open(request, timeout=30).read()
-
-
-def wait_for_server():
-    for _ in range(200):
-        try:
-            return browser.open(f"{URL}/healthz", timeout=5)
-        except OSError:
-            time.sleep(0.1)
-    raise SystemExit("the server didn't start")
 
 
 def full_ticket(room, shortest, longest):
@@ -49,50 +31,36 @@ def with_steps(ticket, links):
     return ticket
 
 
-def seconds_to_call(name, arguments):
-    began = time.monotonic()
-    call(name, arguments)
-    return time.monotonic() - began
+def seconds_to_solve(chef, ticket):
+    return chef.seconds_to_call("authoring/solve", ticket=ticket)
 
 
-def seconds_to_solve(ticket):
-    return seconds_to_call("authoring/solve", {"ticket": ticket})
-
-
-def order(ticket):
-    return {"details": {"title": "Table 4", "brief": "", "ticket": ticket}}
-
-
-def refusal(name, arguments):
+def answer_or_refusal(chef, export, arguments):
     try:
-        return call(name, arguments)
+        return str(chef.call(export, **arguments))
     except urllib.error.HTTPError as refused:
-        return refused.read()
+        return refused.read().decode()
 
 
-def check_nobody_waits():
+def check_nobody_waits(chef):
     """Saves easy orders while eight tangled ones are being checked or saved, which is two for each core."""
     tangle = with_steps(full_ticket(4, 1, 1), links=0)
     for i, item in enumerate(tangle["items"]):
         item["cooks_for"] = 40 + 2 * i
-    alone = seconds_to_solve(tangle)
-    calls = [("authoring/solve", {"ticket": tangle}), ("authoring/create", order(tangle))] * 4
-    easy = json.loads(call("authoring/create", order(full_ticket(12, 1, 20))))
+    alone = seconds_to_solve(chef, tangle)
+    calls = [("authoring/solve", {"ticket": tangle}), ("authoring/create", {"details": titled(tangle)})] * 4
+    easy = chef.call("authoring/create", details=titled(full_ticket(12, 1, 20)))
     with ThreadPoolExecutor(len(calls)) as pool:
-        replies = [pool.submit(refusal, *it) for it in calls]
+        replies = [pool.submit(answer_or_refusal, chef, *it) for it in calls]
         waits = []
         while not all(reply.done() for reply in replies):
-            waits.append(seconds_to_call("authoring/duplicate", {"id": easy}))
-    assert all(b"This order is too tangled to check. Simplify it." in reply.result() for reply in replies)
+            waits.append(chef.seconds_to_call("authoring/duplicate", id=easy))
+    assert all("This order is too tangled to check. Simplify it." in reply.result() for reply in replies)
     print(f"a tangle took {alone:.3f} s, and {len(waits)} saves beside eight took up to {max(waits):.3f} s")
     assert len(waits) > len(calls)  # If they queued behind the tangles, there'd be fewer.
 
 
-settings = {"ADMIN_EMAIL": ADMIN["email"], "ADMIN_PASSWORD": ADMIN["password"]}
-server = subprocess.Popen([os.environ["PROGRAM"]], env={**os.environ, **settings})
-try:
-    wait_for_server()
-    call("account/sign_in", ADMIN)
+with running_server() as chef:
     random.seed(1)
     spreads = [(1, 20), (20, 30), (40, 60), (1, 120), (100, 120)]
     tickets = [full_ticket(room, *spread) for room in range(1, 13) for spread in spreads]
@@ -101,10 +69,7 @@ try:
         with_steps(full_ticket(room, *spread), links) for room in range(1, 13) for spread in spreads for links in (0, 3, 11)
     ]
     tickets += [with_steps(with_roast(full_ticket(room, 1, 20)), links=0) for room in range(1, 13)]
-    slowest = max(seconds_to_solve(ticket) for ticket in tickets)
+    slowest = max(seconds_to_solve(chef, ticket) for ticket in tickets)
     print(f"the slowest ticket took {slowest:.3f} s")
     assert slowest < SLOWEST_ALLOWED
-    check_nobody_waits()
-finally:
-    server.terminate()
-    server.wait()
+    check_nobody_waits(chef)

@@ -1,7 +1,8 @@
 #!/usr/bin/env python3
 """Checks that each fault, however short, shows some pixels of its own color on the timeline."""
 import itertools, random
-from chromium import Box, expect_equal, running
+from chromium import Box, running_chromium
+from client import expect_equal, running_server, ticket_of
 
 LEAST = 3  # pixels, both across and down
 
@@ -87,7 +88,7 @@ def long_order(admin, draw):
         rests = max(rests, done - cooks_for - 239)
         items.append((f"Item{i}", station, cooks_for, rests, 0, goes_into))
         plan.append(done - cooks_for - rests)
-    return admin.open_order([(f"Station{i}", 1) for i in range(4)], items), plan
+    return admin.open_order(ticket_of([(f"Station{i}", 1) for i in range(4)], items)), plan
 
 
 def check_drawn_plans(admin, ann, office, kitchen):
@@ -117,17 +118,17 @@ def check_drawn_plans(admin, ann, office, kitchen):
     expect_equal(shortest, {"overfull", "too-early", "too-long"})
 
 
-with running() as (admin, open_tab):
+with running_server() as admin, running_chromium() as open_tab:
     ann = admin.invite("Ann", "ann@example.com")
     kitchen = open_tab(ann)
 
     items = [("Roast", 0, 120, 30, 20, None), ("Gravy", 1, 15, 0, 15, None), ("Greens", 1, 10, 0, 2, None)]
-    roast = admin.open_order([("Oven", 1), ("Pan", 1)], items)
+    roast = admin.open_order(ticket_of([("Oven", 1), ("Pan", 1)], items))
     check_planner(kitchen, roast, [0, 126, 140], [("overfull", "Pan", 140, 141)], ["Pan: 2 items from minute 140 to 141, with room for 1."])
     check_planner(kitchen, roast, [0, 125, 140], [], ["Clean in 150 min"])
 
     items = [("Cure", 0, 120, 120, 0, 1), ("Smoke", 0, 120, 120, 0, None), ("Beans", 1, 120, 120, 0, None)]
-    smoke = admin.open_order([("Smoker", 1), ("Oven", 1)], items)
+    smoke = admin.open_order(ticket_of([("Smoker", 1), ("Oven", 1)], items))
     check_planner(kitchen, smoke, [0, 240, 239], [("too-long", "Beans", 479, 480)], ["Beans: 1 min on the pass, with a limit of 0."])
     check_planner(kitchen, smoke, [0, 239, 239], [("too-early", "Smoke", 239, 240)], ["Smoke: starts at minute 239, before Cure is done at 240."])
     check_planner(kitchen, smoke, [0, 240, 240], [], ["Clean in 480 min"])

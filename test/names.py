@@ -1,7 +1,8 @@
 #!/usr/bin/env python3
 """Checks how people's names, and the text around them, read in Chromium."""
 import random, re
-from chromium import expect_equal, running
+from chromium import running_chromium
+from client import expect_equal, running_server
 
 # Each line of text in an element, with its letters as they're stored and as they fall from left to right.
 LINES = r"""selector => {
@@ -92,7 +93,7 @@ def check_addresses_stay_clear(screens, cook):
         assert pictures[0] == pictures[1], f"on {path}, a name is drawn over an address"
 
 
-with running() as (admin, open_tab):
+with running_server() as admin, running_chromium() as open_tab:
     names = ["Ann", "Bo", "Cy", "Odile", "Mallory"]
     ann, bo, cy, odile, mallory = [admin.invite(name, f"{name.lower()}@example.com") for name in names]
     duck = admin.duck_sample()
