@@ -56,7 +56,7 @@ These rules are about the answers that the app gives and the data that it saves,
 - An order without steps or rests is judged just as it was before they were added.
 - The timeline and the list of faults are given just the minutes when a station is overfull, each with its real count of items. They're given no fault of any kind exactly when the plan is clean. That a mark can be seen is only tested.
 
-**The best possible time** (src/solver.stet, src/step_solver.stet, src/authoring.stet)
+**The best possible time** (src/plain_solver.stet, src/step_solver.stet, src/authoring.stet)
 - No clean plan is faster than an order's best possible time, and an order that can be done is never called impossible. That some clean plan takes that time is checked on every save.
 - An order without steps or rests is never too tangled, and solving it can't crash, short of running out of stack. Any other order may be refused as too tangled, even if it can be done. How often that happens, and how long solving takes, are only tested.
 - If an order is refused because an item would have to start after minute 240, then more room at the stations wouldn't help. The wording of each refusal is only tested.

@@ -7,7 +7,7 @@ import ../share/schedule { Plan }
 import ../share/ticket { Station, Ticket, has_steps_or_rests }
 import ./access
 import ./orders { Order, Status }
-import ./solver
+import ./plain_solver
 import ./state { Remark, State, Title, database }
 import ./step_solver
 
@@ -55,7 +55,7 @@ fn solution_for(ticket: Ticket) -> Solution {
 fn plain_solution_for(ticket: Ticket) -> Solution {
   proved require not has_steps_or_rests(ticket.items)
 
-  :fastest(solver.fastest_plan(ticket) catch bottleneck {
+  :fastest(plain_solver.fastest_plan(ticket) catch bottleneck {
     name = bottleneck.station.name
     return :impossible(
       "No plan can be clean, because {name} can't get through its items in time. Give it more room, or let one of them wait longer."

@@ -1,17 +1,20 @@
-// Finds the fastest clean plan for a ticket that has steps or rests. Steps tie the stations to each
-// other, so they can't be packed one at a time, as they are in solver.stet.
-//
-// It starts from what the steps and the waiting limits say about the gaps between starts, and looks
-// at the plan that starts everything as close to serving as those allow. If that overfills a
-// station, it picks two of the items there, and tries both that one is off before the other goes
-// on, and that it isn't. That can take too long, so it counts its tries.
+// Finds the fastest clean plan for a ticket that has steps or rests. plain_solver.stet does the
+// others. There are three stages:
+// 1. It works out what the steps and the waiting limits say about the gaps between starts.
+// 2. It has packing.stet pack each station by itself. Steps tie the stations to each other, so that
+//    doesn't give a plan, but it does give a least time that no plan can beat.
+// 3. It searches, and stops early if it matches that time. It looks at the plan that starts
+//    everything as close to serving as the gaps allow. If that overfills a station, it picks two of
+//    the items there, and tries both that one is off before the other goes on, and that it isn't.
+//    That can take too long, so it counts its tries.
+part proofs/least_time
 part proofs/timing
 
 import ../share/schedule { Plan, Start, last_start }
-import ../share/ticket { Item, Room, Station, Ticket }
+import ../share/ticket { Item, Room, Station, Ticket, WaitMinutes }
 import ./gaps { Event, Gaps, Times, event_count, longest_plan, minute_zero, serving }
-import ./solver
-import ./windows { Window, crowd_at, fit_in, has_room, is_overworked, windows_at }
+import ./packing { Job, Slot, is_packing, pack, takes_at_most }
+import ./windows { Window, are_kept, crowd_at, fit_in, has_room, is_overworked, windows_at }
 
 // It goes by a count and not by the clock, so that an order always gets the same answer.
 pub const max_tries = 25_000
@@ -44,6 +47,8 @@ pub fn solve(ticket: Ticket, tries: Size = max_tries) -> Outcome {
   :fastest(search.best else return :no_clean_plan)
 }
 
+// ## The gaps
+
 // What the steps and the limits ask for, whatever room there is. It's none if they can't be kept.
 fn gaps_for(ticket: Ticket) -> Gaps? {
   claim every times: Times {
@@ -67,6 +72,13 @@ fn gaps_for(ticket: Ticket) -> Gaps? {
   gaps
 }
 
+// An item waits until its next step starts, or else until the order is served.
+fn end_of_wait(ticket: Ticket, item: Item) -> Event {
+  ticket.items.find_where(it => it.id == item.goes_into) else serving
+}
+
+// ## The least time
+
 // Adds that serving has to wait for each station to get through its items, so the search can stop
 // as soon as it matches that. By itself, it would try every order of a busy station's items to
 // learn that they don't share out evenly. It's none if a station can't get through them.
@@ -81,17 +93,37 @@ fn with_least_time(ticket: Ticket, given: Gaps) -> Gaps? {
       if is_clean(ticket, times) and given.allow(times) { gaps.allow(times) }
     }
 
-    minutes = try solver.least_time(windows_at(ticket, given, station), station.room)
+    minutes = try least_time(windows_at(ticket, given, station), station.room)
     if not gaps.put_at_least(minute_zero, serving, minutes) { return none }
   }
 
   gaps
 }
 
-// An item waits until its next step starts, or else until the order is served.
-fn end_of_wait(ticket: Ticket, item: Item) -> Event {
-  ticket.items.find_where(it => it.id == item.goes_into) else serving
+// No plan gets a station's items through their windows in less time, and it's none if no plan can.
+// It packs them as if each could cook right up until serving, and leaves out any that could be off
+// for longer than a job can wait.
+fn least_time(here: [Window], room: Room) -> Int? {
+  require here.all(window => window.near >= 0)
+  claim every times: Times {
+    if are_kept(here, times) and fit_in(here, times, room) {
+      result is some(minutes) and minutes <= times[serving]
+    }
+  }
+
+  queue =
+    here.filter(it => WaitMinutes.of(it.far - it.cooks_for) is not none).sorted_by(it => it.far)
+  jobs = queue.map(window => job_in(window))
+  proof windows_are_packings(here, queue, jobs, room)
+  (try pack(jobs, room)).map(slot => slot.lead).max() else 0
 }
+
+fn job_in(window: Window) -> Job {
+  Window { start, station_id, far, cooks_for, .. } = window
+  Job { position: start, station_id, cooks_for, can_wait: WaitMinutes(far - cooks_for) }
+}
+
+// ## The search
 
 type Search { tries_left: Size, best: Plan? = none, best_time: Int = longest_plan + 1 }
 

@@ -3,7 +3,7 @@ import ../share/test_tickets {
   Step, banquet, brisket, busy_grill, duck_for_two, even_times, tangle, times_in_fives, with_steps,
 }
 import ../share/ticket { Name }
-import ./solver
+import ./plain_solver
 
 // It's none for an order that's called impossible.
 fn best_time(ticket: Ticket) -> Int? {
@@ -114,7 +114,7 @@ test "it agrees with the other solver where there are no steps or rests" (
 
   // Nine items on one station may be too tangled for this one.
   if solve(ticket) is :too_tangled { return }
-  packed = solver.fastest_plan(ticket) catch _ { List<Start>() }
+  packed = plain_solver.fastest_plan(ticket) catch _ { List<Start>() }
   expect best_time(ticket) == schedule.clean_time(ticket, packed)
 }
 

@@ -1,13 +1,13 @@
-// Why the search misses nothing. Minutes are counted backward here, from when the order is served.
-part of solver
+// Why `pack` misses no packing. Minutes are counted backward here, from when the order is served.
+part of packing
 
 // ## Packings
 
-spec fn Slot.wait(self) -> Int { @lead - @job.cooks_for }
-spec fn Slot.is_on(self, minute: Int) -> Bool { @wait() <= minute < @lead }
+pub spec fn Slot.wait(self) -> Int { @lead - @job.cooks_for }
+pub spec fn Slot.is_on(self, minute: Int) -> Bool { @wait() <= minute < @lead }
 
 // `slots` gives each job a lead, so that none waits too long and the station is never overfull.
-spec fn is_packing(slots: [Slot], jobs: [Job], room: Int) -> Bool {
+pub spec fn is_packing(slots: [Slot], jobs: [Job], room: Int) -> Bool {
   slots.size == jobs.size and are_in_time(slots, jobs) and fit_in(slots, room)
 }
 
@@ -21,11 +21,11 @@ spec fn fit_in(slots: [Slot], room: Int) -> Bool {
   every minute: Size { slots.count(slot => slot.is_on(minute)) <= room }
 }
 
-spec fn takes_at_most(slots: [Slot], limit: Int) -> Bool {
+pub spec fn takes_at_most(slots: [Slot], limit: Int) -> Bool {
   every slot in slots { slot.lead <= limit }
 }
 
-spec fn is_queued(jobs: [Job]) -> Bool {
+pub spec fn is_queued(jobs: [Job]) -> Bool {
   every j in 0..jobs.size {
     every i in 0..j { jobs[i].longest_lead() <= jobs[j].longest_lead() }
   }

@@ -1,6 +1,6 @@
 // Why the quickest packing of each station makes the fastest clean plan. `leads` has one for each
 // of the ticket's items.
-part of solver
+part of plain_solver
 
 spec fn is_plain(ticket: Ticket) -> Bool {
   every item in ticket.items { item.rests == 0 and item.goes_into is none }
@@ -38,12 +38,12 @@ spec fn are_jobs_at(jobs: [Job], ticket: Ticket, station: Station) -> Bool {
     and jobs.all_distinct(job => job.position)
 }
 
-spec fn Job.is_on(self, leads: [Int], minute: Int) -> Bool {
-  leads.get(@position) is some(lead) and lead - @cooks_for <= minute < lead
+spec fn is_cooking(job: Job, leads: [Int], minute: Int) -> Bool {
+  leads.get(job.position) is some(lead) and lead - job.cooks_for <= minute < lead
 }
 
 spec fn load_at(ticket: Ticket, leads: [Int], station: Station, minute: Int) -> Int {
-  all_jobs(ticket).count(job => job.station_id == station.id and job.is_on(leads, minute))
+  all_jobs(ticket).count(job => job.station_id == station.id and is_cooking(job, leads, minute))
 }
 
 spec fn has_room(ticket: Ticket, leads: [Int], station: Station) -> Bool {
@@ -61,8 +61,8 @@ proof fn room_is_kept(ticket: Ticket, earlier: [Int], leads: [Int], station: Sta
   } by {
     count_same(
       all_jobs(ticket),
-      job => job.station_id == station.id and job.is_on(leads, minute),
-      job => job.station_id == station.id and job.is_on(earlier, minute),
+      job => job.station_id == station.id and is_cooking(job, leads, minute),
+      job => job.station_id == station.id and is_cooking(job, earlier, minute),
     )
   }
 }
@@ -85,10 +85,11 @@ proof fn slots_have_load(
   claim slots.count(slot => slot.is_on(minute)) == load_at(ticket, leads, station, minute)
 
   prove every n in 0..=jobs.size {
-    slots[..n].count(slot => slot.is_on(minute)) == jobs[..n].count(job => job.is_on(leads, minute))
+    slots[..n].count(slot => slot.is_on(minute))
+      == jobs[..n].count(job => is_cooking(job, leads, minute))
   }
 
-  prove jobs.count(job => job.is_on(leads, minute)) == load_at(ticket, leads, station, minute)
+  prove jobs.count(job => is_cooking(job, leads, minute)) == load_at(ticket, leads, station, minute)
 }
 
 proof fn plan_has_load(
@@ -109,7 +110,7 @@ proof fn plan_has_load(
 
   prove every n in 0..=plan.size {
     timed_items[..n].count(timed => timed.is_on(station, minute)) == all_jobs(ticket)[..n]
-      .count(job => job.station_id == station.id and job.is_on(leads, served - 1 - minute))
+      .count(job => job.station_id == station.id and is_cooking(job, leads, served - 1 - minute))
   }
 }
 

@@ -1,5 +1,5 @@
 // Why a station's quickest packing is a least time for an order that has steps or rests.
-part of solver
+part of step_solver
 
 // `queue` has some of a station's windows, and `jobs` has the job for each.
 spec fn are_jobs_in(jobs: [Job], queue: [Window], here: [Window]) -> Bool {
@@ -15,7 +15,7 @@ proof fn times_are_a_packing(
   room: Int,
   times: Times,
 ) {
-  require are_jobs_in(jobs, queue, here), are_kept(here, times), windows.fit_in(here, times, room)
+  require are_jobs_in(jobs, queue, here), are_kept(here, times), fit_in(here, times, room)
   claim any slots: List<Slot> {
     is_packing(slots, jobs, room) and takes_at_most(slots, times[serving])
   }
@@ -33,7 +33,7 @@ proof fn times_are_a_packing(
 proof fn windows_are_packings(here: [Window], queue: [Window], jobs: [Job], room: Int) {
   require are_jobs_in(jobs, queue, here)
   claim every times: Times {
-    if are_kept(here, times) and windows.fit_in(here, times, room) {
+    if are_kept(here, times) and fit_in(here, times, room) {
       any slots: List<Slot> {
         is_packing(slots, jobs, room) and takes_at_most(slots, times[serving])
       }

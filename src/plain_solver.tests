@@ -1,4 +1,5 @@
 import ../share/test_tickets { steak_night, with_steps }
+import ../share/ticket { Room }
 
 fn best_time(ticket: Ticket) -> Int? {
   schedule.clean_time(ticket, fastest_plan(ticket) catch _ { return none })
