@@ -39,8 +39,11 @@
 .load-line .label { grid-column: span 2; display: flex; flex-wrap: wrap; align-items: baseline; gap: 0 .5rem }
 .load-line b { color: var(--primary-text); font-weight: 700; letter-spacing: .05em; text-transform: uppercase; font-size: .75rem }
 .load-line .lane { min-height: 1.9rem }
-.lane > .load { inset-block: .4rem .3rem; border-inline: 1px solid var(--card) }
-.load { background: var(--accent) }
+
+/* A station's stretch has a gap at each end. An overfull one's gaps are clear, or they'd cover the mark beside it. */
+.lane > .load { --end-gap: 1px; inset-block: .4rem .3rem }
+.within-room { border-inline: var(--end-gap) solid var(--card); background: var(--accent) }
+.lane > .overfull { border-inline: var(--end-gap) solid transparent; background-clip: padding-box }
 .overfull { background: var(--destructive-fill); color: var(--destructive-foreground); font-weight: 700 }
 .crowding { background: var(--destructive-soft) }
 
@@ -60,12 +63,9 @@
 .too-early { background: var(--early); color: white; font-weight: 700; line-height: 1 }
 .step .lane { min-height: 3.3rem }
 
-/* A minute can be less than a pixel. So a fault's mark grows around its middle until it can be seen, and lies over everything else. */
-.lane > :is(.overfull, .too-long, .too-early, .crowding) { --least: 4px; min-width: var(--least); margin-left: min(0px, (var(--span) - var(--least)) / 2) }
-.lane > :is(.overfull, .too-long, .too-early) { z-index: 1; pointer-events: none }
-
-/* The gaps at its ends are clear, or they'd cover the mark beside it. */
-.lane > .overfull { --least: 6px; border-inline-color: transparent; background-clip: padding-box }
+/* A minute can be less than a pixel. So a fault's mark grows around its middle until it has 4 pixels of color, and lies over everything else. */
+.lane > :is(.fault, .crowding) { --least: calc(4px + 2 * var(--end-gap, 0px)); min-width: var(--least); margin-left: min(0px, (var(--span) - var(--least)) / 2) }
+.lane > .fault { z-index: 1; pointer-events: none }
 
 /* A figure that doesn't fit is left out. The list of faults has it too. */
 .load, .cooking, .resting, .too-long, .too-early { container-type: inline-size }
@@ -93,8 +93,8 @@
     --warning-soft: Canvas;
   }
 
-  .load:not(.overfull) { box-shadow: inset 0 0 0 1px CanvasText }
-  .overfull, .too-long, .too-early { border-block: 1px solid CanvasText }
+  .within-room { box-shadow: inset 0 0 0 1px CanvasText }
+  .fault { border-block: 1px solid CanvasText }
 }
 
 /* On a phone, each lane gets the whole width, under its name. */

@@ -86,9 +86,9 @@ view LoadLine(schedule: Schedule, station: Station, scale: Scale) {
     <div class="label"><b>{station.name}</b><small>"room for {station.room}"</small></div>
     <div class="lane">
       for stretch in stretches.busy(schedule, station) key stretch.from {
+        is_overfull = schedule.is_overfull(station, stretch.from)
         <Span
-          class="load"
-          class.overfull={schedule.is_overfull(station, stretch.from)}
+          class={if is_overfull { "load overfull fault" } else { "load within-room" }}
           scale={scale}
           from={stretch.from}
           to={stretch.to}
@@ -167,7 +167,7 @@ view TooEarly(schedule: Schedule, step: TimedItem, scale: Scale) {
   ready = schedule.unready_for(step).map(timed => timed.done()).max() else return
 
   <Span
-    class="too-early"
+    class="too-early fault"
     scale={scale}
     from={step.start}
     to={ready}
@@ -189,7 +189,7 @@ view Waiting(schedule: Schedule, timed: TimedItem, scale: Scale) {
   if schedule.waits_too_long(timed) {
     excess = @ends - @limit
     <Span
-      class="too-long"
+      class="too-long fault"
       scale={scale}
       from={@limit}
       to={@ends}
@@ -210,9 +210,9 @@ view Legend(is_plain: Bool) {
     } else {
       <li><i class="resting"></i>"Resting"</li>
       <li><i class="waiting"></i>"Waiting"</li>
-      <li><i class="too-early"></i>"Starts too early"</li>
+      <li><i class="too-early fault"></i>"Starts too early"</li>
     }
-    <li><i class="too-long"></i>"Waiting too long"</li>
-    <li><i class="overfull"></i>"Station overfull"</li>
+    <li><i class="too-long fault"></i>"Waiting too long"</li>
+    <li><i class="overfull fault"></i>"Station overfull"</li>
   </ul>
 }
