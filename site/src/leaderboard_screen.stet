@@ -4,7 +4,7 @@ import ../../share/schedule { Schedule }
 import ../../share/ticket { Ticket }
 import ../../src/leaderboard { Entry, Leaderboard }
 import ../../src/orders
-import ./names { Name, QuotedName, says_you }
+import ./names { NameInClass }
 import ./order_frame { OrderFrame }
 import ./plan_review { PlanReview }
 
@@ -65,7 +65,7 @@ view Ranking(ticket: Ticket, entries: List<Entry>) {
           >
             <span class="rank" class.first={entry.rank == 1}>{entry.rank}</span>
             <b>
-              <Author entry={entry}/> if entry.is_you { " (you)" }
+              <NameInClass name={entry.name} is_you={entry.is_you}/> if entry.is_you { " (you)" }
             </b>
             <span class="number">"{entry.minutes} min"</span>
           </button>
@@ -75,17 +75,9 @@ view Ranking(ticket: Ticket, entries: List<Entry>) {
     if entries.first_where(entry => entry.cook_id == @chosen_id) is some(entry) {
       <div class="stack" key={entry.cook_id}>
         <PlanReview schedule={Schedule(ticket, entry.plan)}>
-          <span class="muted"><Author entry={entry}/>"'s plan"</span>
+          <span class="muted"><NameInClass name={entry.name} is_you={entry.is_you}/>"'s plan"</span>
         </PlanReview>
       </div>
     }
   </div>
-}
-
-view Author(entry: Entry) {
-  if not entry.is_you and says_you(entry.name) {
-    <QuotedName name={entry.name}/>
-  } else {
-    <Name name={entry.name}/>
-  }
 }

@@ -4,11 +4,19 @@ import unicode
 // A name runs in the direction of its own letters, and has no effect on what's around it.
 pub view Name(name: Str) { <bdi>{plain(name)}</bdi> }
 
-pub view QuotedName(name: Str) { "“" <Name name={name}/> "”" }
+// A cook's name among the class's. Anyone else's is quoted if it could pass for "you", and then
+// `before_quote` goes in front of it.
+pub view NameInClass(name: Str, is_you: Bool = false, before_quote: Str = "") {
+  if not is_you and says_you(name) {
+    "{before_quote}“" <Name name={name}/> "”"
+  } else {
+    <Name name={name}/>
+  }
+}
 
 // Whether it has that whole word, in any case, so that it could pass for whoever is reading it.
 // Characters that can't be seen don't count.
-pub fn says_you(name: Str) -> Bool {
+fn says_you(name: Str) -> Bool {
   var seen = ""
   for c in name.chars {
     if not unicode.is_default_ignorable(c) { seen.push_char(c) }

@@ -5,7 +5,7 @@ import ../../src/orders { Listed, Order, Status }
 import ../../src/progress
 import ../../src/samples
 import ./layout { Shell }
-import ./names { Name, QuotedName, says_you }
+import ./names { NameInClass }
 import ./result_badge { ResultBadge }
 import ../../src/account
 
@@ -97,10 +97,8 @@ view ClassBestLine(best: ClassBest) {
   "Class best: {best.minutes} min, by "
   if best.is_you {
     "you"
-  } else if says_you(best.name) {
-    "a classmate named " <QuotedName name={best.name}/>
   } else {
-    <Name name={best.name}/>
+    <NameInClass name={best.name} before_quote="a classmate named "/>
   }
   if best.others > 0 { " and {best.others.with_noun("other", "others")}" }
 }
