@@ -13,18 +13,6 @@
 main { overflow-wrap: anywhere }
 main table { overflow-wrap: normal }
 
-/* A pile of accents in a name mustn't be drawn over the lines above and below it. */
-:has(> bdi) { overflow: clip; text-overflow: ellipsis }
-.row-link:has(> bdi) { display: block; width: fit-content; max-width: 100% }
-
-/* A long address wraps in a table too, but stops at three lines, or one row could fill the window. */
-.address { display: block; font-weight: 400; white-space: normal; overflow-wrap: anywhere }
-table .address { display: -webkit-box; -webkit-box-orient: vertical; -webkit-line-clamp: 3; overflow: hidden }
-
-/* On the Class screen a title wraps, and the first order's column has as much room as the others. */
-.class-results :is(thead th, thead th *) { white-space: normal; overflow-wrap: anywhere }
-@media (width > 48rem) { .class-results tr > :nth-child(3) { padding-inline-start: .75rem } }
-
 /* Keeps whatever has the focus clear of the header, and of a phone's nav. */
 main :is(a, button, input, select, textarea) { scroll-margin-block: 4.5rem }
 

@@ -2,16 +2,28 @@
 import unicode
 import extra/data_table
 import ../../src/progress { ClassProgress, Cook, OrderColumn }
-import ./address { Address }
 import ./layout { Shell }
-import ./names { Name }
+import ./name_and_address { NameAndAddress }
 import ./result_badge { ResultBadge }
+
+// Widths are in pixels. An ordinary address, such as annabel.martinez@example.com, takes about 190,
+// and the rest is for the cell's padding and for a wider font.
+const least_cook_width = 260
+
+// In a window 1,280 wide the table has 1,156. Four orders leave 376 of that for the cook's column,
+// and five would leave only 206. So from there on it keeps its least width, and the table scrolls.
+const orders_that_crowd_it = 5
 
 // Left to itself, the table narrows its columns until they cut off what's in them. An order's has
 // room for the longest result with its star, and its title wraps.
 fn columns_for(class: ClassProgress) -> List<data_table.Column> {
-  // The cook's takes the room that's left, until that's too little for an ordinary address.
-  cook_width: data_table.Width? = if class.orders.size < 5 { none } else { 260 }
+  // With no width, the cook's column takes the room that's left.
+  cook_width: data_table.Width? = if class.orders.size < orders_that_crowd_it {
+    none
+  } else {
+    least_cook_width
+  }
+
   [
     data_table.column("name", "Cook", width: cook_width, also_shows: ["email"]),
     data_table.column("clean_orders", "Clean", width: 100),
@@ -56,10 +68,7 @@ view ClassScreen() at "/class" in Shell {
   >
     view cell(cook, field) {
       match field {
-        "name" => {
-          <div><Name name={cook.name}/></div>
-          <Address email={cook.email}/>
-        }
+        "name" => <NameAndAddress name={cook.name} email={cook.email}/>
         "clean_orders" => "{cook.clean_orders} of {@class.orders.size}"
         else => if @class.orders.first_where(it => it.id == field) is some(order) {
           <Result cook={cook} order={order}/>

@@ -8,7 +8,7 @@ pub view Name(name: Str) { <bdi>{plain(name)}</bdi> }
 // `before_quote` goes in front of it.
 pub view NameInClass(name: Str, is_you: Bool = false, before_quote: Str = "") {
   if not is_you and says_you(name) {
-    "{before_quote}“" <Name name={name}/> "”"
+    {before_quote} "“" <Name name={name}/> "”"
   } else {
     <Name name={name}/>
   }

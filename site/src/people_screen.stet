@@ -3,9 +3,8 @@
 import ../../src/account
 import ../../src/people { Person }
 import ../../src/roles { Role }
-import ./address { Address }
 import ./layout { Field, Shell }
-import ./names { Name }
+import ./name_and_address { NameAndAddress }
 
 view PeopleScreen() at "/people" in Shell {
   live everyone = await Server.people.list()
@@ -44,8 +43,7 @@ view PeopleScreen() at "/people" in Shell {
 view PersonRow(person: Person, is_admin: Bool) {
   <li tabindex="-1">
     <div>
-      <div><Name name={person.name}/></div>
-      <Address email={person.email}/>
+      <NameAndAddress name={person.name} email={person.email}/>
       <small>
         {person.role.name}
         if person.is_invited { ", invited" }

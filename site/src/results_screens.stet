@@ -5,7 +5,7 @@ import widgets/relative_time { RelativeTime }
 import ../../share/schedule { Schedule }
 import ../../src/orders
 import ../../src/progress { OrderProgress, Standing }
-import ./address { Address }
+import ./name_and_address { NameAndAddress }
 import ./names { Name }
 import ./note_views { NoteForm }
 import ./order_frame { OrderFrame }
@@ -32,12 +32,11 @@ view ResultsScreen(id: Text) at "/orders/{id}/results" in OrderFrame {
   <data_table.Table table={@table} label="Results" empty="No cooks have joined yet.">
     view cell(standing, field) {
       match field {
-        "name" => {
-          <a class="row-link" href="/orders/{id}/results/{standing.cook_id}">
-            <Name name={standing.name}/>
-          </a>
-          <Address email={standing.email}/>
-        }
+        "name" => <NameAndAddress
+          name={standing.name}
+          email={standing.email}
+          line={:row_link("/orders/{id}/results/{standing.cook_id}")}
+        />
         "best_minutes" => <ResultBadge
           attempts={standing.attempts}
           best_minutes={standing.best_minutes}
@@ -79,7 +78,7 @@ view CookScreen(id: Text, cook_id: Text) at "/orders/{id}/results/{cook_id}" in 
       <Icon name={icons.arrow_left}/>
     </a>
     <div class="whose">
-      <h2><Name name={@cook.name}/>"'s attempts"</h2><Address email={@cook.email}/>
+      <NameAndAddress name={@cook.name} email={@cook.email} line={:heading("'s attempts")}/>
     </div>
   </div>
   if @cook.history.attempts.is_empty() {
