@@ -172,9 +172,9 @@ pub fn clean_time(ticket: Ticket, plan: [Start]) -> Int? {
   if schedule.is_clean() { schedule.served } else { none }
 }
 
-// The rule as it was before there were steps and rests. Orders and attempts that were saved then
-// rely on this.
-pub proof fn plain_orders_are_judged_as_before(ticket: Ticket, plan: [Start]) {
+// With no steps or rests, an order is served when its last item has cooked. A plan for it is clean
+// just when no station is overfull, and nothing waits on the pass beyond its limit.
+pub proof fn only_room_and_waits_count_in_a_plain_order(ticket: Ticket, plan: [Start]) {
   require plan.size == ticket.items.size
   require every item in ticket.items { item.rests == 0 and item.goes_into is none }
 

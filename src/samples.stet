@@ -1,6 +1,6 @@
 // Orders to get a class started, from the easiest to the hardest.
 import server/backend { Staff, Tx }
-import ../share/ticket { CookMinutes, Item, Name, Room, Station, Ticket, WaitMinutes }
+import ../share/ticket { CookMinutes, Item, Name, RestMinutes, Room, Station, Ticket, WaitMinutes }
 import ./authoring { Details }
 import ./state { State }
 
@@ -14,9 +14,29 @@ export mutation load(_: Staff, edit db: State, edit tx: Tx) {
   }
 }
 
-// An item's name, its station's position, its cooking time and how long it can wait.
-type Line = (Name, Int, CookMinutes, WaitMinutes)
+// One item of a sample. `station` is its station's position, and `goes_into` is its next step's
+// name.
+data Line {
+  name: Name,
+  station: Int,
+  cooks_for: CookMinutes,
+  can_wait: WaitMinutes,
+  rests: RestMinutes,
+  goes_into: Name?,
+}
 
+fn Line.new(
+  name: Name,
+  station: Int,
+  cooks_for: CookMinutes,
+  can_wait: WaitMinutes,
+  rests: RestMinutes = 0,
+  goes_into: Name? = none,
+) -> Line {
+  Line { name, station, cooks_for, can_wait, rests, goes_into }
+}
+
+// Each station's id is its position, and so is each item's.
 fn ticket_of(stations: [(Name, Room)], lines: [Line]) -> Ticket {
   Ticket {
     stations: List.filled_by(stations.size, id => Station {
@@ -25,8 +45,11 @@ fn ticket_of(stations: [(Name, Room)], lines: [Line]) -> Ticket {
       room: stations[id].1,
     }),
     items: List.filled_by(lines.size, id => {
-      (name, station_id, cooks_for, can_wait) = lines[id]
-      Item { id, name, station_id, cooks_for, can_wait }
+      Line { name, station, cooks_for, can_wait, rests, goes_into } = lines[id]
+      next_id = goes_into.map(
+        next => lines.find_where(it => it.name == next) else panic("a next step is in its sample")
+      )
+      Item { id, name, station_id: station, cooks_for, can_wait, rests, goes_into: next_id }
     }),
   }
 }
@@ -41,7 +64,7 @@ fn steak_frites() -> Details {
     brief: "There's room for everything. Find the longest item, and count back from it.",
     ticket: ticket_of(
       [("Grill", 1), ("Fryer", 1), ("Sauté", 1)],
-      [("Ribeye", 0, 9, 3), ("Frites", 1, 5, 1), ("Green beans", 2, 3, 2)],
+      [Line("Ribeye", 0, 9, 3), Line("Frites", 1, 5, 1), Line("Green beans", 2, 3, 2)],
     ),
   }
 }
@@ -53,8 +76,8 @@ fn brunch() -> Details {
     ticket: ticket_of(
       [("Flat-top", 2), ("Poaching pan", 1), ("Toaster", 1)],
       [
-        ("Bacon", 0, 6, 8), ("Hash browns", 0, 9, 3), ("Pancakes", 0, 5, 1),
-        ("Poached eggs", 1, 4, 0), ("Muffin", 2, 2, 3), ("Sourdough", 2, 3, 2),
+        Line("Bacon", 0, 6, 8), Line("Hash browns", 0, 9, 3), Line("Pancakes", 0, 5, 1),
+        Line("Poached eggs", 1, 4, 0), Line("Muffin", 2, 2, 3), Line("Sourdough", 2, 3, 2),
       ],
     ),
   }
@@ -67,8 +90,9 @@ fn friday_grill() -> Details {
     ticket: ticket_of(
       [("Grill", 2), ("Fryer", 1), ("Sauté", 2)],
       [
-        ("Half chicken", 0, 14, 6), ("Sirloin", 0, 8, 7), ("Burger", 0, 7, 2), ("Salmon", 0, 5, 1),
-        ("Fries", 1, 4, 1), ("Onion rings", 1, 3, 4), ("Mushrooms", 2, 6, 5), ("Spinach", 2, 2, 1),
+        Line("Half chicken", 0, 14, 6), Line("Sirloin", 0, 8, 7), Line("Burger", 0, 7, 2),
+        Line("Salmon", 0, 5, 1), Line("Fries", 1, 4, 1), Line("Onion rings", 1, 3, 4),
+        Line("Mushrooms", 2, 6, 5), Line("Spinach", 2, 2, 1),
       ],
     ),
   }
@@ -81,35 +105,31 @@ fn chefs_table() -> Details {
     ticket: ticket_of(
       [("Oven", 2), ("Grill", 2), ("Sauté", 2), ("Fryer", 1)],
       [
-        ("Rack of lamb", 0, 18, 10), ("Gratin", 0, 15, 14), ("Roast carrots", 0, 9, 8),
-        ("Cheese soufflé", 0, 12, 0),
-        ("Duck breast", 1, 11, 8), ("Filet", 1, 9, 7), ("Swordfish", 1, 7, 2),
-        ("Risotto", 2, 17, 1), ("Scallops", 2, 4, 0), ("Red wine jus", 2, 10, 12),
-        ("Croquettes", 3, 5, 4), ("Zucchini flowers", 3, 3, 1),
+        Line("Rack of lamb", 0, 18, 10), Line("Gratin", 0, 15, 14), Line("Roast carrots", 0, 9, 8),
+        Line("Cheese soufflé", 0, 12, 0),
+        Line("Duck breast", 1, 11, 8), Line("Filet", 1, 9, 7), Line("Swordfish", 1, 7, 2),
+        Line("Risotto", 2, 17, 1), Line("Scallops", 2, 4, 0), Line("Red wine jus", 2, 10, 12),
+        Line("Croquettes", 3, 5, 4), Line("Zucchini flowers", 3, 3, 1),
       ],
     ),
   }
 }
 
 fn duck_and_linguine() -> Details {
-  var ticket = ticket_of(
-    [("Sauté", 1), ("Oven", 1), ("Pot", 1)],
-    [
-      ("Sear duck", 0, 6, 2), ("Roast duck", 1, 8, 2), ("Figs", 1, 6, 2),
-      ("Linguine", 2, 9, 1), ("Clam sauce", 0, 5, 4), ("Toss", 0, 2, 1), ("Greens", 0, 3, 3),
-    ],
-  )
-
-  // An item's id is its position.
-  (sear, roast, linguine, sauce, toss) = (0, 1, 3, 4, 5)
-  ticket.items[sear].goes_into = roast
-  ticket.items[roast].rests = 5
-  ticket.items[linguine].goes_into = toss
-  ticket.items[sauce].goes_into = toss
-
   Details {
     title: "Duck and linguine for two",
     brief: "Sear, roast, rest. The oven is free while the duck rests, so make use of it.",
-    ticket,
+    ticket: ticket_of(
+      [("Sauté", 1), ("Oven", 1), ("Pot", 1)],
+      [
+        Line("Sear duck", 0, 6, 2, goes_into: "Roast duck"),
+        Line("Roast duck", 1, 8, 2, rests: 5),
+        Line("Figs", 1, 6, 2),
+        Line("Linguine", 2, 9, 1, goes_into: "Toss"),
+        Line("Clam sauce", 0, 5, 4, goes_into: "Toss"),
+        Line("Toss", 0, 2, 1),
+        Line("Greens", 0, 3, 3),
+      ],
+    ),
   }
 }

@@ -5,9 +5,15 @@
 // src/carry_over.tests has drafts as that release wrote them.
 import json { Tree }
 
-const number_shape =
+// The shapes of the two new fields. `rests` is a number, and `goes_into` is an optional one, since
+// it's none for the pass.
+const rests_shape =
   `{"kind":"number","isOptional":false,"names":[],"parts":[],"rowKey":null,"hasPassword":false}`
 
+const goes_into_shape =
+  `{"kind":"number","isOptional":true,"names":[],"parts":[],"rowKey":null,"hasPassword":false}`
+
+// In an old item's shape, these are its fields' names and the end of its fields' shapes.
 const old_names = `"names":["id","name","station_id","cooks_for","can_wait"]`
 const old_end = `],"rowKey":{"typeName":"./share/ticket.Item"`
 
@@ -45,7 +51,7 @@ fn upgraded_change(change: Tree) -> Tree {
   if not shape.contains(old_names) { return change }
   new_shape = shape
     .replace(old_names, old_names.replace("]", `,"rests","goes_into"]`))
-    .replace(old_end, ",{number_shape},{number_shape.replace(`l":false`, `l":true`)}{old_end}")
+    .replace(old_end, ",{rests_shape},{goes_into_shape}{old_end}")
   :list([path, :text(new_shape), upgraded_rows(before), upgraded_rows(after)])
 }
 
