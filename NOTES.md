@@ -33,12 +33,8 @@ There are no open questions about the spec.
 17. The address that's shown with a person's name or results is their own, and reads as it's spelled. On every screen, nothing in a person's name changes how the text around it reads.
 
 ## Other rules that a user would notice
-- One server is one class. Anyone who can reach it may join as a cook, unless invitations are switched on.
-- **A visitor** can sign in or join, and sees nothing else.
-- **A cook** sees the orders that are open or closed, hands in plans for the open ones, and sees their own attempts, with the trainers' notes on them.
-- **A trainer** writes, opens, closes and deletes orders, sees every cook's email address, attempts and fastest clean plan, and writes notes on attempts. They can invite and disable cooks. They can try an order, but don't hand in plans.
-- **An admin** is a trainer who also gives out roles.
-- Times are whole minutes. An item cooks for 1 to 120, rests for 0 to 120 and can wait for 0 to 120, and a plan starts it from minute 0 to 240. Waiting for exactly the limit is allowed.
+These are the ones that neither SPEC.md nor README.md gives.
+- Waiting for exactly the limit is allowed.
 - The clock starts at minute 0, when the order comes in, so a plan that stands idle for three minutes is three minutes slower.
 - Food that's resting or waiting takes no room, so a station that's emptied at minute 5 can be filled again at minute 5.
 - An item rests straight after cooking, and its wait counts from the end of its rest. It waits on the pass until the order is served, or else until its next step starts, and then it never reaches the pass.
@@ -47,33 +43,28 @@ There are no open questions about the spec.
 - An item whose next step started too early has no wait, and the walkthrough stops showing it once it's done.
 - A timeline names each item's next step and that step's station, and what goes into it. The steps of one dish share a letter. An order without steps or rests says nothing about them.
 - Renaming an item keeps its links, and removing one sends whatever went into it to the pass. If someone else's edit removes the item that a trainer has just chosen, the form isn't saved until they choose again.
-- An order that needs a start after minute 240 can't be done. A refusal only names a station if the order has no steps or rests.
-- An order with steps or rests may be refused as too tangled to check, and then can't be saved. That must happen to under one in a hundred orders of each kind that README.md names, taking each kind by itself.
-- The editor answers within two seconds, and neither checking an order nor saving it holds up anyone else.
+- A refusal only names a station if the order has no steps or rests.
 - In any window from 320 wide, each fault shows at least 3 pixels of its own color on every timeline, at its place, with nothing hiding it. So a short fault's mark may be wider than its minutes. The list of faults has the exact ones.
 - In a light or a dark contrast theme, every timeline shows cooking, resting, waiting and each kind of fault, each unlike the others and like its swatch. The plan is in the theme's colors, and faults keep their own.
-- An order has 1 to 6 stations, each with room for 1 to 12 items, and 1 to 12 items. No two of its stations, and no two of its items, have the same name.
+- No two of an order's stations, and no two of its items, have the same name.
 - Cooks see their faults as they plan, before they hand in.
 - While a start is blank or out of range, its field is marked and the plan can't be handed in. The timeline and the verdict go by the last start that fit.
-- A plan needn't be clean to be handed in, but the same plan isn't taken twice from one cook.
-- After 50 attempts at an order, a cook can only hand in a clean plan that beats their best.
-- Of two clean plans that are equally fast, the earlier counts as a cook's fastest. Cooks with equal times share a rank, and whoever handed that plan in first is listed first.
+- A plan needn't be clean to be handed in.
 - A cook is told an order's best possible time once they have a clean plan. Only trainers see the app's own plan for it.
-- Once a cook has a clean plan for an order, open or closed, its card has a line under their result, such as "Class best: 20 min, by Bo". It links to the Class plans, keeps up as plans come in, and wraps inside the card. Until then it has none, and trainers' cards never do.
-- A class best says "by you" to a cook who has that time, and otherwise gives the present name of whoever handed it in first. It counts the rest who have it, as in "and 1 other" or "and 2 others".
+- On the card of an order that's open or closed, the class best is a line under the cook's result, such as "Class best: 20 min, by Bo". It links to the Class plans, keeps up as plans come in, and wraps inside the card.
+- A class best says "by you" to a cook who has that time, and ends with the rest who have it, as in "and 1 other" or "and 2 others".
 - If a classmate's name has the whole word "you" in it, in any case, a card calls them: a classmate named “you”. Class plans put such a name in those quotation marks, in the list and over the plan, and for trainers too. A cook's own name is never quoted. A word is a run of letters, accents and digits, and characters that can't be seen don't count.
-- Closing an order unlocks nothing, and a closed order can be opened again.
+- A closed order is just for practice. Closing it unlocks nothing, and it can be opened again.
+- A copy's title ends in " (copy)" if that fits in a title's 60 characters, and is otherwise the same.
+- A trainer is only offered the samples while there are no orders, not even drafts.
 - A plan in progress starts with everything at minute 0. It's kept on the device, and nobody else sees it. Any change to it can be undone, until the page is reloaded or another browser tab changes it.
-- An order or a note that a trainer hasn't saved is put back in its form when they return, unless they pressed Cancel. That includes one that an earlier release stored.
+- An order or a note that a trainer hasn't saved is put back in its form when they return, unless they pressed Cancel. That includes an order that was stored without rests and next steps.
 - Plans in progress and unsaved typing are erased from a device when their owner signs out or someone else signs in, and may be once the session has expired.
-- An attempt has at most one note, which any trainer can rewrite, or remove by saving it blank.
+- An attempt has at most one note, which any trainer can rewrite, or remove by saving it blank. It's signed by the last trainer who changed its text.
 - Names may repeat, and anyone may change theirs. So trainers see every cook's address with their name: in an order's Results, on the Class screen, and at the head of that cook's attempts. Class plans show only names.
 - The People screen has each person's whole name, and their whole address on a line of its own under it.
 - No name is refused for its characters, and it's saved as it was typed. It's shown in the direction of its own letters, without Unicode's direction controls, and with a space for each line break.
-- The names of stations and items are shown as typed, so one in Arabic can swap places with the figure after it.
 - In a table that's sorted by name, in either direction, equal names go by address from A to Z, whatever its case. "Find a cook" matches an address as well as a name.
 - A long address wraps, so it doesn't stretch a phone's screen or crowd out the results. A table shows its first three lines. All of it is at the head of the cook's attempts, and under the pointer on the Class screen.
-- The Class screen has every order that isn't a draft, so closing one loses no results. It shows every title and result in full, and scrolls sideways if it has to. In a window 1,280 wide, an ordinary address such as annabel.martinez@example.com fits on one line, even with 12 orders.
+- The Class screen shows every title and result in full, and scrolls sideways if it has to. In a window 1,280 wide, an ordinary address such as annabel.martinez@example.com fits on one line, even with 12 orders.
 - A cook who has been disabled or promoted leaves the Class screen, but stays in the results, with their address, and in the class plans and class bests of the orders that they tried.
-- A new order, or a copy, is saved as a draft. The sample orders are open at once.
-- It doesn't matter that a cook could guess how many drafts there are, from how long the list of orders takes.
